@@ -1,0 +1,62 @@
+// Lays the bands in the floor. Each is a slanted stroke that starts where the last one ended and
+// crosses back over the middle, further for a bigger cut. Everything here is measured in tiles.
+import ./haircut { Band }
+
+// The floor has this many rows on each side of its middle one.
+pub const reach = 12
+
+pub type Row = Int where -reach <= it <= reach
+
+// The place of one tile, by its left edge and its row.
+pub data Spot { along: F64, row: Row }
+
+pub data Stroke { column: Int, from: Row, to: Row, thickness: Int } where thickness > 0
+
+fn Stroke.rows(self) -> Int { (@to - @from).abs() + 1 }
+
+// How many columns further on the last row is than the first.
+fn Stroke.slant(self) -> Int { 1 + @rows() / 10 }
+
+// The first column that's free after this stroke.
+pub fn Stroke.end(self) -> Int { @column + @slant() + @thickness }
+
+pub fn Stroke.spot(self, tile: Int) -> Spot {
+  course = tile / @thickness
+  shift = F64(@slant() * course) / F64(@rows())
+  Spot {
+    along: F64(@column + tile % @thickness) + shift,
+    row: if @to < @from { @from - course } else { @from + course },
+  }
+}
+
+pub fn lay(bands: [Band]) -> List<Stroke> {
+  claim result.size == bands.size
+
+  // However big a cut is, the floor has room for all of it.
+  claim every i, stroke in result { stroke.rows() * stroke.thickness >= bands[i].tiles.size }
+
+  // The strokes join up, and none is laid over the one before.
+  claim every i in 1..result.size {
+    result[i].from == result[i - 1].to and result[i].column == result[i - 1].end()
+  }
+
+  var strokes = List<Stroke>()
+  for i, band in bands {
+    (column, from) = if strokes.last() is some(last) { (last.end(), last.to) } else { (0, 0) }
+    strokes.push(stroke_of(band.tiles.size, column, from, i % 2 == 0))
+  }
+
+  strokes
+}
+
+// A stroke is about two tiles thick, unless it would run off the floor, when it thickens instead.
+fn stroke_of(tiles: Size, column: Int, from: Row, is_rising: Bool) -> Stroke {
+  claim result.column == column and result.from == from
+  claim result.rows() * result.thickness >= tiles
+
+  swing = min(tiles.ceil_div(4), reach)
+  room = max(1, 1 + if is_rising { swing + from } else { swing - from })
+  thickness = max(1, tiles.ceil_div(room))
+  steps = max(1, tiles.ceil_div(thickness)) - 1
+  Stroke { column, from, to: if is_rising { from - steps } else { from + steps }, thickness }
+}
