@@ -1,0 +1,87 @@
+// The sitter's head, which undoes every level cut: it tips toward its heavier half, and the curls
+// that were shortened spring up.
+import ../rules/haircut { Haircut }
+import ../rules/level { Depths, Snip }
+import ../rules/sides { Both, Side, both }
+import ./drape { Pose, Tile, depths, hang }
+import ./hairstyle { Setting, Style, locks_a_side }
+
+// Tilts are in radians.
+const tilt_per_tile = 0.0036
+const furthest_tilt = 0.5
+
+// Everyone comes in a little long on the left, which is how it all starts.
+const first_unevenness = 45.0
+
+data Spring { value: F64 = 0.0, speed: F64 = 0.0 }
+
+fn Spring.pull(edit self, target: F64, stiffness: F64, seconds: F64) {
+  @speed += (stiffness * (target - @value) - 9.0 * @speed) * seconds
+  @value += @speed * seconds
+}
+
+// `tension` is how many tiles the lock would wind up at full curliness, and `coil` how many it has.
+data Curl { tension: F64 = 3.0, coil: Spring = Spring {} }
+
+// A snip, with the tiles that it took, as they were hanging.
+pub data Cut { snip: Snip, tiles: List<Tile> }
+
+pub type Head {
+  pub readonly haircut: Haircut,
+  settings: Both<List<List<Setting>>>,
+  curls: Both<List<Curl>>,
+  neck: Spring = Spring {},
+  crimp: Spring = Spring {},
+}
+
+pub fn Head.new(style: Style) -> Head {
+  settings = Both { left: style.locks(first_unevenness), right: style.locks(0.0) }
+  hair = both(side => settings.on(side).map(lock => lock.map(setting => setting.enamel)))
+  Head { haircut: Haircut(hair), settings, curls: both(_ => List.filled(locks_a_side, Curl {})) }
+}
+
+pub fn Head.tilt(self) -> F64 { @neck.value }
+
+// `curliness` is from 0 to 1, and `lean` is any tilt that the hair's weight doesn't account for.
+pub fn Head.move(edit self, seconds: F64, curliness: F64, lean: F64) {
+  balance = tilt_per_tile * F64(@haircut.weight(:right) - @haircut.weight(:left))
+  @neck.pull((balance + lean).clamp(-furthest_tilt, furthest_tilt), 70.0, seconds)
+  @crimp.pull(5.0 * curliness, 70.0, seconds)
+  for side in Side.all {
+    for edit curl in @curls.on(side) { curl.coil.pull(curl.tension * curliness, 190.0, seconds) }
+  }
+}
+
+// The tiles that are still on one side, where they hang just now.
+pub fn Head.locks(self, side: Side) -> List<List<Tile>> {
+  pose = Pose { tilt: @neck.value, sway: 22.0 * @neck.speed, crimp: @crimp.value }
+  List.filled_by(locks_a_side, lock => {
+    length = @haircut.hair.on(side)[lock].size
+    hang(@settings.on(side)[lock][..length], @curls.on(side)[lock].coil.value, side, pose)
+  })
+}
+
+pub fn Head.sight(self) -> Both<Depths> { both(side => depths(@locks(side))) }
+
+pub fn Head.even_up(edit self) -> Cut? {
+  before = both(side => @locks(side))
+  snip = try @haircut.even_up(@sight())
+  var tiles = List<Tile>()
+  for i, lock in before.on(snip.cutter) {
+    kept = @haircut.hair.on(snip.cutter)[i].size
+    tiles.extend(lock[kept..])
+    if kept < lock.size {
+      @curls.on(snip.cutter)[i].release(i, lock.size, lock.size - kept)
+    }
+  }
+
+  Cut { snip, tiles }
+}
+
+// The new end starts where it was cut. It then springs further the more weight it has lost, and
+// furthest at the outside, where nothing is in its way.
+fn Curl.release(edit self, lock: Int, length: Int, lost: Int) {
+  freedom = 1.0 + 1.2 * (F64(lock) / F64(locks_a_side - 1)).powi(4)
+  @coil = Spring { value: max(0.0, min(@coil.value, F64(length - 1)) - F64(lost)) }
+  @tension = freedom * min(1.5 + 0.25 * F64(lost), 3.0)
+}
