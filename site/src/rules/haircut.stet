@@ -44,6 +44,10 @@ pub fn Haircut.weight(self, side: Side) -> Int { @hair.on(side).sum(lock => lock
 
 pub fn Haircut.tiles_left(self) -> Int { @weight(:left) + @weight(:right) }
 
+pub fn Haircut.tiles_cut_by(self, cutter: Side) -> Int {
+  @bands.sum(band => if band.cutter == cutter { band.tiles.size } else { 0 })
+}
+
 // Whether there's exactly one depth for each tile.
 fn is_sight_of(depths: [List<Depth>], locks: [Lock]) -> Bool {
   claim result

@@ -29,6 +29,7 @@ pub fn hang(lock: [Setting], coil: F64, side: Side, pose: Pose) -> List<Tile> {
   })
 }
 
+// A curl turns outward, and always lifts the end, even of a lock that was heading inward.
 fn wind(lock: [Setting], coil: F64) -> List<Point> {
   var points = lock.map(setting => setting.at)
   for place in 1..lock.size {
@@ -38,7 +39,7 @@ fn wind(lock: [Setting], coil: F64) -> List<Point> {
     (across, down) = (to.x - from.x, to.y - from.y)
     points[place] = Point {
       x: max(lock[0].at.x, points[place - 1].x + across * turn.cos() + down * turn.sin()),
-      y: min(to.y, points[place - 1].y + down * turn.cos() - across * turn.sin()),
+      y: min(to.y, points[place - 1].y + down * turn.cos() - across.abs() * turn.sin()),
     }
   }
 
@@ -52,9 +53,12 @@ fn Pose.move(self, point: Point, side: Side) -> Point {
   sway = @sway * ramp(point.y, 0.0, 320.0)
   (lever_x, lever_y) = (side.sign * slacken(point.x, 85.0), slacken(point.y, 50.0))
   (sin, cos) = (@tilt.sin(), @tilt.cos())
+
+  // The halves also slip a little at the parting, so that even the last two tufts show a tilt.
+  slip = side.sign * max(0.0, 85.0 - point.x) * 0.1 * (sin / 0.1).tanh()
   Point {
     x: head_center.x + x + lever_x * (cos - 1.0) - lever_y * sin + crimp + sway,
-    y: head_center.y + point.y + lever_y * (cos - 1.0) + lever_x * sin,
+    y: head_center.y + point.y + lever_y * (cos - 1.0) + lever_x * sin + slip,
   }
 }
 

@@ -15,7 +15,7 @@ pub table Style | title: Str       | hem: F64 {
   judge         | "the High Court" | 240.0
   sphinx        | "the Sphinx"     | 215.0
   bunches       | "the Bunches"    | 245.0
-  meringue      | "the Meringue"   | 200.0
+  meringue      | "the Meringue"   | 240.0
 }
 
 // A tile's place in the style. It's wider where the locks fan out.
@@ -57,7 +57,7 @@ fn Style.outline(self, y: F64) -> (F64, F64) {
     :judge => (78.0, 13.0 + 3.0 * ramp(y, -130.0, -40.0) * (y * pi / 76.0).sin().abs())
     :sphinx => (78.0, 11.0 + 10.0 * ramp(y, -150.0, 260.0))
     :bunches => (78.0 + 62.0 * ramp(y, -10.0, 150.0), 13.5 - 5.0 * bump(y, 75.0, 90.0))
-    :meringue => (78.0 - 20.0 * ramp(y, 70.0, 220.0), 10.5 + 9.5 * bump(y, 10.0, 300.0))
+    :meringue => (78.0 + 25.0 * ramp(y, 70.0, 220.0), 11.0 + 7.0 * bump(y, 50.0, 190.0))
   }
 }
 

@@ -7,11 +7,11 @@ import ./drape { Pose, Tile, depths, hang }
 import ./hairstyle { Setting, Style, locks_a_side }
 
 // Tilts are in radians.
-const tilt_per_tile = 0.0036
+const tilt_per_tile = 0.0035
 const furthest_tilt = 0.5
 
 // Everyone comes in a little long on the left, which is how it all starts.
-const first_unevenness = 45.0
+const first_unevenness = 30.0
 
 data Spring { value: F64 = 0.0, speed: F64 = 0.0 }
 
@@ -41,6 +41,11 @@ pub fn Head.new(style: Style) -> Head {
 }
 
 pub fn Head.tilt(self) -> F64 { @neck.value }
+
+pub fn Head.share_lost(self) -> F64 {
+  lost = F64(@haircut.tiles_cut_by(:left) + @haircut.tiles_cut_by(:right))
+  lost / (lost + F64(@haircut.tiles_left()))
+}
 
 // `curliness` is from 0 to 1, and `lean` is any tilt that the hair's weight doesn't account for.
 pub fn Head.move(edit self, seconds: F64, curliness: F64, lean: F64) {
@@ -83,5 +88,5 @@ pub fn Head.even_up(edit self) -> Cut? {
 fn Curl.release(edit self, lock: Int, length: Int, lost: Int) {
   freedom = 1.0 + 1.2 * (F64(lock) / F64(locks_a_side - 1)).powi(4)
   @coil = Spring { value: max(0.0, min(@coil.value, F64(length - 1)) - F64(lost)) }
-  @tension = freedom * min(1.5 + 0.25 * F64(lost), 3.0)
+  @tension = freedom * min(1.5 + 0.15 * F64(lost), 2.1)
 }

@@ -1,0 +1,29 @@
+// Everything that's in the picture.
+import ./expression { Expression, expression_in }
+import ./geometry { ramp }
+import ./sitters { style_at }
+import ./sitting { Dials, Sitting }
+
+pub type Salon {
+  pub readonly visit: Int,
+  pub readonly sitting: Sitting,
+  pub readonly face: Expression = Expression {},
+}
+
+pub fn Salon.new(visit: Int) -> Salon { Salon { visit, sitting: Sitting(style_at(visit), visit) } }
+
+pub fn Salon.advance(edit self, seconds: F64, dials: Dials) {
+  @sitting.advance(seconds, dials)
+  easing = 1.0 - (-12.0 * seconds).exp()
+  @face = @face.toward(expression_in(@sitting), easing)
+}
+
+// The chair rolls in from 1, at the right, stands at 0, and rolls out to -1.
+pub fn Salon.chair_position(self) -> F64 {
+  match @sitting.scene {
+    :arriving => (1.0 - @sitting.progress()).powi(3)
+    :leaving => -ramp(@sitting.progress(), 0.3, 1.0)
+    :gone => -1.0
+    else => 0.0
+  }
+}

@@ -1,0 +1,122 @@
+// One sitter's visit, scene by scene, from arriving to going home bald.
+import random
+import ../rules/level { judge }
+import ../rules/sides { Both, Side }
+import ./hairstyle { Style }
+import ./head { Cut, Head }
+
+// Time moves in equal steps, so that neither the pace nor the screen changes the pattern.
+const step_seconds = 1.0 / 256.0
+
+pub type Notch = Int where 0 <= it <= 10
+
+pub data Dials { curliness: Notch = 3, rivalry: Notch = 4 }
+
+pub type Scene =
+  | arriving
+  | settling
+  | aiming(Side)
+  | tugging(Side)
+  | cutting(Cut)
+  | agreeing
+  | sneezing
+  | bowing
+  | leaving
+  | gone
+
+pub fn Scene.seconds(self) -> F64 {
+  match self {
+    :arriving => 1.5
+    :settling => 0.6
+    :aiming(_) => 0.5
+    :tugging(_) => 1.2
+    :cutting(_) => 0.35
+    :agreeing => 1.5
+    :sneezing => 0.6
+    :bowing => 3.2
+    :leaving => 2.0
+    :gone => F64.infinity()
+  }
+}
+
+pub type Sitting {
+  pub readonly head: Head,
+  pub readonly scene: Scene = :arriving,
+
+  // A cutter whose temper reaches 1 overreacts at the next turn.
+  pub readonly tempers: Both<F64> = Both { left: 0.0, right: 0.0 },
+  pub readonly overreactions: Int = 0,
+  pub readonly clock: F64 = 0.0,
+  scene_start: F64 = 0.0,
+  spare_seconds: F64 = 0.0,
+
+  // The tilt from a tug or a sneeze, which lasts until the next snip.
+  lean: F64 = 0.0,
+  rng: random.Rng,
+}
+
+pub fn Sitting.new(style: Style, seed: Int) -> Sitting {
+  Sitting { head: Head(style), rng: random.new(seed) }
+}
+
+// How far through its scene the sitting is, from 0 to 1.
+pub fn Sitting.progress(self) -> F64 { (@clock - @scene_start) / @scene.seconds() }
+
+pub fn Sitting.advance(edit self, seconds: F64, dials: Dials) {
+  @spare_seconds += seconds
+  while @spare_seconds >= step_seconds {
+    @spare_seconds -= step_seconds
+    @step(dials)
+  }
+}
+
+fn Sitting.step(edit self, dials: Dials) {
+  @clock += step_seconds
+
+  // Nobody moves while there are blades in their hair.
+  if @scene is not :cutting(_) { @head.move(step_seconds, F64(dials.curliness) / 10.0, @lean) }
+  if @progress() >= 1.0 {
+    @scene = @next_scene(F64(dials.rivalry) / 10.0)
+    @scene_start = @clock
+  }
+}
+
+fn Sitting.next_scene(edit self, rivalry: F64) -> Scene {
+  match @scene {
+    :arriving | :cutting(_) | :sneezing => :settling
+    :settling => @inspect(rivalry)
+    :aiming(_) | :tugging(_) => @snip(rivalry)
+    :agreeing => @sneeze()
+    :bowing => :leaving
+    :leaving | :gone => :gone
+  }
+}
+
+fn Sitting.inspect(edit self, rivalry: F64) -> Scene {
+  if @head.haircut.tiles_left() == 0 { return :bowing }
+  side = judge(@head.sight())?.cutter else return :agreeing
+  if @tempers.on(side) < 1.0 { return :aiming(side) }
+
+  // Even an overreaction is cut perfectly level. The cutter just hauls the hair down first.
+  @tempers = Both { left: 0.0, right: 0.0 }
+  @tempers.on(side.other()) = 0.3
+  @overreactions += 1
+  @lean += side.sign * (0.12 + 0.07 * rivalry + 0.04 * @rng.float())
+  :tugging(side)
+}
+
+// The head is judged afresh as the blades close, since it may have moved while they took aim.
+fn Sitting.snip(edit self, rivalry: F64) -> Scene {
+  cut = @head.even_up() else return :agreeing
+  @lean = 0.0
+  @tempers.on(cut.snip.cutter.other()) += rivalry * (0.35 + 0.3 * @rng.float())
+  :cutting(cut)
+}
+
+// If one sneeze doesn't end the truce, the next is bigger and goes the other way.
+fn Sitting.sneeze(edit self) -> Scene {
+  is_rightward = if @lean == 0.0 { @rng.chance(0.5) } else { @lean < 0.0 }
+  size = @lean.abs() + 0.06 + 0.03 * @rng.float()
+  @lean = if is_rightward { size } else { -size }
+  :sneezing
+}

@@ -1,0 +1,62 @@
+import ../rules/level { hem }
+
+fn finished(style: Style, dials: Dials, frame_seconds: F64 = 0.25) -> Sitting {
+  var sitting = Sitting(style, 1)
+  while sitting.scene != :gone {
+    sitting.advance(frame_seconds, dials)
+    if sitting.clock > 300.0 { panic("the haircut never ends") }
+  }
+
+  sitting
+}
+
+fn Sitting.cuts(self) -> List<Int> { @head.haircut.bands.map(band => Int(band.tiles.size)) }
+
+test "every sitter goes home bald, with every tile in the floor" (style: Style) {
+  sitting = finished(style, Dials { curliness: each(0, 3, 10), rivalry: each(0, 4, 10) })
+  expect sitting.head.haircut.tiles_left() == 0
+  expect sitting.cuts().sum() == Head(style).haircut.tiles_left()
+  expect sitting.head.haircut.bands[..2].map(band => band.cutter) == [Side.left, Side.right]
+}
+
+test "each snip is level with the other side, and answers a gap that was showing" (style: Style) {
+  var sitting = Sitting(style, 2)
+  while sitting.scene != :gone {
+    sitting.advance(0.25, Dials { curliness: 5, rivalry: 8 })
+    :cutting(cut) = sitting.scene else continue
+    sight = sitting.head.sight()
+    expect hem(sight.on(cut.snip.cutter.other())) == cut.snip.line
+    expect hem(sight.on(cut.snip.cutter)) <= cut.snip.line
+    expect cut.tiles.any(tile => tile.depth() >= cut.snip.line + 6)
+  }
+}
+
+test "with no rivalry, the cuts narrow and nobody overreacts" (style: Style) {
+  sitting = finished(style, Dials { curliness: 0, rivalry: 0 })
+  cuts = sitting.cuts()
+  expect cuts[0] > cuts[1] > cuts[2]
+  expect sitting.overreactions == 0
+}
+
+test "an overreaction takes far more than the cut before it" (style: Style) {
+  var sitting = Sitting(style, 1)
+  while sitting.overreactions == 0 or sitting.scene is not :cutting(_) {
+    sitting.advance(0.25, Dials {})
+  }
+
+  cuts = sitting.cuts().reversed()
+  expect cuts[0] >= cuts[1] + 15
+}
+
+test "each dial clearly changes the pattern" (style: Style) {
+  calm = finished(style, Dials { curliness: 0, rivalry: 0 })
+  curly = finished(style, Dials { curliness: 10, rivalry: 0 })
+  bitter = finished(style, Dials { curliness: 0, rivalry: 10 })
+  expect calm.cuts().size > 2 * curly.cuts().size and curly.overreactions == 0
+  expect calm.cuts().size > 2 * bitter.cuts().size and bitter.overreactions >= 4
+}
+
+test "the frame rate doesn't change the pattern" {
+  slow = finished(:bell, Dials {})
+  expect finished(:bell, Dials {}, frame_seconds: 1.0 / 144.0).cuts() == slow.cuts()
+}
