@@ -1,6 +1,7 @@
 // The tiles themselves. Each kind is painted once, and then stamped wherever it's needed.
 import browser
 import ../rules/haircut { Enamel }
+import ../rules/sides { Both, Side, both }
 import ../salon/geometry { Point }
 import ./pen { Pen, disc, line, scratch_pen, slab }
 
@@ -12,13 +13,29 @@ table color_of(enamel: Enamel) -> Str {
   :butter => "#ffe08a"
 }
 
-pub type Stamps { fresh: List<HTMLCanvasElement> }
+table tinted(enamel: Enamel, cutter: Side) -> Str {
+  :mint   | :left  => "#b8404a"
+  :pink   | :left  => "#f0436c"
+  :butter | :left  => "#f8824c"
+  :mint   | :right => "#22a0c8"
+  :pink   | :right => "#5a55d2"
+  :butter | :right => "#5d8fdc"
+}
+
+pub type Stamps { fresh: List<HTMLCanvasElement>, set: Both<List<HTMLCanvasElement>> }
 
 pub fn Stamps.new() -> Stamps {
-  Stamps { fresh: Enamel.all.map(enamel => glaze(color_of(enamel))) }
+  Stamps {
+    fresh: Enamel.all.map(enamel => glaze(color_of(enamel))),
+    set: both(cutter => Enamel.all.map(enamel => glaze(tinted(enamel, cutter)))),
+  }
 }
 
 pub fn Stamps.on_head(self, enamel: Enamel) -> HTMLCanvasElement { @fresh[Int(enamel)] }
+
+pub fn Stamps.in_floor(self, enamel: Enamel, cutter: Side) -> HTMLCanvasElement {
+  @set.on(cutter)[Int(enamel)]
+}
 
 fn glaze(color: Str) -> HTMLCanvasElement {
   pen = scratch_pen(stamp_pixels, stamp_pixels)

@@ -1,6 +1,7 @@
 // The bathroom. Nothing here moves, so it's only painted when the picture changes size.
 import browser
 import ../salon/geometry { floor_top, room_height }
+import ./mosaic { column_width, row_height }
 import ./pen { Pen, brass, disc, ink, ivory, line, oval, shape, slab }
 
 pub fn paint_room(pen: Pen, width: F64) {
@@ -38,10 +39,10 @@ fn paint_wall(pen: Pen, width: F64) {
 }
 
 fn paint_mirror(pen: Pen) {
-  disc(pen, "#00000038", 0.0, 334.0, 246.0)
-  disc(pen, brass, 0.0, 326.0, 242.0)
-  disc(pen, "#8a6428", 0.0, 326.0, 236.0)
-  disc(pen, "#0c2a33", 0.0, 326.0, 233.0)
+  disc(pen, "#00000038", 0.0, 326.0, 251.0)
+  disc(pen, brass, 0.0, 319.0, 248.0)
+  disc(pen, "#8a6428", 0.0, 319.0, 242.0)
+  disc(pen, "#0c2a33", 0.0, 319.0, 239.0)
   pen.save()
   pen.clip()
   line(pen, "#bff5ff0e", 90.0, "M-300 400 L80 20")
@@ -52,11 +53,12 @@ fn paint_mirror(pen: Pen) {
 fn paint_floor(pen: Pen, width: F64) {
   left = -width / 2.0
   slab(pen, "#e3d7c0", left, floor_top, width, room_height - floor_top)
-  columns = columns_across(width, 10.0)
-  for row in 0..23 {
+  columns = columns_across(width, column_width)
+  for row in 0..29 {
     for column in -columns..columns {
       pen.fill_style = "hsl(42 58% {90.0 + 4.0 * mottle(row, column)}%)"
-      pen.fill_rect(column * 10, floor_top + F64(row * 10), 9, 9)
+      (x, y) = (F64(column) * column_width, floor_top + F64(row) * row_height)
+      pen.fill_rect(x + 0.4, y + 0.4, column_width - 0.8, row_height - 0.8)
     }
   }
 

@@ -3,6 +3,7 @@ import browser
 import ../salon/geometry { room_height }
 import ../salon/salon { Salon }
 import ./enamel { Stamps }
+import ./mosaic { floor_bed, paint_clippings }
 import ./pen { Pen, pen_of, scratch_pen }
 import ./room { paint_room }
 import ./sitter { paint_sitter }
@@ -23,6 +24,7 @@ pub fn Stage.paint(edit self, salon: Salon) {
   @pen.translate(salon.chair_position() * (width / 2.0 + 340.0), 0)
   paint_sitter(@pen, @stamps, salon)
   @pen.restore()
+  paint_clippings(@pen, @stamps, salon, floor_bed(width, salon.columns))
 }
 
 // Gives the canvas as many pixels as it has on the screen.

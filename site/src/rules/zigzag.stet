@@ -49,6 +49,9 @@ pub fn lay(bands: [Band]) -> List<Stroke> {
   strokes
 }
 
+// How many columns the whole zigzag takes.
+pub fn length_of(bands: [Band]) -> Int { lay(bands).last()?.end() else 0 }
+
 // A stroke is about two tiles thick, unless it would run off the floor, when it thickens instead.
 fn stroke_of(tiles: Size, column: Int, from: Row, is_rising: Bool) -> Stroke {
   claim result.column == column and result.from == from

@@ -19,6 +19,14 @@ pub fn Tile.depth(self) -> Depth { (@at.y + tile_size / 2.0).round().to_int_clam
 
 pub fn depths(locks: [List<Tile>]) -> Depths { locks.map(lock => lock.map(tile => tile.depth())) }
 
+// How far these tiles reach from the middle of the picture.
+pub fn spread(tiles: [Tile]) -> F64 {
+  var furthest = tile_size
+  for tile in tiles { furthest = max(furthest, tile.at.x.abs()) }
+
+  furthest
+}
+
 // Hangs what's left of a lock, with its last `coil` tiles wound up into a curl.
 pub fn hang(lock: [Setting], coil: F64, side: Side, pose: Pose) -> List<Tile> {
   points = wind(lock, coil).map(point => pose.move(point, side))

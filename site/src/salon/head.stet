@@ -3,7 +3,7 @@
 import ../rules/haircut { Haircut }
 import ../rules/level { Depths, Snip }
 import ../rules/sides { Both, Side, both }
-import ./drape { Pose, Tile, depths, hang }
+import ./drape { Pose, Tile, depths, hang, spread }
 import ./hairstyle { Setting, Style, locks_a_side }
 
 // Tilts are in radians.
@@ -25,6 +25,9 @@ data Curl { tension: F64 = 3.0, coil: Spring = Spring {} }
 
 // A snip, with the tiles that it took, as they were hanging.
 pub data Cut { snip: Snip, tiles: List<Tile> }
+
+// How far from the middle the blades have to start.
+pub fn Cut.outermost(self) -> F64 { spread(@tiles) }
 
 pub type Head {
   pub readonly haircut: Haircut,

@@ -1,6 +1,7 @@
 // Everything that's in the picture.
+import ../rules/zigzag { length_of }
 import ./expression { Expression, expression_in }
-import ./geometry { ramp }
+import ./geometry { mix, ramp }
 import ./sitters { style_at }
 import ./sitting { Dials, Sitting }
 
@@ -8,6 +9,9 @@ pub type Salon {
   pub readonly visit: Int,
   pub readonly sitting: Sitting,
   pub readonly face: Expression = Expression {},
+
+  // This follows the length of the zigzag, but smoothly.
+  pub readonly columns: F64 = 0.0,
 }
 
 pub fn Salon.new(visit: Int) -> Salon { Salon { visit, sitting: Sitting(style_at(visit), visit) } }
@@ -16,6 +20,7 @@ pub fn Salon.advance(edit self, seconds: F64, dials: Dials) {
   @sitting.advance(seconds, dials)
   easing = 1.0 - (-12.0 * seconds).exp()
   @face = @face.toward(expression_in(@sitting), easing)
+  @columns = mix(@columns, F64(length_of(@sitting.head.haircut.bands)), easing)
 }
 
 // The chair rolls in from 1, at the right, stands at 0, and rolls out to -1.

@@ -2,6 +2,8 @@
 import random
 import ../rules/level { judge }
 import ../rules/sides { Both, Side }
+import ../rules/zigzag { lay }
+import ./clipping { Clipping, scatter, sweep_seconds }
 import ./hairstyle { Style }
 import ./head { Cut, Head }
 
@@ -30,7 +32,7 @@ pub fn Scene.seconds(self) -> F64 {
     :settling => 0.6
     :aiming(_) => 0.5
     :tugging(_) => 1.2
-    :cutting(_) => 0.35
+    :cutting(_) => sweep_seconds
     :agreeing => 1.5
     :sneezing => 0.6
     :bowing => 3.2
@@ -42,6 +44,7 @@ pub fn Scene.seconds(self) -> F64 {
 pub type Sitting {
   pub readonly head: Head,
   pub readonly scene: Scene = :arriving,
+  pub readonly clippings: List<Clipping> = [],
 
   // A cutter whose temper reaches 1 overreacts at the next turn.
   pub readonly tempers: Both<F64> = Both { left: 0.0, right: 0.0 },
@@ -108,6 +111,8 @@ fn Sitting.inspect(edit self, rivalry: F64) -> Scene {
 // The head is judged afresh as the blades close, since it may have moved while they took aim.
 fn Sitting.snip(edit self, rivalry: F64) -> Scene {
   cut = @head.even_up() else return :agreeing
+  stroke = lay(@head.haircut.bands).last() else panic("a cut always leaves a band")
+  @clippings.append(scatter(cut, stroke, @clock))
   @lean = 0.0
   @tempers.on(cut.snip.cutter.other()) += rivalry * (0.35 + 0.3 * @rng.float())
   :cutting(cut)

@@ -16,6 +16,8 @@ test "every sitter goes home bald, with every tile in the floor" (style: Style) 
   sitting = finished(style, Dials { curliness: each(0, 3, 10), rivalry: each(0, 4, 10) })
   expect sitting.head.haircut.tiles_left() == 0
   expect sitting.cuts().sum() == Head(style).haircut.tiles_left()
+  set = sitting.head.haircut.bands.flat_map(band => band.tiles.map(tile => (band.cutter, tile)))
+  expect sitting.clippings.map(clipping => (clipping.cutter, clipping.tile.enamel)) == set
   expect sitting.head.haircut.bands[..2].map(band => band.cutter) == [Side.left, Side.right]
 }
 

@@ -1,0 +1,50 @@
+// The zigzag in the floor, and the clippings that are on their way to it.
+import browser
+import ../rules/zigzag { Spot }
+import ../salon/clipping { Clipping, Flight }
+import ../salon/geometry { Point, floor_top, mix, ramp, tile_size }
+import ../salon/salon { Salon }
+import ./enamel { Stamps, stamp }
+import ./pen { Pen }
+
+// The floor is seen at a slant, so its tiles look wider than they're deep.
+pub const column_width = 10.0
+pub const row_height = 8.0
+
+// Where a mosaic lies: the start of its middle row, and the size of one tile.
+pub data Bed { start: Point, width: F64, height: F64 }
+
+pub fn Bed.point(self, spot: Spot) -> Point {
+  Point { x: @start.x + (spot.along + 0.5) * @width, y: @start.y + F64(spot.row) * @height }
+}
+
+// A long quarrel is squeezed up like a concertina, so that all of it stays in view.
+pub fn floor_bed(room_width: F64, columns: F64) -> Bed {
+  half = max(1.0, room_width / 2.0 - 20.0)
+  start = Point { x: -min(half, 620.0), y: floor_top + 15.5 * row_height }
+  Bed { start, width: min(column_width, (half - start.x) / max(columns, 1.0)), height: row_height }
+}
+
+expect floor_bed(1400.0, 30.0).point(Spot { along: 0.0, row: 0 }) == Point { x: -615.0, y: 714.0 }
+expect floor_bed(840.0, 200.0).point(Spot { along: 199.0, row: 12 }) == Point { x: 398.0, y: 810.0 }
+
+pub fn paint_clippings(pen: Pen, stamps: Stamps, salon: Salon, bed: Bed) {
+  for clipping in salon.sitting.clippings {
+    flight = clipping.flight(salon.sitting.clock, bed.point(clipping.spot))
+    paint_clipping(pen, stamps, clipping, flight, bed)
+  }
+}
+
+// A tile takes on its cutter's tint as it settles.
+fn paint_clipping(pen: Pen, stamps: Stamps, clipping: Clipping, flight: Flight, bed: Bed) {
+  width = mix(clipping.tile.width, bed.width, flight.settled)
+  height = mix(tile_size, bed.height, flight.settled)
+  (enamel, tint) = (clipping.tile.enamel, ramp(flight.settled, 0.0, 0.7))
+  if tint < 1.0 {
+    stamp(pen, stamps.on_head(enamel), flight.at, flight.angle, width, height)
+  }
+
+  pen.global_alpha = tint
+  stamp(pen, stamps.in_floor(enamel, clipping.cutter), flight.at, flight.angle, width, height)
+  pen.global_alpha = 1
+}
