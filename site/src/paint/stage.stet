@@ -6,6 +6,7 @@ import ./enamel { Stamps }
 import ./mosaic { floor_bed, paint_clippings }
 import ./pen { Pen, pen_of, scratch_pen }
 import ./room { paint_room }
+import ./scissors { paint_cutters, paint_level, paint_offense }
 import ./sitter { paint_sitter }
 
 pub type Stage { pen: Pen, stamps: Stamps, backdrop: HTMLCanvasElement }
@@ -22,9 +23,12 @@ pub fn Stage.paint(edit self, salon: Salon) {
 
   @pen.save()
   @pen.translate(salon.chair_position() * (width / 2.0 + 340.0), 0)
+  paint_offense(@pen, salon.sitting)
   paint_sitter(@pen, @stamps, salon)
   @pen.restore()
   paint_clippings(@pen, @stamps, salon, floor_bed(width, salon.columns))
+  paint_level(@pen, salon.sitting)
+  paint_cutters(@pen, salon)
 }
 
 // Gives the canvas as many pixels as it has on the screen.

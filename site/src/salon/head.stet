@@ -29,6 +29,14 @@ pub data Cut { snip: Snip, tiles: List<Tile> }
 // How far from the middle the blades have to start.
 pub fn Cut.outermost(self) -> F64 { spread(@tiles) }
 
+// How near the middle they have to go.
+pub fn Cut.innermost(self) -> F64 {
+  var nearest = @outermost()
+  for tile in @tiles { nearest = min(nearest, tile.at.x.abs()) }
+
+  nearest
+}
+
 pub type Head {
   pub readonly haircut: Haircut,
   settings: Both<List<List<Setting>>>,
