@@ -21,6 +21,7 @@ h1, h2 { font-style: italic; font-weight: 600; color: var(--butter); letter-spac
 .salon > header h1 { font-size: 1.9rem; line-height: 1 }
 .salon > header p { margin-top: 0.5em; color: var(--soft) }
 
+.tally { padding: 1rem }
 .picture { position: relative; height: min(105vw, max(72svh, 20rem)) }
 .picture canvas { display: block; width: 100%; height: 100% }
 
@@ -29,4 +30,5 @@ h1, h2 { font-style: italic; font-weight: 600; color: var(--butter); letter-spac
   .picture { height: min(100svh, 62.5vw) }
   .salon > header { position: absolute; z-index: 1; top: 12.5%; left: 2%; width: 17%; padding: 0 }
   .salon > header h1 { font-size: min(3.3vw, 6.5svh) }
+  .tally { position: absolute; bottom: 33%; left: 2%; width: 15%; padding: 0 }
 }

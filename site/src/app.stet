@@ -1,4 +1,5 @@
 import ./picture { Picture }
+import ./tally { Tally }
 
 view Page() {
   <main class="dark">
@@ -8,6 +9,7 @@ view Page() {
         <p>"Two rivals, one head. Every cut is perfectly level, until the head moves."</p>
       </header>
       <Picture/>
+      <Tally/>
     </div>
   </main>
 }

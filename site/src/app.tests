@@ -1,12 +1,26 @@
-import test_tabs { css, open_tab, wait }
+import test_tabs { wait }
+import ./helpers { open_salon, pixel, tally }
 
 with test_tabs
 
 test "the first sitter rolls in" {
-  tab = open_tab("/")
-  tab.resize(1400, 820)
-  tab.set_frame_rate(4)
+  tab = open_salon()
   wait(2s)
-  cheek = tab.color_at(css("#stage"), 725.0, 310.0)
-  expect (cheek.r, cheek.g, cheek.b) == (0xf6, 0xc9, 0xa8)
+  expect tab.is_visible("Odette, in the Grand Bell") and tab.is_visible("Just a trim, please.")
+  expect pixel(tab, 725.0, 310.0) == (0xf6, 0xc9, 0xa8)
+}
+
+test "the tally moves each snip's tiles from the head to whoever cut them" {
+  tab = open_salon()
+  whole_head = tally(tab)[0]
+  expect tally(tab) == [whole_head, 0, 0]
+
+  wait(3500ms)
+  first = whole_head - tally(tab)[0]
+  expect tally(tab)[1..] == [first, 0] and tab.is_visible("Snip 1: Ruby takes {first} tiles.")
+
+  wait(1500ms)
+  second = whole_head - first - tally(tab)[0]
+  expect tally(tab)[1..] == [first, second]
+  expect tab.is_visible("Snip 2: Cobalt takes {second} tiles.")
 }

@@ -35,6 +35,9 @@ fn paint_scissors(pen: Pen, side: Side, stance: Stance, temper: F64, is_content:
   }
 
   disc(pen, brass, 0.0, 1.0, 5.0)
+
+  // The eyes stay nearly upright, however the blades point.
+  pen.rotate(0.85 * stance.pitch)
   for x in [-10.0, 10.0] { paint_eye(pen, x, min(temper, 1.0), is_content) }
 
   pen.restore()

@@ -8,6 +8,7 @@ import ./pen { Pen, pen_of, scratch_pen }
 import ./room { paint_room }
 import ./scissors { paint_cutters, paint_level, paint_offense }
 import ./sitter { paint_sitter }
+import ./speech { paint_speech }
 
 pub type Stage { pen: Pen, stamps: Stamps, backdrop: HTMLCanvasElement }
 
@@ -29,6 +30,7 @@ pub fn Stage.paint(edit self, salon: Salon) {
   paint_clippings(@pen, @stamps, salon, floor_bed(width, salon.columns))
   paint_level(@pen, salon.sitting)
   paint_cutters(@pen, salon)
+  paint_speech(@pen, salon, width)
 }
 
 // Gives the canvas as many pixels as it has on the screen.

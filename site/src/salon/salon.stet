@@ -2,16 +2,20 @@
 import ../rules/sides { Both, Side, both }
 import ../rules/zigzag { length_of }
 import ./expression { Expression, expression_in }
-import ./geometry { mix, ramp }
+import ./geometry { Point, mix, ramp }
+import ./script { remark }
 import ./sitters { style_at }
 import ./sitting { Dials, Sitting }
 import ./stance { Stance, stance_in, standing }
+
+pub data Speech { words: Text, at: Point, seconds_left: F64 = 0.9 }
 
 pub type Salon {
   pub readonly visit: Int,
   pub readonly sitting: Sitting,
   pub readonly face: Expression = Expression {},
   pub readonly cutters: Both<Stance> = both(side => standing(side)),
+  pub readonly speeches: Both<Speech?> = Both { left: none, right: none },
 
   // This follows the length of the zigzag, but smoothly.
   pub readonly columns: F64 = 0.0,
@@ -25,10 +29,24 @@ pub fn Salon.advance(edit self, seconds: F64, dials: Dials) {
   @face = @face.toward(expression_in(@sitting), easing)
   @columns = mix(@columns, F64(length_of(@sitting.head.haircut.bands)), easing)
   for side in Side.all {
-    // Blades that are cutting can't lag, or tiles would fall before they were reached.
-    is_cutting = @sitting.scene is :cutting(cut) and cut.snip.cutter == side
-    share = if is_cutting { min(1.0, 4.0 * easing) } else { easing }
-    @cutters.on(side) = @cutters.on(side).toward(stance_in(@sitting, side), share)
+    @move_cutter(side, easing)
+    @speak(side, seconds)
+  }
+}
+
+fn Salon.move_cutter(edit self, side: Side, easing: F64) {
+  // Blades that are cutting can't lag, or tiles would fall before they were reached.
+  is_cutting = @sitting.scene is :cutting(cut) and cut.snip.cutter == side
+  share = if is_cutting { min(1.0, 4.0 * easing) } else { easing }
+  @cutters.on(side) = @cutters.on(side).toward(stance_in(@sitting, side), share)
+}
+
+// Words hang in the air for a moment after they're said, so that there's time to read them.
+fn Salon.speak(edit self, side: Side, seconds: F64) {
+  if remark(@sitting, side) is some(words) {
+    @speeches.on(side) = Speech { words, at: @cutters.on(side).voice() }
+  } else if edit @speeches.on(side) is some(speech) {
+    speech.seconds_left -= seconds
   }
 }
 

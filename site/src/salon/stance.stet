@@ -20,6 +20,9 @@ pub fn Stance.toward(self, other: Stance, share: F64) -> Stance {
   }
 }
 
+// Where a cutter's words come from, which is up by its tips when it's standing.
+pub fn Stance.voice(self) -> Point { Point { ..@at, y: @at.y - 50.0 * @pitch.sin().powi(3) } }
+
 // Standing on the floor by its handles, and bent toward the sitter by `bow` radians.
 pub fn standing(side: Side, bow: F64 = 0.0) -> Stance {
   at = Point { x: side.sign * (290.0 - 76.0 * bow.sin()), y: floor_top - 28.0 - 50.0 * bow.cos() }

@@ -1,0 +1,20 @@
+import test_tabs { BrowserTab, css, open_blank_tab }
+
+// In a window of this size, a pixel is one of the room's units, and x = 700 is its middle.
+pub fn open_salon() -> BrowserTab {
+  tab = open_blank_tab()
+  tab.resize(1400, 820)
+  tab.set_frame_rate(4)
+  tab.visit("/")
+  tab
+}
+
+pub fn pixel(tab: BrowserTab, x: F64, y: F64) -> (Int, Int, Int) {
+  color = tab.color_at(css("#stage"), x, y)
+  (color.r, color.g, color.b)
+}
+
+// The tiles on the head, and those that Ruby and Cobalt have cut.
+pub fn tally(tab: BrowserTab) -> List<Int> {
+  tab.texts(css(".tally dd")).map(text => text.to_int() else panic("the tally isn't a number"))
+}

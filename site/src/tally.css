@@ -1,0 +1,18 @@
+h2 { font-size: 1.15rem; color: var(--ivory) }
+p { margin: 0.15rem 0 0.6rem; color: var(--soft) }
+
+dl { display: grid; grid-template-columns: 1fr; gap: 0.15rem; margin: 0 }
+dl > div { display: flex; align-items: center; gap: 0.5em }
+dt { color: var(--soft) }
+dd { margin: 0 0 0 auto; font-weight: 600; font-variant-numeric: tabular-nums }
+
+dl > div::before {
+  content: "";
+  width: 0.85em;
+  height: 0.85em;
+  border-radius: 3px;
+  background: var(--glaze, linear-gradient(135deg, #8fe3c2 35%, #ff9fbe 0 65%, #ffe08a 0));
+}
+
+.by-left { --glaze: #ff5468 }
+.by-right { --glaze: #5aa2ff }

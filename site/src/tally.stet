@@ -1,0 +1,23 @@
+// Who's in the chair, what just happened, and where the tiles are.
+import ./rules/sides { Side }
+import ./salon/script { commentary }
+import ./salon/sitters { sitter_at, style_at }
+import ./show
+
+pub view Tally() {
+  <section class="tally" aria-label="In the chair">
+    sitter = sitter_at(show.salon.visit).title
+    haircut = show.salon.sitting.head.haircut
+    <h2>"{sitter}, in {style_at(show.salon.visit).title}"</h2>
+    <p id="commentary">{commentary(show.salon.sitting, sitter)}</p>
+    <dl>
+      <div><dt>"On the head"</dt><dd>{haircut.tiles_left()}</dd></div>
+      for side in Side.all {
+        <div class="by-{side.name}">
+          <dt>"Cut by {side.cutter}"</dt>
+          <dd>{haircut.tiles_cut_by(side)}</dd>
+        </div>
+      }
+    </dl>
+  </section>
+}
