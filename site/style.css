@@ -21,7 +21,7 @@ h1, h2 { font-style: italic; font-weight: 600; color: var(--butter); letter-spac
 .salon > header h1 { font-size: 1.9rem; line-height: 1 }
 .salon > header p { margin-top: 0.5em; color: var(--soft) }
 
-.tally { padding: 1rem }
+.controls, .tally { padding: 1rem }
 .picture { position: relative; height: min(105vw, max(72svh, 20rem)) }
 .picture canvas { display: block; width: 100%; height: 100% }
 
@@ -31,4 +31,15 @@ h1, h2 { font-style: italic; font-weight: 600; color: var(--butter); letter-spac
   .salon > header { position: absolute; z-index: 1; top: 12.5%; left: 2%; width: 17%; padding: 0 }
   .salon > header h1 { font-size: min(3.3vw, 6.5svh) }
   .tally { position: absolute; bottom: 33%; left: 2%; width: 15%; padding: 0 }
+
+  .controls {
+    position: absolute;
+    top: 12.5%;
+    right: 1.2%;
+    width: clamp(12.5rem, 16%, 17rem);
+    padding: 0.85rem;
+    border: 1px solid #d9ab5560;
+    border-radius: 0.8rem;
+    background: #08252ad8;
+  }
 }

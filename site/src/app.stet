@@ -1,3 +1,4 @@
+import ./controls { Controls }
 import ./picture { Picture }
 import ./tally { Tally }
 
@@ -9,6 +10,7 @@ view Page() {
         <p>"Two rivals, one head. Every cut is perfectly level, until the head moves."</p>
       </header>
       <Picture/>
+      <Controls/>
       <Tally/>
     </div>
   </main>

@@ -1,4 +1,4 @@
-import test_tabs { wait }
+import test_tabs { css, wait }
 import ./helpers { open_salon, pixel, tally }
 
 with test_tabs
@@ -23,4 +23,13 @@ test "the tally moves each snip's tiles from the head to whoever cut them" {
   second = whole_head - first - tally(tab)[0]
   expect tally(tab)[1..] == [first, second]
   expect tab.is_visible("Snip 2: Cobalt takes {second} tiles.")
+}
+
+test "the page fits a phone" {
+  tab = open_salon()
+  tab.resize(360, 740)
+  wait(2s)
+  expect not tab.overflows_horizontally(css("html"))
+  expect not tab.bounding_box(css(".controls")).overlaps(tab.bounding_box(css("#stage")))
+  expect pixel(tab, 191.0, 143.0) == (0xf6, 0xc9, 0xa8)
 }

@@ -1,16 +1,37 @@
 // The page's state, and the clock that drives it.
 import ./salon/salon { Salon }
-import ./salon/sitting { Dials }
+import ./salon/sitting { Dials, Notch }
 
 pub var salon = Salon(1)
+pub var dials = Dials {}
+pub var pace = 1
+pub var is_paused = false
 
-task run {
+pub fn set_curliness(curliness: Notch) { @dials.curliness = curliness }
+
+pub fn set_rivalry(rivalry: Notch) { @dials.rivalry = rivalry }
+
+pub fn set_pace(times: Int) { @pace = times }
+
+pub fn toggle_pause() { @is_paused = not @is_paused }
+
+// Someone who'd rather things didn't move gets a still of the first snip, until they press Play.
+task respect_reduced_motion {
+  if Window.matches_media("(prefers-reduced-motion: reduce)") {
+    @is_paused = true
+    @salon.advance(2.4, @dials)
+  }
+}
+
+task keep_time {
+  run while not @is_paused
+
   var last_frame = await Window.next_frame()
   loop {
     now = await Window.next_frame()
 
     // A hidden tab gets no frames, so a long gap counts as a short one.
-    @salon.advance(min(now - last_frame, 250.0) / 1000.0, Dials {})
+    @salon.advance(F64(@pace) * min(now - last_frame, 250.0) / 1000.0, @dials)
     last_frame = now
   }
 }

@@ -1,0 +1,66 @@
+import icons { Icon }
+import ./salon/sitting { Notch }
+import ./show
+
+table curliness_word(curliness: Notch) -> Str {
+  0     => "poker straight"
+  1..=3 => "wavy"
+  4..=6 => "curly"
+  7..=9 => "corkscrew"
+  else  => "bedsprings"
+}
+
+table rivalry_word(rivalry: Notch) -> Str {
+  0     => "cordial"
+  1..=3 => "frosty"
+  4..=6 => "prickly"
+  7..=9 => "bitter"
+  else  => "blood feud"
+}
+
+pub view Controls() {
+  <section class="controls" aria-label="Controls">
+    <Dial
+      label="Curliness"
+      notch={show.dials.curliness}
+      word={curliness_word(show.dials.curliness)}
+      on.turn={show.set_curliness(value)}
+    />
+    <Dial
+      label="Rivalry"
+      notch={show.dials.rivalry}
+      word={rivalry_word(show.dials.rivalry)}
+      on.turn={show.set_rivalry(value)}
+    />
+    <Playback/>
+  </section>
+}
+
+view Dial(label: Str, notch: Notch, word: Str, on.turn: Notch) {
+  <label>
+    <span class="caption">{label} <em>{word}</em></span>
+    <input
+      type="range"
+      min="0"
+      max="10"
+      aria-label={label}
+      aria-valuetext="{notch}, {word}"
+      value={notch}
+      on.input={on.turn(value)}
+    />
+  </label>
+}
+
+view Playback() {
+  <div class="buttons" role="group" aria-label="Pace">
+    for times in [1, 2, 5] {
+      <button aria-pressed={show.pace == times} on.click={show.set_pace(times)}>"{times}×"</button>
+    }
+  </div>
+  <div class="buttons">
+    <button on.click={show.toggle_pause()}>
+      <Icon name={if show.is_paused { icons.play } else { icons.pause }}/>
+      if show.is_paused { "Play" } else { "Pause" }
+    </button>
+  </div>
+}

@@ -1,0 +1,53 @@
+import test_tabs { css, wait }
+import ./helpers { open_salon, pixel, tally }
+
+with test_tabs
+
+test "curlier hair loses more to the same first snip" {
+  wavy = open_salon()
+  curly = open_salon()
+  curly.type("Curliness", "10")
+  expect curly.texts(css("label em")) == ["bedsprings", "prickly"]
+  wait(3500ms)
+  expect tally(curly)[1] > tally(wavy)[1] > 0
+}
+
+test "rivals overreact where cordial cutters don't" {
+  cordial = open_salon()
+  feuding = open_salon()
+  cordial.type("Rivalry", "0")
+  feuding.type("Rivalry", "10")
+  expect feuding.texts(css("label em")) == ["wavy", "blood feud"]
+  wait(7250ms)
+  expect feuding.is_visible("Cobalt overreacts!") and not cordial.is_visible("Cobalt overreacts!")
+}
+
+test "nothing is cut during a pause, and Play goes on from where it stopped" {
+  tab = open_salon()
+  wait(2s)
+  tab.click("Pause")
+  wait(5s)
+  tab.click("Play")
+  wait(500ms)
+  expect tally(tab)[1..] == [0, 0]
+  wait(1s)
+  expect tally(tab)[1] > 0 and tally(tab)[2] == 0
+}
+
+// The first snip is at 2.6 seconds, and the rest are 1.45 apart.
+test "at five times the pace, six snips take two seconds" {
+  tab = open_salon()
+  tab.click("5×")
+  wait(2s)
+  expect tab.attribute("5×", "aria-pressed") == "true"
+  expect tab.has_text(css("#commentary"), "Snip 6:")
+}
+
+test "with reduced motion, the sitter is already in the chair and waits for Play" {
+  tab = open_salon()
+  tab.set_reduced_motion(true)
+  tab.reload()
+  wait(3s)
+  expect tab.is_visible("Play") and tally(tab)[1] == 0
+  expect pixel(tab, 725.0, 310.0) == (0xf6, 0xc9, 0xa8)
+}
