@@ -23,7 +23,6 @@ h1, h2 { font-style: italic; font-weight: 600; color: var(--butter); letter-spac
 
 .controls, .tally { padding: 1rem }
 .picture { position: relative; height: min(105vw, max(72svh, 20rem)) }
-.picture canvas { display: block; width: 100%; height: 100% }
 
 /* On a wide one, the picture fills the window and the words hang on its wall. */
 @media (min-width: 1100px) and (min-height: 600px) {

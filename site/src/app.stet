@@ -1,9 +1,30 @@
+import widgets/shortcuts { Command, Listener }
 import ./controls { Controls }
 import ./picture { Picture }
+import ./rules/sides { Side }
+import ./show
 import ./tally { Tally }
 
+type Shortcut = nudge(Side) | pause
+
+const commands: List<Command<Shortcut>> = [
+  Command { id: :nudge(:left), label: "Nudge the chin left", keys: "left" },
+  Command { id: :nudge(:right), label: "Nudge the chin right", keys: "right" },
+  Command { id: :pause, label: "Pause or play", keys: "p" },
+]
+
+var listener = Listener()
+
+fn hear_key(event: KeyEvent) {
+  shortcut = @listener.press(event, commands) else return
+  match shortcut {
+    :nudge(side) => show.touch(:nudge(side))
+    :pause => show.toggle_pause()
+  }
+}
+
 view Page() {
-  <main class="dark">
+  <main class="dark" on.keydown={hear_key(event)}>
     <div class="salon">
       <header>
         <h1>"Just Evening It Up"</h1>

@@ -32,10 +32,12 @@ pub view Controls() {
       word={rivalry_word(show.dials.rivalry)}
       on.turn={show.set_rivalry(value)}
     />
+    <Nudges/>
     <Playback/>
   </section>
 }
 
+// A slider keeps the arrow keys to itself, since elsewhere they nudge the chin.
 view Dial(label: Str, notch: Notch, word: Str, on.turn: Notch) {
   <label>
     <span class="caption">{label} <em>{word}</em></span>
@@ -47,8 +49,31 @@ view Dial(label: Str, notch: Notch, word: Str, on.turn: Notch) {
       aria-valuetext="{notch}, {word}"
       value={notch}
       on.input={on.turn(value)}
+      on.keydown={if event.key.starts_with("Arrow") { event.stop_propagation() }}
     />
   </label>
+}
+
+view Nudges() {
+  <div class="buttons">
+    <button
+      class="primary"
+      aria-label="Nudge the chin left"
+      disabled={show.is_paused}
+      on.click={show.touch(:nudge(:left))}
+    >
+      <Icon name={icons.arrow_left}/>"Nudge"
+    </button>
+    <button
+      class="primary"
+      aria-label="Nudge the chin right"
+      disabled={show.is_paused}
+      on.click={show.touch(:nudge(:right))}
+    >
+      "Nudge"<Icon name={icons.arrow_right}/>
+    </button>
+  </div>
+  <p>"Or drag the chin, or press ← →. It’s worst just before a snip."</p>
 }
 
 view Playback() {

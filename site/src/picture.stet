@@ -20,5 +20,45 @@ pub view Picture() {
       aria-label="{sitter_at(show.salon.visit).title} sits between two pairs of scissors"
       on.mount={await keep_painting(element)}
     ></canvas>
+    <Chin/>
+  </div>
+}
+
+data Grip { pointer: Int, start: F64, has_moved: Bool = false }
+
+// This lies over the face. A drag holds the chin, and a tap pushes it away from the finger.
+view Chin() {
+  var grip: Grip? = none
+
+  fn drag(event: PointerEvent) {
+    held = @grip else return
+    shift = (event.x - held.start) / event.width
+    if held.pointer != event.id or not (held.has_moved or shift.abs() > 0.04) { return }
+    @grip = Grip { ..held, has_moved: true }
+    show.touch(:hold(shift))
+  }
+
+  fn release(event: PointerEvent, may_poke: Bool) {
+    held = @grip else return
+    if held.pointer != event.id { return }
+    @grip = none
+    show.touch(:let_go)
+    if may_poke and not held.has_moved {
+      show.touch(:nudge(if held.start < event.width / 2.0 { :right } else { :left }))
+    }
+  }
+
+  <div
+    class="chin"
+    class.still={show.is_paused}
+    aria-hidden="true"
+    on.pointerdown={if event.button == 0 { @grip = Grip { pointer: event.id, start: event.x } }}
+    on.pointermove={drag(event)}
+    on.pointerup={release(event, true)}
+    on.pointercancel={release(event, false)}
+  >
+    if not (show.has_nudged or show.is_paused) and show.salon.chair_position() == 0.0 {
+      <span>"‹ nudge ›"</span>
+    }
   </div>
 }

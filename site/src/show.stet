@@ -1,4 +1,5 @@
 // The page's state, and the clock that drives it.
+import ./salon/chin { Touch }
 import ./salon/salon { Salon }
 import ./salon/sitting { Dials, Notch }
 
@@ -6,6 +7,7 @@ pub var salon = Salon(1)
 pub var dials = Dials {}
 pub var pace = 1
 pub var is_paused = false
+pub var has_nudged = false
 
 pub fn set_curliness(curliness: Notch) { @dials.curliness = curliness }
 
@@ -14,6 +16,15 @@ pub fn set_rivalry(rivalry: Notch) { @dials.rivalry = rivalry }
 pub fn set_pace(times: Int) { @pace = times }
 
 pub fn toggle_pause() { @is_paused = not @is_paused }
+
+pub fn touch(chin: Touch) {
+  if chin != :let_go {
+    if @is_paused { return }
+    @has_nudged = true
+  }
+
+  @salon.touch(chin)
+}
 
 // Someone who'd rather things didn't move gets a still of the first snip, until they press Play.
 task respect_reduced_motion {

@@ -1,6 +1,7 @@
 // Everything that's in the picture.
 import ../rules/sides { Both, Side, both }
 import ../rules/zigzag { length_of }
+import ./chin { Touch }
 import ./expression { Expression, expression_in }
 import ./geometry { Point, mix, ramp }
 import ./script { remark }
@@ -22,6 +23,8 @@ pub type Salon {
 }
 
 pub fn Salon.new(visit: Int) -> Salon { Salon { visit, sitting: Sitting(style_at(visit), visit) } }
+
+pub fn Salon.touch(edit self, touch: Touch) { @sitting.touch(touch) }
 
 pub fn Salon.advance(edit self, seconds: F64, dials: Dials) {
   @sitting.advance(seconds, dials)

@@ -3,6 +3,7 @@ import random
 import ../rules/level { judge }
 import ../rules/sides { Both, Side }
 import ../rules/zigzag { lay }
+import ./chin { Chin, Touch }
 import ./clipping { Clipping, scatter, sweep_seconds }
 import ./hairstyle { Style }
 import ./head { Cut, Head }
@@ -55,6 +56,7 @@ pub type Sitting {
 
   // The tilt from a tug or a sneeze, which lasts until the next snip.
   lean: F64 = 0.0,
+  chin: Chin = Chin(),
   rng: random.Rng,
 }
 
@@ -64,6 +66,13 @@ pub fn Sitting.new(style: Style, seed: Int) -> Sitting {
 
 // How far through its scene the sitting is, from 0 to 1.
 pub fn Sitting.progress(self) -> F64 { (@clock - @scene_start) / @scene.seconds() }
+
+pub fn Sitting.touch(edit self, touch: Touch) {
+  @chin.feel(touch)
+
+  // A truce doesn't survive being jogged.
+  if @scene == :agreeing and touch != :let_go { @begin(:settling) }
+}
 
 pub fn Sitting.advance(edit self, seconds: F64, dials: Dials) {
   @spare_seconds += seconds
@@ -77,11 +86,20 @@ fn Sitting.step(edit self, dials: Dials) {
   @clock += step_seconds
 
   // Nobody moves while there are blades in their hair.
-  if @scene is not :cutting(_) { @head.move(step_seconds, F64(dials.curliness) / 10.0, @lean) }
-  if @progress() >= 1.0 {
-    @scene = @next_scene(F64(dials.rivalry) / 10.0)
-    @scene_start = @clock
+  if @scene is not :cutting(_) {
+    @head.move(step_seconds, F64(dials.curliness) / 10.0, @lean + @chin.tilt)
+    @chin.recover(step_seconds)
   }
+
+  if @progress() >= 1.0 {
+    next = @next_scene(F64(dials.rivalry) / 10.0)
+    @begin(next)
+  }
+}
+
+fn Sitting.begin(edit self, take scene: Scene) {
+  @scene = scene
+  @scene_start = @clock
 }
 
 fn Sitting.next_scene(edit self, rivalry: F64) -> Scene {

@@ -62,3 +62,41 @@ test "the frame rate doesn't change the pattern" {
   slow = finished(:bell, Dials {})
   expect finished(:bell, Dials {}, frame_seconds: 1.0 / 144.0).cuts() == slow.cuts()
 }
+
+// The first cut is at 2.6 seconds.
+fn first_cut_if_nudged(toward: Side, at: F64, times: Int = 1) -> (Side, Int) {
+  var sitting = Sitting(:bell, 1)
+  sitting.advance(at, Dials {})
+  for _ in 0..times { sitting.touch(:nudge(toward)) }
+
+  sitting.advance(2.7 - at, Dials {})
+  (sitting.head.haircut.bands[0].cutter, sitting.cuts()[0])
+}
+
+test "a nudge does the most harm just before the blades close" {
+  expect first_cut_if_nudged(:right, 2.2).1 > first_cut_if_nudged(:right, 0.2).1 + 15
+}
+
+test "if a shove makes the other side the lower one, it's the other cutter who snips" {
+  expect first_cut_if_nudged(:left, 2.2, times: 2).0 == :right
+}
+
+test "no amount of meddling loses a tile, or stops the haircut from ending" (
+  style: Style,
+  meddling: List<(Dials, Side, i8)>,
+) {
+  set_time_limit(120s)
+  var sitting = Sitting(style, meddling.size)
+  for (dials, side, shift) in meddling {
+    sitting.touch(if shift % 2 == 0 { :hold(F64(shift) / 200.0) } else { :let_go })
+    sitting.touch(:nudge(side))
+    sitting.advance(0.9, dials)
+  }
+
+  while sitting.scene != :gone {
+    sitting.advance(5.0, meddling.last()?.0 else Dials {})
+    expect sitting.clock < 400.0 + F64(meddling.size)
+  }
+
+  expect sitting.clippings.size == Head(style).haircut.tiles_left()
+}

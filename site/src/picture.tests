@@ -1,0 +1,68 @@
+import test_tabs { BrowserTab, css, wait }
+import ./helpers { open_salon, tally }
+
+with test_tabs
+
+// Each of these compares Ruby's first cut with one in a tab that's left alone. Pushing the chin to
+// the right lowers her side, so she takes more.
+fn first_cut(tab: BrowserTab) -> Int { tally(tab)[1] }
+
+fn drag_chin_right(tab: BrowserTab) {
+  tab.point_at(css(".chin"), 100.0, 150.0)
+  tab.pointer_down()
+  tab.point_at(css(".chin"), 130.0, 150.0)
+}
+
+test "poking the left of the chin pushes it right, and the hint goes" {
+  (alone, poked) = (open_salon(), open_salon())
+  wait(2250ms)
+  poked.point_at(css(".chin"), 60.0, 150.0)
+  poked.pointer_down()
+  poked.pointer_up()
+  wait(1s)
+  expect first_cut(poked) > first_cut(alone) + 15
+  expect alone.is_visible("‹ nudge ›") and not poked.is_visible("‹ nudge ›")
+}
+
+test "a dragged chin stays put until it's let go" {
+  (alone, held, released) = (open_salon(), open_salon(), open_salon())
+  drag_chin_right(held)
+  drag_chin_right(released)
+  released.pointer_up()
+  released.point_at(css(".chin"), 160.0, 150.0)
+  wait(3250ms)
+  expect first_cut(held) > first_cut(alone) + 15
+  expect first_cut(released) < first_cut(alone) + 5
+}
+
+test "a touch that the browser cancels lets go of the chin" {
+  (alone, touched) = (open_salon(), open_salon())
+  touched.finger_down(css(".chin"), 100.0, 150.0)
+  touched.finger_move(css(".chin"), 140.0, 150.0)
+  touched.cancel_touch()
+  wait(3250ms)
+  expect not touched.is_visible("‹ nudge ›")
+  expect first_cut(touched) < first_cut(alone) + 5
+}
+
+test "the button and the arrow key nudge alike, but a slider keeps its own arrows" {
+  (alone, clicked, pressed, sliding) = (open_salon(), open_salon(), open_salon(), open_salon())
+  wait(2250ms)
+  clicked.click("Nudge the chin right")
+  pressed.press("right")
+  sliding.press_in("Rivalry", "right")
+  wait(1s)
+  expect first_cut(clicked) == first_cut(pressed) and first_cut(clicked) > first_cut(alone) + 15
+  expect first_cut(sliding) == first_cut(alone) and sliding.value("Rivalry") == "5"
+}
+
+test "nudges aren't saved up during a pause" {
+  (alone, paused) = (open_salon(), open_salon())
+  wait(2250ms)
+  paused.press("p")
+  paused.press("right")
+  expect paused.is_disabled("Nudge the chin right")
+  paused.press("p")
+  wait(1s)
+  expect first_cut(paused) == first_cut(alone)
+}
