@@ -1,5 +1,6 @@
 import widgets/shortcuts { Command, Listener }
 import ./controls { Controls }
+import ./gallery { Gallery }
 import ./picture { Picture }
 import ./rules/sides { Side }
 import ./show
@@ -34,5 +35,6 @@ view Page() {
       <Controls/>
       <Tally/>
     </div>
+    <Gallery/>
   </main>
 }

@@ -1,22 +1,6 @@
 import icons { Icon }
-import ./salon/sitting { Notch }
+import ./salon/dials { Notch, curliness_word, rivalry_word }
 import ./show
-
-table curliness_word(curliness: Notch) -> Str {
-  0     => "poker straight"
-  1..=3 => "wavy"
-  4..=6 => "curly"
-  7..=9 => "corkscrew"
-  else  => "bedsprings"
-}
-
-table rivalry_word(rivalry: Notch) -> Str {
-  0     => "cordial"
-  1..=3 => "frosty"
-  4..=6 => "prickly"
-  7..=9 => "bitter"
-  else  => "blood feud"
-}
 
 pub view Controls() {
   <section class="controls" aria-label="Controls">

@@ -1,4 +1,4 @@
-import test_tabs { BrowserTab, css, open_blank_tab }
+import test_tabs { BrowserTab, TestColor, css, open_blank_tab }
 
 // In a window of this size, a pixel is one of the room's units, and x = 700 is its middle.
 pub fn open_salon() -> BrowserTab {
@@ -18,3 +18,7 @@ pub fn pixel(tab: BrowserTab, x: F64, y: F64) -> (Int, Int, Int) {
 pub fn tally(tab: BrowserTab) -> List<Int> {
   tab.texts(css(".tally dd")).map(text => text.to_int() else panic("the tally isn't a number"))
 }
+
+pub fn is_ruby(color: TestColor) -> Bool { color.r > color.b + 70 and color.r > color.g + 70 }
+
+pub fn is_cobalt(color: TestColor) -> Bool { color.b > color.r + 70 }

@@ -7,7 +7,7 @@ import ./show
 fn keep_painting(canvas: HTMLCanvasElement) {
   var stage = Stage(canvas)
   loop {
-    stage.paint(show.salon)
+    stage.refresh(show.salon, show.frieze)
     _ = await Window.next_frame()
   }
 }

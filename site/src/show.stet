@@ -1,9 +1,14 @@
 // The page's state, and the clock that drives it.
+import storage
 import ./salon/chin { Touch }
+import ./salon/dials { Dials, Notch }
+import ./salon/frieze { Frieze }
 import ./salon/salon { Salon }
-import ./salon/sitting { Dials, Notch }
 
-pub var salon = Salon(1)
+live saved = storage.slot("frieze", Frieze {})
+pub live frieze = @saved.value
+
+pub var salon = Salon(@frieze.next_visit())
 pub var dials = Dials {}
 pub var pace = 1
 pub var is_paused = false
@@ -43,6 +48,13 @@ task keep_time {
 
     // A hidden tab gets no frames, so a long gap counts as a short one.
     @salon.advance(F64(@pace) * min(now - last_frame, 250.0) / 1000.0, @dials)
+    if @salon.sitting.scene == :gone { call_next_sitter() }
     last_frame = now
   }
+}
+
+fn call_next_sitter() {
+  floor = @salon.sitting.floor(@salon.visit)
+  @saved.change(it => it.add(floor))
+  @salon = Salon(@salon.visit + 1)
 }

@@ -1,14 +1,14 @@
 // Who's in the chair, what just happened, and where the tiles are.
 import ./rules/sides { Side }
 import ./salon/script { commentary }
-import ./salon/sitters { sitter_at, style_at }
+import ./salon/sitters { billing, sitter_at }
 import ./show
 
 pub view Tally() {
   <section class="tally" aria-label="In the chair">
     sitter = sitter_at(show.salon.visit).title
     haircut = show.salon.sitting.head.haircut
-    <h2>"{sitter}, in {style_at(show.salon.visit).title}"</h2>
+    <h2>{billing(show.salon.visit)}</h2>
     <p id="commentary">{commentary(show.salon.sitting, sitter)}</p>
     <dl>
       <div><dt>"On the head"</dt><dd>{haircut.tiles_left()}</dd></div>

@@ -1,6 +1,7 @@
 // The zigzag in the floor, and the clippings that are on their way to it.
 import browser
-import ../rules/zigzag { Spot }
+import ../rules/haircut { Band }
+import ../rules/zigzag { Spot, lay }
 import ../salon/clipping { Clipping, Flight }
 import ../salon/geometry { Point, floor_top, mix, ramp, tile_size }
 import ../salon/salon { Salon }
@@ -18,6 +19,11 @@ pub fn Bed.point(self, spot: Spot) -> Point {
   Point { x: @start.x + (spot.along + 0.5) * @width, y: @start.y + F64(spot.row) * @height }
 }
 
+pub fn Bed.toward(self, other: Bed, share: F64) -> Bed {
+  (width, height) = (mix(@width, other.width, share), mix(@height, other.height, share))
+  Bed { start: @start.toward(other.start, share), width, height }
+}
+
 // A long quarrel is squeezed up like a concertina, so that all of it stays in view.
 pub fn floor_bed(room_width: F64, columns: F64) -> Bed {
   half = max(1.0, room_width / 2.0 - 20.0)
@@ -27,6 +33,15 @@ pub fn floor_bed(room_width: F64, columns: F64) -> Bed {
 
 expect floor_bed(1400.0, 30.0).point(Spot { along: 0.0, row: 0 }) == Point { x: -615.0, y: 714.0 }
 expect floor_bed(840.0, 200.0).point(Spot { along: 199.0, row: 12 }) == Point { x: 398.0, y: 810.0 }
+
+pub fn paint_bands(pen: Pen, stamps: Stamps, bands: [Band], bed: Bed) {
+  for i, stroke in lay(bands) {
+    for place, enamel in bands[i].tiles {
+      tile = stamps.in_floor(enamel, bands[i].cutter)
+      stamp(pen, tile, bed.point(stroke.spot(place)), 0.0, bed.width, bed.height)
+    }
+  }
+}
 
 pub fn paint_clippings(pen: Pen, stamps: Stamps, salon: Salon, bed: Bed) {
   for clipping in salon.sitting.clippings {

@@ -1,7 +1,9 @@
 // Puts the picture together, on a canvas of any shape. The room always fills the canvas's height.
 import browser
+import ../salon/frieze { Frieze }
 import ../salon/geometry { room_height }
 import ../salon/salon { Salon }
+import ./border
 import ./enamel { Stamps }
 import ./mosaic { floor_bed, paint_clippings }
 import ./pen { Pen, pen_of, scratch_pen }
@@ -10,39 +12,81 @@ import ./scissors { paint_cutters, paint_level, paint_offense }
 import ./sitter { paint_sitter }
 import ./speech { paint_speech }
 
-pub type Stage { pen: Pen, stamps: Stamps, backdrop: HTMLCanvasElement }
+// What the parts of the picture that seldom change depend on.
+data Layout { width: Int = 0, height: Int = 0, newest_panel: Int = 0 }
 
-pub fn Stage.new(canvas: HTMLCanvasElement) -> Stage {
-  Stage { pen: pen_of(canvas), stamps: Stamps(), backdrop: scratch_pen(1, 1).canvas }
+pub type Stage {
+  pen: Pen,
+  stamps: Stamps,
+  room: Pen,
+  panels: Pen,
+  layout: Layout = Layout {},
+  painted_at: F64 = 0.0,
 }
 
-pub fn Stage.paint(edit self, salon: Salon) {
-  @fit()
-  @pen.reset_transform()
-  @pen.draw_image(@backdrop, 0, 0)
-  width = enter_room(@pen)
+pub fn Stage.new(canvas: HTMLCanvasElement) -> Stage {
+  Stage {
+    pen: pen_of(canvas),
+    stamps: Stamps(),
+    room: scratch_pen(1, 1),
+    panels: scratch_pen(1, 1),
+  }
+}
+
+// This does nothing if the picture is as it was, so a paused page costs next to nothing.
+pub fn Stage.refresh(edit self, salon: Salon, frieze: Frieze) {
+  (width, height) = (pixels(@pen.canvas.client_width), pixels(@pen.canvas.client_height))
+  layout = Layout { width, height, newest_panel: frieze.newest_number() }
+  if layout == @layout and salon.sitting.clock == @painted_at { return }
+  if layout != @layout { @lay_out(layout, frieze) }
+  @painted_at = salon.sitting.clock
+  @paint(salon, frieze)
+}
+
+fn Stage.lay_out(edit self, layout: Layout, frieze: Frieze) {
+  @layout = layout
+  for canvas in [@pen.canvas, @room.canvas, @panels.canvas] {
+    canvas.width = layout.width
+    canvas.height = layout.height
+  }
+
+  width = enter_room(@room)
+  paint_room(@room, width)
+  border.paint_empty_border(@room, width)
+  border.paint_border(@panels, @stamps, frieze, enter_room(@panels))
+}
+
+fn Stage.paint(self, salon: Salon, frieze: Frieze) {
+  (width, lift) = (enter_room(@pen), salon.floor_lift())
+  @pen.draw_image(@room.canvas, -width / 2.0, 0, width, room_height)
+  @paint_panels(width, lift * border.room_to_make(frieze, width))
 
   @pen.save()
   @pen.translate(salon.chair_position() * (width / 2.0 + 340.0), 0)
   paint_offense(@pen, salon.sitting)
   paint_sitter(@pen, @stamps, salon)
   @pen.restore()
-  paint_clippings(@pen, @stamps, salon, floor_bed(width, salon.columns))
+
+  if lift == 0.0 {
+    paint_clippings(@pen, @stamps, salon, floor_bed(width, salon.columns))
+  }
+
   paint_level(@pen, salon.sitting)
   paint_cutters(@pen, salon)
   paint_speech(@pen, salon, width)
+  if lift > 0.0 {
+    slot = border.next_slot(frieze, width)
+    border.paint_sliding_floor(@pen, @stamps, salon.sitting.head.haircut.bands, width, slot, lift)
+  }
 }
 
-// Gives the canvas as many pixels as it has on the screen.
-fn Stage.fit(edit self) {
-  canvas = @pen.canvas
-  (width, height) = (pixels(canvas.client_width), pixels(canvas.client_height))
-  if (width, height) == (@backdrop.width, @backdrop.height) { return }
-  canvas.width = width
-  canvas.height = height
-  backdrop = scratch_pen(width, height)
-  paint_room(backdrop, enter_room(backdrop))
-  @backdrop = backdrop.canvas
+fn Stage.paint_panels(self, width: F64, shift: F64) {
+  @pen.save()
+  @pen.begin_path()
+  @pen.rect(-width / 2.0, 0, width, border.border_height)
+  @pen.clip()
+  @pen.draw_image(@panels.canvas, -width / 2.0 - shift, 0, width, room_height)
+  @pen.restore()
 }
 
 fn pixels(length: Int) -> Int {

@@ -1,14 +1,17 @@
 // Where every tile is: on the head, or in the floor. A snip is the only thing that can move one.
+import json { Json }
 import ./level { Depth, Depths, Snip, judge, tiles_kept }
 import ./sides { Both, Side }
 
 pub type Enamel = mint | pink | butter
+Enamel is Json
 
 // A lock's tiles, from the root to the tip.
 pub type Lock = List<Enamel>
 
 // The clippings of one snip.
 pub data Band { cutter: Side, tiles: List<Enamel> }
+Band is Json
 
 spec fn among(tiles: [Enamel], enamel: Enamel) -> Int { tiles.count(tile => tile == enamel) }
 

@@ -1,8 +1,12 @@
+import json { Json }
+
 // Left and right are always the viewer's. Each side of the head has a cutter of its own.
 pub table Side | cutter: Str | sign: F64 {
   left         | "Ruby"      | -1.0
   right        | "Cobalt"    | 1.0
 }
+
+Side is Json
 
 pub fn Side.other(self) -> Side {
   if self == :left { :right } else { :left }

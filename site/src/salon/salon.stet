@@ -2,11 +2,12 @@
 import ../rules/sides { Both, Side, both }
 import ../rules/zigzag { length_of }
 import ./chin { Touch }
+import ./dials { Dials }
 import ./expression { Expression, expression_in }
 import ./geometry { Point, mix, ramp }
 import ./script { remark }
 import ./sitters { style_at }
-import ./sitting { Dials, Sitting }
+import ./sitting { Sitting }
 import ./stance { Stance, stance_in, standing }
 
 pub data Speech { words: Text, at: Point, seconds_left: F64 = 0.9 }
@@ -59,6 +60,15 @@ pub fn Salon.chair_position(self) -> F64 {
     :arriving => (1.0 - @sitting.progress()).powi(3)
     :leaving => -ramp(@sitting.progress(), 0.3, 1.0)
     :gone => -1.0
+    else => 0.0
+  }
+}
+
+// How far the floor has slid toward the frieze, from 0 to 1.
+pub fn Salon.floor_lift(self) -> F64 {
+  match @sitting.scene {
+    :leaving => ramp(@sitting.progress(), 0.0, 0.95)
+    :gone => 1.0
     else => 0.0
   }
 }

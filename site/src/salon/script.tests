@@ -1,4 +1,4 @@
-import ./sitting { Dials }
+import ./dials { Dials }
 
 test "the left pair speaks first, and the right pair has to answer" {
   var sitting = Sitting(:bell, 1)

@@ -5,15 +5,13 @@ import ../rules/sides { Both, Side }
 import ../rules/zigzag { lay }
 import ./chin { Chin, Touch }
 import ./clipping { Clipping, scatter, sweep_seconds }
+import ./dials { Dials }
+import ./frieze { Floor }
 import ./hairstyle { Style }
 import ./head { Cut, Head }
 
 // Time moves in equal steps, so that neither the pace nor the screen changes the pattern.
 const step_seconds = 1.0 / 256.0
-
-pub type Notch = Int where 0 <= it <= 10
-
-pub data Dials { curliness: Notch = 3, rivalry: Notch = 4 }
 
 pub type Scene =
   | arriving
@@ -53,6 +51,7 @@ pub type Sitting {
   pub readonly clock: F64 = 0.0,
   scene_start: F64 = 0.0,
   spare_seconds: F64 = 0.0,
+  dials_used: List<Dials> = [],
 
   // The tilt from a tug or a sneeze, which lasts until the next snip.
   lean: F64 = 0.0,
@@ -66,6 +65,11 @@ pub fn Sitting.new(style: Style, seed: Int) -> Sitting {
 
 // How far through its scene the sitting is, from 0 to 1.
 pub fn Sitting.progress(self) -> F64 { (@clock - @scene_start) / @scene.seconds() }
+
+pub fn Sitting.floor(self, visit: Int) -> Floor {
+  dials = if @dials_used is [only] { some(only) } else { none }
+  Floor { visit, bands: @head.haircut.bands, overreactions: @overreactions, dials }
+}
 
 pub fn Sitting.touch(edit self, touch: Touch) {
   @chin.feel(touch)
@@ -93,6 +97,7 @@ fn Sitting.step(edit self, dials: Dials) {
 
   if @progress() >= 1.0 {
     next = @next_scene(F64(dials.rivalry) / 10.0)
+    if next is :cutting(_) and not @dials_used.has(dials) { @dials_used.push(dials) }
     @begin(next)
   }
 }

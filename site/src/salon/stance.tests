@@ -1,4 +1,5 @@
-import ./sitting { Dials, Scene }
+import ./dials { Dials }
+import ./sitting { Scene }
 
 fn played_until(is_done: fn(Scene) -> Bool) -> Sitting {
   var sitting = Sitting(:bell, 1)

@@ -1,0 +1,45 @@
+// The whole frieze, close up, under the salon.
+import browser
+import ./paint/border { Frame, paint_panel }
+import ./paint/enamel { Stamps }
+import ./paint/pen { pen_of }
+import ./salon/frieze { Panel, most_panels }
+import ./salon/sitters { billing }
+import ./show
+
+const frame = Frame { x: 0.0, y: 0.0, width: 1080.0, height: 240.0 }
+
+pub view Gallery() {
+  <section class="gallery" aria-labelledby="frieze">
+    <h2 id="frieze">"The frieze"</h2>
+    if show.frieze.panels.is_empty() {
+      <p>"Nobody is bald yet. Each finished floor will hang here, one stroke to a snip."</p>
+    } else {
+      <p>
+        "One stroke to a snip, and the newest floor first. This browser keeps the last {most_panels}."
+      </p>
+    }
+    <div class="panels">
+      for panel in show.frieze.panels.reversed() { <Exhibit panel={panel}/> }
+    </div>
+  </section>
+}
+
+view Exhibit(panel: Panel) {
+  <figure>
+    floor = panel.floor
+    snips = floor.bands.size.with_noun("snip", "snips")
+    overreactions = floor.overreactions.with_noun("overreaction", "overreactions")
+    <canvas
+      width={frame.width}
+      height={frame.height}
+      role="img"
+      aria-label="A zigzag of {floor.bands.sum(band => band.tiles.size)} tiles"
+      on.mount={paint_panel(pen_of(element), Stamps(), floor.bands, frame)}
+    ></canvas>
+    <figcaption>
+      <strong>"{panel.number}. {billing(floor.visit)}"</strong>
+      <span>"{snips}, {overreactions} · {floor.dials?.words() else "mixed settings"}"</span>
+    </figcaption>
+  </figure>
+}

@@ -1,0 +1,83 @@
+import json
+import test_tabs { BrowserTab, becomes_true, css, wait }
+import ./helpers { is_cobalt, is_ruby, open_salon, pixel, tally }
+import ./rules/haircut { Band }
+import ./salon/dials { Dials }
+import ./salon/frieze { Floor, Frieze }
+
+with test_tabs
+
+fn hurry_to_the_bow(tab: BrowserTab) {
+  tab.type("Curliness", "10")
+  tab.type("Rivalry", "0")
+  tab.click("5×")
+  expect becomes_true(20s, () => tab.is_visible("Even at last."))
+}
+
+test "at baldness the whole floor joins the frieze, and the next sitter appears" {
+  set_time_limit(120s)
+  tab = open_salon()
+  whole_head = tally(tab)[0]
+  hurry_to_the_bow(tab)
+  expect tally(tab)[0] == 0 and tally(tab).sum() == whole_head
+  expect tab.count(css("figure")) == 0 and pixel(tab, 3.0, 30.0).0 < 50
+
+  expect becomes_true(3s, () => tab.is_visible("Barnaby, in the Mermaid"))
+  expect tally(tab)[1..] == [0, 0] and pixel(tab, 3.0, 30.0) == (0xfb, 0xf4, 0xe4)
+  expect tab.attribute(css("figure canvas"), "aria-label") == "A zigzag of {whole_head} tiles"
+  expect tab.has_text(css("figcaption"), " snips, 0 overreactions · bedsprings, cordial")
+
+  tab.reload()
+  expect tab.texts(css("figcaption strong")) == ["1. Odette, in the Grand Bell"]
+  expect tab.is_visible("Barnaby, in the Mermaid")
+}
+
+test "a floor isn't credited to settings that were changed partway" {
+  set_time_limit(120s)
+  tab = open_salon()
+  wait(3500ms)
+  hurry_to_the_bow(tab)
+  wait(1500ms)
+  expect tab.has_text(css("figcaption"), "mixed settings")
+}
+
+test "the salon stays open when nothing can be saved" {
+  set_time_limit(120s)
+  tab = open_salon()
+  tab.set_storage_full(true)
+  hurry_to_the_bow(tab)
+  expect becomes_true(3s, () => tab.is_visible("Barnaby, in the Mermaid"))
+  expect tab.count(css("figure")) == 1
+}
+
+test "saved floors are listed newest first, each with its own bands" {
+  var frieze = Frieze {}
+  ruby = Band { cutter: :left, tiles: List.filled(40, :pink) }
+  cobalt = Band { cutter: :right, tiles: [:mint] }
+  frieze.add(Floor { visit: 2, bands: [ruby, cobalt], overreactions: 1, dials: Dials {} })
+  frieze.add(Floor { visit: 3, bands: [cobalt], overreactions: 0, dials: none })
+  tab = open_salon()
+  tab.store(:local, "frieze", json.encode(frieze))
+  expect tab.texts(css("figcaption > *")) == [
+    "2. Winifred, in the High Court",
+    "1 snip, 0 overreactions · mixed settings",
+    "1. Barnaby, in the Mermaid",
+    "2 snips, 1 overreaction · wavy, prickly",
+  ]
+
+  // A lone tile lies just left of the middle, and a first stroke rises from there. These points
+  // are the middles of tiles, clear of their highlights.
+  (newer, older) = (css("figure:first-child canvas"), css("figure:last-child canvas"))
+  box = tab.bounding_box(newer)
+  (x, y) = (box.width / 2.0 - 3.0, box.height / 2.0)
+  expect is_cobalt(tab.color_at(newer, x, y)) and not is_ruby(tab.color_at(newer, x, y - 20.0))
+  expect is_ruby(tab.color_at(older, x - 8.0, y - 20.0))
+}
+
+test "a frieze that can't be read is started afresh" {
+  tab = open_salon()
+  tab.store(:local, "frieze", "a bad hair day")
+  tab.reload()
+  expect tab.is_visible("Odette, in the Grand Bell")
+  expect tab.has_text(css(".gallery"), "Nobody is bald yet.")
+}

@@ -1,0 +1,41 @@
+// The finished floors, which are kept between visits to the page.
+import json { Json }
+import ../rules/haircut { Band }
+import ./dials { Dials }
+
+// The salon never closes, so the frieze can't keep everything.
+pub const most_panels = 48
+
+// `dials` is none if they were turned between one snip and another.
+pub data Floor { visit: Int, bands: List<Band>, overreactions: Int, dials: Dials? }
+Floor is Json
+
+// Panels have numbers of their own, since two tabs may finish the same visit.
+pub data Panel { key number: Int, floor: Floor }
+Panel is Json
+
+pub data Frieze { panels: List<Panel> = [] }
+Frieze is Json
+
+pub fn Frieze.newest_number(self) -> Int { @panels.last()?.number else 0 }
+
+pub fn Frieze.next_visit(self) -> Int { (@panels.last()?.floor.visit else 0) + 1 }
+
+pub fn Frieze.add(edit self, floor: Floor) {
+  // The floor goes up exactly as it was laid, and only the oldest panels ever come down.
+  claim @panels.size == min(old @panels.size + 1, 48)
+  claim @panels[@panels.size - 1].floor == floor
+  claim @panels[..@panels.size - 1] == (old @panels)[old @panels.size + 1 - @panels.size..]
+
+  @panels.push(Panel { number: @newest_number() + 1, floor })
+  if @panels.size > most_panels { @panels.remove_range(0, @panels.size - most_panels) }
+}
+
+test "a full frieze goes on counting" {
+  var frieze = Frieze {}
+  for visit in 11..=60 {
+    frieze.add(Floor { visit, bands: [], overreactions: 0, dials: none })
+  }
+
+  expect (frieze.panels[0].number, frieze.newest_number(), frieze.next_visit()) == (3, 50, 61)
+}
