@@ -1,5 +1,8 @@
 import test_tabs { css, wait }
-import ./helpers { open_salon, pixel, tally }
+import ./helpers { is_cobalt, is_ruby, open_salon, pixel, tally }
+import ./rules/level { hem }
+import ./salon/dials { Dials }
+import ./salon/sitting { Sitting }
 
 with test_tabs
 
@@ -32,4 +35,33 @@ test "the page fits a phone" {
   expect not tab.overflows_horizontally(css("html"))
   expect not tab.bounding_box(css(".controls")).overlaps(tab.bounding_box(css("#stage")))
   expect pixel(tab, 191.0, 143.0) == (0xf6, 0xc9, 0xa8)
+}
+
+// The first cuts are of 40 and 28 tiles. So one stroke rises ten rows from the middle of the floor,
+// and the next comes down to seven below it.
+test "the first two snips set in the floor as a red stroke up and a blue stroke down" {
+  tab = open_salon()
+  stage = css("#stage")
+  expect not is_ruby(tab.color_at(stage, 105.0, 675.0))
+  wait(6500ms)
+  expect tally(tab)[2] == 28
+  expect is_ruby(tab.color_at(stage, 105.0, 675.0))
+  expect not is_ruby(tab.color_at(stage, 105.0, 755.0))
+  expect is_cobalt(tab.color_at(stage, 170.0, 771.0))
+  expect not is_cobalt(tab.color_at(stage, 170.0, 779.0))
+}
+
+test "the line that's drawn is the one that Ruby is about to cut along" {
+  tab = open_salon()
+  tab.set_reduced_motion(true)
+  tab.reload()
+  wait(1s)
+
+  var sitting = Sitting(:bell, 1)
+  sitting.advance(2.4, Dials {})
+  right_hem = F64(hem(sitting.head.sight().right))
+  expect pixel(tab, 700.0, right_hem) == (0xff, 0x54, 0x68)
+
+  // Just under the line there's bright enamel on her side, and only dark cape on the other.
+  expect pixel(tab, 600.0, right_hem + 12.0).0 > 120 > pixel(tab, 800.0, right_hem + 12.0).0
 }

@@ -36,9 +36,9 @@ expect floor_bed(840.0, 200.0).point(Spot { along: 199.0, row: 12 }) == Point { 
 
 pub fn paint_bands(pen: Pen, stamps: Stamps, bands: [Band], bed: Bed) {
   for i, stroke in lay(bands) {
-    for place, enamel in bands[i].tiles {
-      tile = stamps.in_floor(enamel, bands[i].cutter)
-      stamp(pen, tile, bed.point(stroke.spot(place)), 0.0, bed.width, bed.height)
+    for place, spot in stroke.spots() {
+      tile = stamps.in_floor(bands[i].tiles[place], bands[i].cutter)
+      stamp(pen, tile, bed.point(spot), 0.0, bed.width, bed.height)
     }
   }
 }

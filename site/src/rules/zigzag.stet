@@ -10,7 +10,7 @@ pub type Row = Int where -reach <= it <= reach
 // The place of one tile, by its left edge and its row.
 pub data Spot { along: F64, row: Row }
 
-pub data Stroke { column: Int, from: Row, to: Row, thickness: Int } where thickness > 0
+pub data Stroke { column: Int, from: Row, to: Row, tiles: Size }
 
 fn Stroke.rows(self) -> Int { (@to - @from).abs() + 1 }
 
@@ -18,22 +18,33 @@ fn Stroke.rows(self) -> Int { (@to - @from).abs() + 1 }
 fn Stroke.slant(self) -> Int { 1 + @rows() / 10 }
 
 // The first column that's free after this stroke.
-pub fn Stroke.end(self) -> Int { @column + @slant() + @thickness }
+pub fn Stroke.end(self) -> Int { @column + @slant() + @tiles.ceil_div(@rows()) }
 
-pub fn Stroke.spot(self, tile: Int) -> Spot {
-  course = tile / @thickness
-  shift = F64(@slant() * course) / F64(@rows())
-  Spot {
-    along: F64(@column + tile % @thickness) + shift,
-    row: if @to < @from { @from - course } else { @from + course },
+// The tiles are shared equally among the rows, and any that are left over swell the middle ones.
+pub fn Stroke.spots(self) -> List<Spot> {
+  // However big a cut is, the floor has room for all of it.
+  claim result.size == @tiles
+
+  rows = @rows()
+  (share, spare) = (@tiles / rows, @tiles % rows)
+  first_swollen = (rows - spare) / 2
+  var spots = List<Spot>()
+  for course in 0..rows {
+    invariant spots.size == course * share + (course - first_swollen).clamp(0, spare)
+
+    width = share + if first_swollen <= course < first_swollen + spare { 1 } else { 0 }
+    inset = if spare > 0 and width == share { 0.5 } else { 0.0 }
+    start = F64(@column) + inset + F64(@slant() * course) / F64(rows)
+    row = if @to < @from { @from - course } else { @from + course }
+    spots.append(List.filled_by(width, i => Spot { along: start + F64(i), row }))
   }
+
+  spots
 }
 
 pub fn lay(bands: [Band]) -> List<Stroke> {
   claim result.size == bands.size
-
-  // However big a cut is, the floor has room for all of it.
-  claim every i, stroke in result { stroke.rows() * stroke.thickness >= bands[i].tiles.size }
+  claim every i, stroke in result { stroke.tiles == bands[i].tiles.size }
 
   // The strokes join up, and none is laid over the one before.
   claim every i in 1..result.size {
@@ -54,12 +65,8 @@ pub fn length_of(bands: [Band]) -> Int { lay(bands).last()?.end() else 0 }
 
 // A stroke is about two tiles thick, unless it would run off the floor, when it thickens instead.
 fn stroke_of(tiles: Size, column: Int, from: Row, is_rising: Bool) -> Stroke {
-  claim result.column == column and result.from == from
-  claim result.rows() * result.thickness >= tiles
-
   swing = min(tiles.ceil_div(4), reach)
-  room = max(1, 1 + if is_rising { swing + from } else { swing - from })
-  thickness = max(1, tiles.ceil_div(room))
-  steps = max(1, tiles.ceil_div(thickness)) - 1
-  Stroke { column, from, to: if is_rising { from - steps } else { from + steps }, thickness }
+  distance = max(0, if is_rising { swing + from } else { swing - from })
+  steps = min(distance, max(0, tiles - 1))
+  Stroke { column, from, to: if is_rising { from - steps } else { from + steps }, tiles }
 }

@@ -4,23 +4,21 @@ fn bands_of(sizes: [u8]) -> List<Band> {
 
 test "the zigzag narrows as the cuts get smaller, and flares at a big one" {
   turns = lay(bands_of([22, 40, 28, 16, 8, 4, 60, 48])).map(stroke => Int(stroke.to))
-  expect turns == [-5, 8, -5, 2, -1, 0, -11, 12]
+  expect turns == [-6, 10, -7, 4, -2, 1, -12, 12]
 }
 
-test "a stroke is filled a row at a time, and leans forward" {
-  stroke = Stroke { column: 10, from: 1, to: -2, thickness: 2 }
-  expect stroke.spot(0) == Spot { along: 10.0, row: 1 }
-  expect stroke.spot(1) == Spot { along: 11.0, row: 1 }
-  expect stroke.spot(7) == Spot { along: 11.75, row: -2 }
+test "a stroke leans forward, and is thickest in the middle" {
+  stroke = Stroke { column: 10, from: 1, to: -2, tiles: 6 }
+  expect stroke.spots().map(spot => Int(spot.row)) == [1, 0, 0, -1, -1, -2]
+  expect stroke.spots().map(spot => spot.along) == [10.5, 10.25, 11.25, 10.5, 11.5, 11.25]
   expect stroke.end() == 13
 }
 
 test "every tile has a spot to itself" (sizes: List<u8>) {
   bands = bands_of(sizes)
   var free_from = Map<Int, F64>()
-  for i, stroke in lay(bands) {
-    for tile in 0..bands[i].tiles.size {
-      spot = stroke.spot(tile)
+  for stroke in lay(bands) {
+    for spot in stroke.spots() {
       expect spot.along >= (free_from.get(spot.row) else 0.0) - 1e-9
       free_from[spot.row] = spot.along + 1.0
     }

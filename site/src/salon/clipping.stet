@@ -35,7 +35,7 @@ pub fn scatter(cut: Cut, stroke: Stroke, now: F64) -> List<Clipping> {
 
   var rng = random.new(stroke.column)
   var clippings = List<Clipping>()
-  outermost = cut.outermost()
+  (outermost, spots) = (cut.outermost(), stroke.spots())
   for i, tile in cut.tiles {
     falls_at = now + sweep_seconds * (1.0 - tile.at.x.abs() / outermost) + 0.06 * rng.float()
     landing = Point {
@@ -45,7 +45,7 @@ pub fn scatter(cut: Cut, stroke: Stroke, now: F64) -> List<Clipping> {
 
     lands_at = falls_at + (2.0 * max(1.0, landing.y - tile.at.y) / gravity).sqrt()
     spin = 9.0 * (rng.float() - 0.5)
-    (cutter, spot) = (cut.snip.cutter, stroke.spot(i))
+    (cutter, spot) = (cut.snip.cutter, spots[i])
     clippings.push(Clipping { tile, cutter, spot, lands_at, falls_at, landing, spin })
   }
 

@@ -11,7 +11,7 @@ fn two_clippings() -> List<Clipping> {
   })
 
   cut = Cut { snip: Snip { cutter: :right, line: 290, gap: 16 }, tiles }
-  scatter(cut, Stroke { column: 0, from: 0, to: 1, thickness: 1 }, 10.0)
+  scatter(cut, Stroke { column: 0, from: 0, to: 1, tiles: 2 }, 10.0)
 }
 
 test "a tile hangs until the blades reach it, from the outside in" {
