@@ -11,9 +11,9 @@
   --font-heading: "Iowan Old Style", "Palatino Linotype", Palatino, Georgia, serif;
 }
 
-body { background: var(--wall); color: var(--ivory) }
+body, main { background: var(--wall); color: var(--ivory) }
 
-h1, h2 { font-style: italic; font-weight: 600; color: var(--butter); letter-spacing: -0.01em }
+h1, h2 { font: italic 600 1em/1.2 var(--font-heading); color: var(--butter) }
 
 /* On a narrow screen, the words go above and below the picture. */
 .salon { position: relative; display: grid; grid-template-columns: minmax(0, 1fr) }
@@ -28,7 +28,8 @@ h1, h2 { font-style: italic; font-weight: 600; color: var(--butter); letter-spac
 @media (min-width: 1100px) and (min-height: 600px) {
   .picture { height: min(100svh, 62.5vw) }
   .salon > header { position: absolute; z-index: 1; top: 12.5%; left: 2%; width: 17%; padding: 0 }
-  .salon > header h1 { font-size: min(3.3vw, 6.5svh) }
+  .salon > header h1 { font-size: min(2.7vw, 5.4svh) }
+  .salon > header p, .tally { font-size: clamp(0.8rem, min(1.1vw, 2.1svh), 1.25rem) }
   .tally { position: absolute; bottom: 33%; left: 2%; width: 15%; padding: 0 }
 
   .controls {
@@ -39,6 +40,6 @@ h1, h2 { font-style: italic; font-weight: 600; color: var(--butter); letter-spac
     padding: 0.85rem;
     border: 1px solid #d9ab5560;
     border-radius: 0.8rem;
-    background: #08252ad8;
+    background: #08252aee;
   }
 }

@@ -43,6 +43,7 @@ view Nudges() {
     <button
       class="primary"
       aria-label="Nudge the chin left"
+      title="Left arrow key"
       disabled={show.is_paused}
       on.click={show.touch(:nudge(:left))}
     >
@@ -51,13 +52,14 @@ view Nudges() {
     <button
       class="primary"
       aria-label="Nudge the chin right"
+      title="Right arrow key"
       disabled={show.is_paused}
       on.click={show.touch(:nudge(:right))}
     >
       "Nudge"<Icon name={icons.arrow_right}/>
     </button>
   </div>
-  <p>"Or drag the chin, or press ← →. It’s worst just before a snip."</p>
+  <p>"Or drag the chin. The worst moment is just before a snip."</p>
 }
 
 view Playback() {
@@ -67,7 +69,7 @@ view Playback() {
     }
   </div>
   <div class="buttons">
-    <button on.click={show.toggle_pause()}>
+    <button title="P key" on.click={show.toggle_pause()}>
       <Icon name={if show.is_paused { icons.play } else { icons.pause }}/>
       if show.is_paused { "Play" } else { "Pause" }
     </button>

@@ -1,8 +1,9 @@
-h2 { font-size: 1.15rem; color: var(--ivory) }
+h2 { font-size: 1.22em; color: var(--ivory) }
 p { margin: 0.15rem 0 0.6rem; color: var(--soft) }
 
 dl { display: grid; grid-template-columns: 1fr; gap: 0.15rem; margin: 0 }
 dl > div { display: flex; align-items: center; gap: 0.5em }
+dt, dd { font-size: inherit }
 dt { color: var(--soft) }
 dd { margin: 0 0 0 auto; font-weight: 600; font-variant-numeric: tabular-nums }
 

@@ -44,6 +44,7 @@ fn slot(position: Int, room_width: F64) -> Frame {
 
 pub fn paint_panel(pen: Pen, stamps: Stamps, bands: [Band], frame: Frame) {
   slab(pen, ivory, frame.x, frame.y, frame.width, frame.height)
+  pen.image_smoothing_quality = :high
   paint_bands(pen, stamps, bands, frame.bed(bands))
 }
 

@@ -3,7 +3,7 @@ import browser
 import ../rules/sides { Side }
 import ../salon/expression { Expression }
 import ../salon/sitters { Sitter }
-import ./pen { Pen, brass, disc, ink, line, oval, shape, slab }
+import ./pen { Pen, disc, ink, line, oval, shape, slab }
 
 const skull = "M0 -180 C62 -180 92 -100 92 -10 C92 62 46 112 0 112 C-46 112 -92 62 -92 -10 "
   + "C-92 -100 -62 -180 0 -180Z"
@@ -72,7 +72,7 @@ fn paint_feature(pen: Pen, sitter: Sitter) {
   match sitter.feature {
     :lipstick => line(pen, ink, 2.0, "M53 -1 l7 -6")
     :mustache => shape(pen, ink, "M0 46 C14 36 28 58 47 42 C44 64 12 64 0 54Z")
-    :glasses => line(pen, brass, 3.0, "M0 -5 Q7 -5 11 -1 a25 23 0 1 0 0 -0.1 M61 -3 L88 -8")
+    :glasses => line(pen, "#7a1f3d", 3.5, "M0 -5 Q7 -5 11 -1 a25 23 0 1 0 0 -0.1 M61 -3 L88 -8")
     :freckles => line(pen, "#b9683f", 3.2, "M40 28 h.1 M52 25 h.1 M47 36 h.1 M60 33 h.1 M31 33 h.1")
   }
 }

@@ -14,7 +14,7 @@ pub fn paint_speech(pen: Pen, salon: Salon, room_width: F64) {
 
   pen.global_alpha = 1
   if salon.sitting.scene == :sneezing {
-    paint_words(pen, "Atchoo!", Point { x: 0.0, y: 442.0 }, -1.0, room_width)
+    paint_words(pen, "Atchoo!", Point { x: 0.0, y: 424.0 }, -1.0, room_width)
   }
 }
 

@@ -54,10 +54,10 @@ fn Style.outline(self, y: F64) -> (F64, F64) {
   match self {
     :bell => (78.0 - 14.0 * ramp(y, 60.0, 170.0), 12.5 + 6.5 * ramp(y, 40.0, 280.0))
     :mermaid => (80.0 + 15.0 * free * (y / 25.0).sin(), 12.5 + 1.5 * free)
-    :judge => (78.0, 13.0 + 3.0 * ramp(y, -130.0, -40.0) * (y * pi / 76.0).sin().abs())
+    :judge => (78.0, 13.0 + 2.0 * ramp(y, -130.0, -40.0) * (y * pi / 75.0).sin().powi(2))
     :sphinx => (78.0, 11.0 + 10.0 * ramp(y, -150.0, 260.0))
     :bunches => (78.0 + 62.0 * ramp(y, -10.0, 150.0), 13.5 - 5.0 * bump(y, 75.0, 90.0))
-    :meringue => (78.0 + 25.0 * ramp(y, 70.0, 220.0), 11.0 + 7.0 * bump(y, 50.0, 190.0))
+    :meringue => (78.0 + 25.0 * ramp(y, 70.0, 220.0), 11.5 + 6.0 * bump(y, 50.0, 220.0))
   }
 }
 
@@ -72,7 +72,7 @@ fn Style.enamel(self, lock: Int, place: Int, y: F64) -> Enamel {
     :judge => course.floor_div(6)
     :sphinx => (course + (lock - 5).abs()).floor_div(3)
     :bunches => (place - 3 * lock).floor_div(7)
-    :meringue => (lock + 1) / 3 + place / 9
+    :meringue => (lock + 3) / 3
   }
 
   Enamel.all[stripe.floor_mod(3)]

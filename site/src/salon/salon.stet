@@ -47,10 +47,12 @@ fn Salon.move_cutter(edit self, side: Side, easing: F64) {
 
 // Words hang in the air for a moment after they're said, so that there's time to read them.
 fn Salon.speak(edit self, side: Side, seconds: F64) {
+  voice = @cutters.on(side).voice()
   if remark(@sitting, side) is some(words) {
-    @speeches.on(side) = Speech { words, at: @cutters.on(side).voice() }
+    @speeches.on(side) = Speech { words, at: voice }
   } else if edit @speeches.on(side) is some(speech) {
     speech.seconds_left -= seconds
+    speech.at.y = min(speech.at.y, voice.y)
   }
 }
 
