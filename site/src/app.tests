@@ -37,18 +37,19 @@ test "the page fits a phone" {
   expect pixel(tab, 191.0, 143.0) == (0xf6, 0xc9, 0xa8)
 }
 
-// The first cuts are of 40 and 28 tiles. So one stroke rises ten rows from the middle of the floor,
-// and the next comes down to seven below it.
+// The first cuts are of 40 and 28 tiles. So one stroke rises from ten rows below the middle of the
+// floor to ten above it, and the next comes down to seven below.
 test "the first two snips set in the floor as a red stroke up and a blue stroke down" {
   tab = open_salon()
   stage = css("#stage")
-  expect not is_ruby(tab.color_at(stage, 105.0, 675.0))
+  expect not is_ruby(tab.color_at(stage, 85.0, 795.0))
   wait(6500ms)
   expect tally(tab)[2] == 28
-  expect is_ruby(tab.color_at(stage, 105.0, 675.0))
-  expect not is_ruby(tab.color_at(stage, 105.0, 755.0))
-  expect is_cobalt(tab.color_at(stage, 170.0, 771.0))
-  expect not is_cobalt(tab.color_at(stage, 170.0, 779.0))
+  expect is_ruby(tab.color_at(stage, 85.0, 795.0)) and is_ruby(tab.color_at(stage, 125.0, 635.0))
+  expect not is_ruby(tab.color_at(stage, 125.0, 627.0))
+  expect is_cobalt(tab.color_at(stage, 135.0, 635.0))
+  expect is_cobalt(tab.color_at(stage, 165.0, 771.0))
+  expect not is_cobalt(tab.color_at(stage, 165.0, 779.0))
 }
 
 test "the line that's drawn is the one that Ruby is about to cut along" {
@@ -64,4 +65,9 @@ test "the line that's drawn is the one that Ruby is about to cut along" {
 
   // Just under the line there's bright enamel on her side, and only dark cape on the other.
   expect pixel(tab, 600.0, right_hem + 12.0).0 > 120 > pixel(tab, 800.0, right_hem + 12.0).0
+}
+
+test "pressing things at random breaks nothing" {
+  set_time_limit(120s)
+  open_salon().run_random_steps(40)
 }

@@ -1,6 +1,7 @@
 import icons { Icon }
 import ./salon/dials { Notch, curliness_word, rivalry_word }
 import ./show
+import ./sound
 
 pub view Controls() {
   <section class="controls" aria-label="Controls">
@@ -72,6 +73,10 @@ view Playback() {
     <button title="P key" on.click={show.toggle_pause()}>
       <Icon name={if show.is_paused { icons.play } else { icons.pause }}/>
       if show.is_paused { "Play" } else { "Pause" }
+    </button>
+    <button aria-pressed={sound.is_on} on.click={sound.toggle()}>
+      <Icon name={if sound.is_on { icons.volume_2 } else { icons.volume_x }}/>
+      "Sound"
     </button>
   </div>
 }

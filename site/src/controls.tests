@@ -51,3 +51,11 @@ test "with reduced motion, the sitter is already in the chair and waits for Play
   expect tab.is_visible("Play") and tally(tab)[1] == 0
   expect pixel(tab, 725.0, 310.0) == (0xf6, 0xc9, 0xa8)
 }
+
+test "sound is off until it's asked for, and the cutting goes on with it" {
+  tab = open_salon()
+  expect tab.attribute("Sound", "aria-pressed") == "false"
+  tab.click("Sound")
+  wait(5s)
+  expect tab.attribute("Sound", "aria-pressed") == "true" and tally(tab)[2] > 0
+}

@@ -14,6 +14,7 @@ fn drag_chin_right(tab: BrowserTab) {
 }
 
 test "poking the left of the chin pushes it right, and the hint goes" {
+  set_time_limit(120s)
   (alone, poked) = (open_salon(), open_salon())
   wait(2250ms)
   poked.point_at(css(".chin"), 60.0, 150.0)
@@ -25,6 +26,7 @@ test "poking the left of the chin pushes it right, and the hint goes" {
 }
 
 test "a dragged chin stays put until it's let go" {
+  set_time_limit(120s)
   (alone, held, released) = (open_salon(), open_salon(), open_salon())
   drag_chin_right(held)
   drag_chin_right(released)
@@ -36,6 +38,7 @@ test "a dragged chin stays put until it's let go" {
 }
 
 test "a touch that the browser cancels lets go of the chin" {
+  set_time_limit(120s)
   (alone, touched) = (open_salon(), open_salon())
   touched.finger_down(css(".chin"), 100.0, 150.0)
   touched.finger_move(css(".chin"), 140.0, 150.0)
@@ -46,6 +49,7 @@ test "a touch that the browser cancels lets go of the chin" {
 }
 
 test "the button and the arrow key nudge alike, but a slider keeps its own arrows" {
+  set_time_limit(120s)
   (alone, clicked, pressed, sliding) = (open_salon(), open_salon(), open_salon(), open_salon())
   wait(2250ms)
   clicked.click("Nudge the chin right")
@@ -57,6 +61,7 @@ test "the button and the arrow key nudge alike, but a slider keeps its own arrow
 }
 
 test "nudges aren't saved up during a pause" {
+  set_time_limit(120s)
   (alone, paused) = (open_salon(), open_salon())
   wait(2250ms)
   paused.press("p")

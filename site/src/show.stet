@@ -3,7 +3,9 @@ import storage
 import ./salon/chin { Touch }
 import ./salon/dials { Dials, Notch }
 import ./salon/frieze { Frieze }
+import ./salon/noises { noises }
 import ./salon/salon { Salon }
+import ./sound
 
 live saved = storage.slot("frieze", Frieze {})
 pub live frieze = @saved.value
@@ -47,10 +49,17 @@ task keep_time {
     now = await Window.next_frame()
 
     // A hidden tab gets no frames, so a long gap counts as a short one.
-    @salon.advance(F64(@pace) * min(now - last_frame, 250.0) / 1000.0, @dials)
-    if @salon.sitting.scene == :gone { call_next_sitter() }
+    advance(F64(@pace) * min(now - last_frame, 250.0) / 1000.0)
     last_frame = now
   }
+}
+
+fn advance(seconds: F64) {
+  since = @salon.sitting.clock
+  @salon.advance(seconds, @dials)
+  for noise in noises(@salon.sitting, since) { sound.play(noise) }
+
+  if @salon.sitting.scene == :gone { call_next_sitter() }
 }
 
 fn call_next_sitter() {

@@ -33,8 +33,10 @@ pub fn Stroke.spots(self) -> List<Spot> {
     invariant spots.size == course * share + (course - first_swollen).clamp(0, spare)
 
     width = share + if first_swollen <= course < first_swollen + spare { 1 } else { 0 }
-    inset = if spare > 0 and width == share { 0.5 } else { 0.0 }
-    start = F64(@column) + inset + F64(@slant() * course) / F64(rows)
+
+    // The thin rows at each end lie against the stroke that they join.
+    inset = if spare > 0 and course >= first_swollen + spare { 1.0 } else { 0.0 }
+    start = F64(@column) + inset + F64(@slant() * course) / F64(max(1, rows - 1))
     row = if @to < @from { @from - course } else { @from + course }
     spots.append(List.filled_by(width, i => Spot { along: start + F64(i), row }))
   }
@@ -53,7 +55,12 @@ pub fn lay(bands: [Band]) -> List<Stroke> {
 
   var strokes = List<Stroke>()
   for i, band in bands {
-    (column, from) = if strokes.last() is some(last) { (last.end(), last.to) } else { (0, 0) }
+    (column, from) = if strokes.last() is some(last) {
+      (last.end(), last.to)
+    } else {
+      (0, swing_of(band.tiles.size))
+    }
+
     strokes.push(stroke_of(band.tiles.size, column, from, i % 2 == 0))
   }
 
@@ -63,9 +70,12 @@ pub fn lay(bands: [Band]) -> List<Stroke> {
 // How many columns the whole zigzag takes.
 pub fn length_of(bands: [Band]) -> Int { lay(bands).last()?.end() else 0 }
 
+// How far past the middle row a cut of this size carries the zigzag.
+fn swing_of(tiles: Size) -> Row { min(tiles.ceil_div(4), reach) }
+
 // A stroke is about two tiles thick, unless it would run off the floor, when it thickens instead.
 fn stroke_of(tiles: Size, column: Int, from: Row, is_rising: Bool) -> Stroke {
-  swing = min(tiles.ceil_div(4), reach)
+  swing = swing_of(tiles)
   distance = max(0, if is_rising { swing + from } else { swing - from })
   steps = min(distance, max(0, tiles - 1))
   Stroke { column, from, to: if is_rising { from - steps } else { from + steps }, tiles }

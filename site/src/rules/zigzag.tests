@@ -8,9 +8,9 @@ test "the zigzag narrows as the cuts get smaller, and flares at a big one" {
 }
 
 test "a stroke leans forward, and is thickest in the middle" {
-  stroke = Stroke { column: 10, from: 1, to: -2, tiles: 6 }
-  expect stroke.spots().map(spot => Int(spot.row)) == [1, 0, 0, -1, -1, -2]
-  expect stroke.spots().map(spot => spot.along) == [10.5, 10.25, 11.25, 10.5, 11.5, 11.25]
+  stroke = Stroke { column: 10, from: 1, to: -1, tiles: 4 }
+  expect stroke.spots().map(spot => Int(spot.row)) == [1, 0, 0, -1]
+  expect stroke.spots().map(spot => spot.along) == [10.0, 10.5, 11.5, 12.0]
   expect stroke.end() == 13
 }
 

@@ -49,7 +49,7 @@ pub type Sitting {
   pub readonly tempers: Both<F64> = Both { left: 0.0, right: 0.0 },
   pub readonly overreactions: Int = 0,
   pub readonly clock: F64 = 0.0,
-  scene_start: F64 = 0.0,
+  pub readonly scene_start: F64 = 0.0,
   spare_seconds: F64 = 0.0,
   dials_used: List<Dials> = [],
 
