@@ -85,6 +85,17 @@ pub fn Haircut.even_up(edit self, sight: Both<Depths>) -> Snip? {
       and @bands[@bands.size - 1].cutter == snip.cutter
   }
 
+  // Nobody is cut for nothing. Some tile was hanging clearly below every tile of the other side.
+  claim if result is some(snip) {
+    any lock in sight.on(snip.cutter) {
+      any low in lock {
+        every other in sight.on(snip.cutter.other()) {
+          every depth in other { depth + 6 <= low }
+        }
+      }
+    }
+  }
+
   // Hair never grows back.
   claim is_trimmed_from(@hair.left, old @hair.left)
   claim is_trimmed_from(@hair.right, old @hair.right)
