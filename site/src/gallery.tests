@@ -72,6 +72,21 @@ test "saved floors are listed newest first, each with its own bands" {
   expect is_cobalt(tab.color_at(newer, x, y + 5.0))
     and not is_ruby(tab.color_at(newer, x + 4.0, y - 20.0))
   expect is_ruby(tab.color_at(older, x + 4.0, y - 20.0))
+  expect is_cobalt(tab.color_at(older, x + 17.0, y - 49.0))
+}
+
+test "a wall with room for five panels shows the newest five" {
+  var frieze = Frieze {}
+  for visit in 1..=6 {
+    band = Band { cutter: if visit == 6 { :right } else { :left }, tiles: List.filled(250, :pink) }
+    frieze.add(Floor { visit, bands: [band], overreactions: 0, dials: none })
+  }
+
+  tab = open_salon()
+  tab.store(:local, "frieze", json.encode(frieze))
+  wait(500ms)
+  expect is_ruby(tab.color_at(css("#stage"), 980.0, 31.0))
+  expect is_cobalt(tab.color_at(css("#stage"), 1260.0, 31.0))
 }
 
 test "a frieze that can't be read is started afresh" {

@@ -1,5 +1,5 @@
 import test_tabs { BrowserTab, css, wait }
-import ./helpers { open_salon, tally }
+import ./helpers { open_salon, pixel, tally }
 
 with test_tabs
 
@@ -23,6 +23,13 @@ test "poking the left of the chin pushes it right, and the hint goes" {
   wait(1s)
   expect first_cut(poked) > first_cut(alone) + 15
   expect alone.is_visible("‹ nudge ›") and not poked.is_visible("‹ nudge ›")
+}
+
+test "the face follows the drag, so Odette's lips end up right of the middle" {
+  tab = open_salon()
+  drag_chin_right(tab)
+  wait(2s)
+  expect pixel(tab, 723.0, 362.0).1 < 100 and pixel(tab, 677.0, 362.0).1 > 170
 }
 
 test "a dragged chin stays put until it's let go" {
