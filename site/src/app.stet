@@ -1,4 +1,5 @@
 import widgets/shortcuts { Command, Listener }
+import widgets/tooltips { Tooltips }
 import ./controls { Controls }
 import ./gallery { Gallery }
 import ./picture { Picture }
@@ -36,5 +37,6 @@ view Page() {
       <Tally/>
     </div>
     <Gallery/>
+    <Tooltips/>
   </main>
 }

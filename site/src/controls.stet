@@ -44,7 +44,8 @@ view Nudges() {
     <button
       class="primary"
       aria-label="Nudge the chin left"
-      title="Left arrow key"
+      data-tip="Chin left"
+      data-tip-keys="←"
       disabled={show.is_paused}
       on.click={show.touch(:nudge(:left))}
     >
@@ -53,7 +54,8 @@ view Nudges() {
     <button
       class="primary"
       aria-label="Nudge the chin right"
-      title="Right arrow key"
+      data-tip="Chin right"
+      data-tip-keys="→"
       disabled={show.is_paused}
       on.click={show.touch(:nudge(:right))}
     >
@@ -70,7 +72,7 @@ view Playback() {
     }
   </div>
   <div class="buttons">
-    <button title="P key" on.click={show.toggle_pause()}>
+    <button data-tip="Pause or play" data-tip-keys="P" on.click={show.toggle_pause()}>
       <Icon name={if show.is_paused { icons.play } else { icons.pause }}/>
       if show.is_paused { "Play" } else { "Pause" }
     </button>

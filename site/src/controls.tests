@@ -1,4 +1,4 @@
-import test_tabs { css, wait }
+import test_tabs { css, role, wait }
 import ./helpers { open_salon, pixel, tally }
 
 with test_tabs
@@ -58,4 +58,11 @@ test "sound is off until it's asked for, and the cutting goes on with it" {
   tab.click("Sound")
   wait(5s)
   expect tab.attribute("Sound", "aria-pressed") == "true" and tally(tab)[2] > 0
+}
+
+test "a button's tooltip names its key" {
+  tab = open_salon()
+  tab.hover("Nudge the chin left")
+  wait(500ms)
+  expect tab.has_text(role(:tooltip), "←")
 }
