@@ -21,7 +21,7 @@ h1, h2 { font: italic 600 1em/1.2 var(--font-heading); color: var(--butter) }
 .salon > header h1 { font-size: 1.9rem; line-height: 1 }
 .salon > header p { margin-top: 0.5em; color: var(--soft) }
 
-.controls, .tally { padding: 1rem }
+.controls, .tally { width: min(100%, 33rem); margin-inline: auto; padding: 1rem }
 .picture { position: relative; height: min(105vw, max(72svh, 20rem)) }
 
 /* On a wide one, the picture fills the window and the words hang on its wall. */
