@@ -1,7 +1,9 @@
 import ../rules/level { hem }
+import ./dials { Notch }
+import ./sitters { style_at }
 
-fn finished(style: Style, dials: Dials, frame_seconds: F64 = 0.25) -> Sitting {
-  var sitting = Sitting(style, 1)
+fn finished(style: Style, dials: Dials, frame_seconds: F64 = 0.25, seed: Int = 1) -> Sitting {
+  var sitting = Sitting(style, seed)
   while sitting.scene != :gone {
     sitting.advance(frame_seconds, dials)
     if sitting.clock > 300.0 { panic("the haircut never ends") }
@@ -99,4 +101,31 @@ test "no amount of meddling loses a tile, or stops the haircut from ending" (
   }
 
   expect sitting.clippings.size == Head(style).haircut.tiles_left()
+}
+
+// The haircut that the page gives this visitor, if the chin is left alone.
+fn visited(visit: Int, curliness: Notch, rivalry: Notch) -> Sitting {
+  finished(style_at(visit), Dials { curliness, rivalry }, seed: visit)
+}
+
+// For each snip, the row that each of its tiles sets in, from the stroke's start to its end.
+fn Sitting.strokes(self) -> List<List<Int>> {
+  var strokes = List<List<Int>>(), start = 0
+  for tiles in @cuts() {
+    strokes.push(@clippings[start..start + tiles].map(clipping => Int(clipping.spot.row)))
+    start += tiles
+  }
+
+  strokes
+}
+
+fn is_flat(stroke: [Int]) -> Bool {
+  rows = Set.of(stroke)
+  rows.any(row => stroke.count(other => other == row) > rows.size)
+}
+
+test "Odette's curly floors have all their tiles, and no flat bar" {
+  sitting = visited(1, 5, each(0, 10))
+  expect sitting.clippings.size == 732
+  expect sitting.strokes().filter(stroke => is_flat(stroke)) == []
 }
