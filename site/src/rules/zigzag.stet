@@ -10,7 +10,18 @@ pub type Row = Int where -reach <= it <= reach
 // The place of one tile, by its left edge and its row.
 pub data Spot { along: F64, row: Row }
 
-pub data Stroke { column: Int, from: Row, to: Row, tiles: Size }
+pub type Stroke {
+  pub readonly column: Int,
+  pub readonly from: Row,
+  pub readonly to: Row,
+  pub readonly tiles: Size,
+}
+  // No stroke has more tiles than a square of its height, so none has to lie flat.
+  claim @tiles <= rows_between(@from, @to) * rows_between(@from, @to)
+  // It has a tile for each of its rows.
+  claim rows_between(@from, @to) <= max(1, @tiles)
+
+spec fn rows_between(from: Int, to: Int) -> Int { (to - from).abs() + 1 }
 
 fn Stroke.rows(self) -> Int { (@to - @from).abs() + 1 }
 
@@ -24,6 +35,14 @@ pub fn Stroke.end(self) -> Int { @column + @slant() + @tiles.ceil_div(@rows()) }
 pub fn Stroke.spots(self) -> List<Spot> {
   // However big a cut is, the floor has room for all of it.
   claim result.size == @tiles
+
+  // It reads as a rise or a fall: it covers each row from its start to its end and no other, and
+  // that's at least as many rows as it has tiles in any one of them.
+  claim every row: Int {
+    width = result.count(spot => spot.row == row)
+    (width > 0) == (@tiles > 0 and min(@from, @to) <= row <= max(@from, @to))
+      and width <= rows_between(@from, @to)
+  }
 
   rows = @rows()
   (share, spare) = (@tiles / rows, @tiles % rows)

@@ -1,4 +1,6 @@
+import ../rules/haircut { Band }
 import ../rules/level { Snip }
+import ../rules/zigzag { lay }
 
 const home = Point { x: -400.0, y: 700.0 }
 
@@ -11,7 +13,7 @@ fn two_clippings() -> List<Clipping> {
   })
 
   cut = Cut { snip: Snip { cutter: :right, line: 290, gap: 16 }, tiles }
-  scatter(cut, Stroke { column: 0, from: 0, to: 1, tiles: 2 }, 10.0)
+  scatter(cut, lay([Band { cutter: :right, tiles: [:pink, :pink] }])[0], 10.0)
 }
 
 test "a tile hangs until the blades reach it, from the outside in" {
