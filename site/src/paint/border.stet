@@ -1,7 +1,7 @@
 // The frieze as it runs along the top of the wall, and the floor that slides up to join it.
 import browser
 import ../rules/haircut { Band }
-import ../rules/zigzag { length_of, reach }
+import ../rules/zigzag { length_of, reach_of }
 import ../salon/frieze { Frieze }
 import ../salon/geometry { Point, floor_top, mix, room_height }
 import ./enamel { Stamps }
@@ -24,7 +24,7 @@ fn Frame.toward(self, other: Frame, share: F64) -> Frame {
 // A short zigzag is centered, and a long one is squeezed to fit.
 fn Frame.bed(self, bands: [Band]) -> Bed {
   columns = F64(max(1, length_of(bands)))
-  height = @height / F64(2 * reach + 6)
+  height = @height / F64(2 * reach_of(bands) + 6)
   width = min(1.4 * height, @width / (columns + 6.0))
   start = Point { x: @x + (@width - width * columns) / 2.0, y: @y + @height / 2.0 }
   Bed { start, width, height }
@@ -95,6 +95,6 @@ pub fn paint_sliding_floor(
   slab(pen, "#00000040", frame.x, frame.y + 10.0 * (1.0 - share), frame.width, frame.height)
   slab(pen, ivory, frame.x, frame.y, frame.width, frame.height)
   pen.global_alpha = 1
-  bed = floor_bed(room_width, F64(length_of(bands))).toward(to.bed(bands), share)
-  paint_bands(pen, stamps, bands, bed)
+  bed = floor_bed(room_width, F64(length_of(bands)), F64(reach_of(bands)))
+  paint_bands(pen, stamps, bands, bed.toward(to.bed(bands), share))
 }

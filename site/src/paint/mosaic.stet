@@ -1,7 +1,7 @@
 // The zigzag in the floor, and the clippings that are on their way to it.
 import browser
 import ../rules/haircut { Band }
-import ../rules/zigzag { Spot, lay }
+import ../rules/zigzag { Spot, lay, usual_reach }
 import ../salon/clipping { Clipping, Flight }
 import ../salon/geometry { Point, floor_top, mix, ramp, tile_size }
 import ../salon/salon { Salon }
@@ -24,15 +24,21 @@ pub fn Bed.toward(self, other: Bed, share: F64) -> Bed {
   Bed { start: @start.toward(other.start, share), width, height }
 }
 
-// A long quarrel is squeezed up like a concertina, so that all of it stays in view.
-pub fn floor_bed(room_width: F64, columns: F64) -> Bed {
+// A long or wild quarrel is squeezed up like a concertina, so that all of it stays in view.
+pub fn floor_bed(room_width: F64, columns: F64, reach: F64) -> Bed {
   half = max(1.0, room_width / 2.0 - 20.0)
   start = Point { x: -min(half, 620.0), y: floor_top + 15.5 * row_height }
-  Bed { start, width: min(column_width, (half - start.x) / max(columns, 1.0)), height: row_height }
+  width = min(column_width, (half - start.x) / max(columns, 1.0))
+  Bed { start, width, height: row_height * F64(usual_reach) / reach }
 }
 
-expect floor_bed(1400.0, 30.0).point(Spot { along: 0.0, row: 0 }) == Point { x: -615.0, y: 714.0 }
-expect floor_bed(840.0, 200.0).point(Spot { along: 199.0, row: 12 }) == Point { x: 398.0, y: 810.0 }
+expect floor_bed(1400.0, 30.0, 12.0).point(Spot { along: 0.0, row: 0 })
+  == Point { x: -615.0, y: 714.0 }
+
+expect floor_bed(840.0, 200.0, 12.0).point(Spot { along: 199.0, row: 12 })
+  == Point { x: 398.0, y: 810.0 }
+
+expect floor_bed(840.0, 30.0, 24.0).point(Spot { along: 0.0, row: 24 }).y == 810.0
 
 pub fn paint_bands(pen: Pen, stamps: Stamps, bands: [Band], bed: Bed) {
   for i, stroke in lay(bands) {

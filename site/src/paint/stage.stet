@@ -68,7 +68,7 @@ fn Stage.paint(self, salon: Salon, frieze: Frieze) {
   @pen.restore()
 
   if lift == 0.0 {
-    paint_clippings(@pen, @stamps, salon, floor_bed(width, salon.columns))
+    paint_clippings(@pen, @stamps, salon, floor_bed(width, salon.columns, salon.reach))
   }
 
   paint_level(@pen, salon.sitting)

@@ -2,18 +2,16 @@
 // crosses back over the middle, further for a bigger cut. Everything here is measured in tiles.
 import ./haircut { Band }
 
-// The floor has this many rows on each side of its middle one.
-pub const reach = 12
+// The floor has this many rows on each side of its middle one, unless a stroke needs more.
+pub const usual_reach = 12
 
-pub type Row = Int where -reach <= it <= reach
-
-// The place of one tile, by its left edge and its row.
-pub data Spot { along: F64, row: Row }
+// The place of one tile, by its left edge and by how many rows it is below the middle.
+pub data Spot { along: F64, row: Int }
 
 pub type Stroke {
   pub readonly column: Int,
-  pub readonly from: Row,
-  pub readonly to: Row,
+  pub readonly from: Int,
+  pub readonly to: Int,
   pub readonly tiles: Size,
 }
   // No stroke has more tiles than a square of its height, so none has to lie flat.
@@ -50,6 +48,11 @@ pub fn Stroke.spots(self) -> List<Spot> {
   var spots = List<Spot>()
   for course in 0..rows {
     invariant spots.size == course * share + (course - first_swollen).clamp(0, spare)
+    invariant every other: Int {
+      laid = spots.count(spot => spot.row == other)
+      steps = if @to < @from { @from - other } else { other - @from }
+      (laid > 0) == (@tiles > 0 and 0 <= steps < course) and laid <= rows
+    }
 
     width = share + if first_swollen <= course < first_swollen + spare { 1 } else { 0 }
 
@@ -73,14 +76,14 @@ pub fn lay(bands: [Band]) -> List<Stroke> {
   }
 
   var strokes = List<Stroke>()
-  for i, band in bands {
-    (column, from) = if strokes.last() is some(last) {
-      (last.end(), last.to)
+  for band in bands {
+    (column, from, last_rose) = if strokes.last() is some(last) {
+      (last.end(), last.to, last.to < last.from)
     } else {
-      (0, swing_of(band.tiles.size))
+      (0, swing_of(band.tiles.size), false)
     }
 
-    strokes.push(stroke_of(band.tiles.size, column, from, i % 2 == 0))
+    strokes.push(stroke_of(band.tiles.size, column, from, last_rose))
   }
 
   strokes
@@ -89,13 +92,26 @@ pub fn lay(bands: [Band]) -> List<Stroke> {
 // How many columns the whole zigzag takes.
 pub fn length_of(bands: [Band]) -> Int { lay(bands).last()?.end() else 0 }
 
-// How far past the middle row a cut of this size carries the zigzag.
-fn swing_of(tiles: Size) -> Row { min(tiles.ceil_div(4), reach) }
+// How many rows its floor has on each side of the middle.
+pub fn reach_of(bands: [Band]) -> Int {
+  claim every stroke in lay(bands) { stroke.from.abs() <= result and stroke.to.abs() <= result }
 
-// A stroke is about two tiles thick, unless it would run off the floor, when it thickens instead.
-fn stroke_of(tiles: Size, column: Int, from: Row, is_rising: Bool) -> Stroke {
-  swing = swing_of(tiles)
-  distance = max(0, if is_rising { swing + from } else { swing - from })
-  steps = min(distance, max(0, tiles - 1))
+  var reach = usual_reach
+  for stroke in lay(bands) { reach = max(reach, max(stroke.from.abs(), stroke.to.abs())) }
+
+  reach
+}
+
+// How far past the middle row a cut of this size carries the zigzag. With the square root, even a
+// stroke that starts on the middle row is as tall as it's wide.
+fn swing_of(tiles: Size) -> Int {
+  max(min(tiles.ceil_div(4), usual_reach), max(0, tiles - 1).isqrt())
+}
+
+// A stroke that runs out of tiles stops short. If that leaves it on the side where it began, the
+// next one goes on the same way, since turning back would leave it nowhere to go.
+fn stroke_of(tiles: Size, column: Int, from: Int, last_rose: Bool) -> Stroke {
+  is_rising = if from == 0 { not last_rose } else { from > 0 }
+  steps = min(from.abs() + swing_of(tiles), max(0, tiles - 1))
   Stroke { column, from, to: if is_rising { from - steps } else { from + steps }, tiles }
 }

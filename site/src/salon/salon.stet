@@ -1,6 +1,6 @@
 // Everything that's in the picture.
 import ../rules/sides { Both, Side, both }
-import ../rules/zigzag { length_of }
+import ../rules/zigzag { length_of, reach_of, usual_reach }
 import ./chin { Touch }
 import ./dials { Dials }
 import ./expression { Expression, expression_in }
@@ -19,8 +19,9 @@ pub type Salon {
   pub readonly cutters: Both<Stance> = both(side => standing(side)),
   pub readonly speeches: Both<Speech?> = Both { left: none, right: none },
 
-  // This follows the length of the zigzag, but smoothly.
+  // These follow the length and the reach of the zigzag, but smoothly.
   pub readonly columns: F64 = 0.0,
+  pub readonly reach: F64 = F64(usual_reach),
 }
 
 pub fn Salon.new(visit: Int) -> Salon { Salon { visit, sitting: Sitting(style_at(visit), visit) } }
@@ -32,6 +33,7 @@ pub fn Salon.advance(edit self, seconds: F64, dials: Dials) {
   easing = 1.0 - (-12.0 * seconds).exp()
   @face = @face.toward(expression_in(@sitting), easing)
   @columns = mix(@columns, F64(length_of(@sitting.head.haircut.bands)), easing)
+  @reach = mix(@reach, F64(reach_of(@sitting.head.haircut.bands)), easing)
   for side in Side.all {
     @move_cutter(side, easing)
     @speak(side, seconds)

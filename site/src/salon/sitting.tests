@@ -112,7 +112,7 @@ fn visited(visit: Int, curliness: Notch, rivalry: Notch) -> Sitting {
 fn Sitting.strokes(self) -> List<List<Int>> {
   var strokes = List<List<Int>>(), start = 0
   for tiles in @cuts() {
-    strokes.push(@clippings[start..start + tiles].map(clipping => Int(clipping.spot.row)))
+    strokes.push(@clippings[start..start + tiles].map(clipping => clipping.spot.row))
     start += tiles
   }
 
