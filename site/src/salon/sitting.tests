@@ -129,3 +129,41 @@ test "Odette's curly floors have all their tiles, and no flat bar" {
   expect sitting.clippings.size == 732
   expect sitting.strokes().filter(stroke => is_flat(stroke)) == []
 }
+
+// How far from the middle row each stroke ends.
+fn Sitting.swings(self) -> List<Int> { @strokes().map(stroke => stroke[stroke.size - 1].abs()) }
+
+// Plays on to the end, and returns the places of the snips that were seen to follow a tug.
+fn Sitting.watch_for_tugs(edit self, dials: Dials) -> List<Int> {
+  var tugs = List<Int>()
+  while @scene != :gone {
+    next = @head.haircut.bands.size
+    if @scene is :tugging(_) and not tugs.has(next) { tugs.push(next) }
+    @advance(0.25, dials)
+  }
+
+  tugs
+}
+
+test "Barnaby's feud in bedsprings flares at its overreactions" {
+  var sitting = Sitting(:mermaid, 2)
+  tugs = sitting.watch_for_tugs(Dials { curliness: 10, rivalry: 10 })
+  swings = sitting.swings()
+  expect sitting.clippings.size == 781
+  for snip in tugs[..3] { expect swings[snip] >= swings[snip - 1] + 2 }
+}
+
+test "ordinary strokes narrow with the cuts in bedsprings too" {
+  sitting = visited(2, 10, 0)
+  expect (sitting.overreactions, sitting.clippings.size) == (0, 781)
+  (cuts, swings) = (sitting.cuts(), sitting.swings())
+  expect cuts[6] > cuts[7] > cuts[8] > cuts[9]
+  expect swings[6] > swings[7] > swings[8] > swings[9]
+}
+
+test "Odette's straight hair leaves a long, fine zigzag that narrows" {
+  sitting = visited(1, 0, 0)
+  swings = sitting.swings()
+  expect swings.size > 50 and sitting.cuts().all(tiles => tiles < 40)
+  expect swings[0] > swings[1] > swings[2]
+}
