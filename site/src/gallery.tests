@@ -96,3 +96,25 @@ test "a frieze that can't be read is started afresh" {
   expect tab.is_visible("Odette, in the Grand Bell")
   expect tab.has_text(css(".gallery"), "Nobody is bald yet.")
 }
+
+test "a frieze that was saved before bands had a fury still opens" {
+  band = `{"cutter":"left","tiles":["mint","pink","butter"]}`
+  first = `{"visit":2,"bands":[`
+    + band
+    + `,{"cutter":"right","tiles":["pink"]}],`
+    + `"overreactions":1,"dials":{"curliness":10,"rivalry":10}}`
+  second = `{"visit":3,"bands":[` + band + `],"overreactions":0,"dials":null}`
+  tab = open_salon()
+  panels = `{"number":1,"floor":` + first + `},{"number":2,"floor":` + second + `}`
+  tab.store(:local, "frieze", `{"panels":[` + panels + `]}`)
+  tab.reload()
+  expect tab.texts(css("figcaption > *")) == [
+    "2. Winifred, in the High Court",
+    "1 snip, 0 overreactions · mixed settings",
+    "1. Barnaby, in the Mermaid",
+    "2 snips, 1 overreaction · bedsprings, blood feud",
+  ]
+
+  expect tab.attribute(css("figure:first-child canvas"), "aria-label") == "A zigzag of 3 tiles"
+  expect tab.attribute(css("figure:last-child canvas"), "aria-label") == "A zigzag of 4 tiles"
+}

@@ -9,8 +9,11 @@ Enamel is Json
 // A lock's tiles, from the root to the tip.
 pub type Lock = List<Enamel>
 
-// The clippings of one snip.
-pub data Band { cutter: Side, tiles: List<Enamel> }
+// How bitter the rivalry was when somebody overreacted.
+pub type Fury = Int where 0 <= it <= 10
+
+// The clippings of one snip. Only an overreaction has a fury.
+pub data Band { cutter: Side, tiles: List<Enamel>, fury: Fury? = none }
 Band is Json
 
 spec fn among(tiles: [Enamel], enamel: Enamel) -> Int { tiles.count(tile => tile == enamel) }
@@ -65,7 +68,7 @@ fn is_sight_of(depths: [List<Depth>], locks: [Lock]) -> Bool {
 }
 
 // Trims the lower side level with the other, if it's visibly lower.
-pub fn Haircut.even_up(edit self, sight: Both<Depths>) -> Snip? {
+pub fn Haircut.even_up(edit self, sight: Both<Depths>, fury: Fury? = none) -> Snip? {
   require is_sight_of(sight.left, @hair.left), is_sight_of(sight.right, @hair.right)
   claim result == judge(sight) and @uncut == old @uncut
   claim if result is none { identical(self, old self) }
@@ -83,6 +86,7 @@ pub fn Haircut.even_up(edit self, sight: Both<Depths>) -> Snip? {
     @bands.size == old @bands.size + 1
       and @bands[..@bands.size - 1] == old @bands
       and @bands[@bands.size - 1].cutter == snip.cutter
+      and @bands[@bands.size - 1].fury == fury
   }
 
   // Nobody is cut for nothing. Some tile was hanging clearly below every tile of the other side.
@@ -106,7 +110,7 @@ pub fn Haircut.even_up(edit self, sight: Both<Depths>) -> Snip? {
     :right => trim(edit @hair.right, sight.right, snip.line)
   }
 
-  @bands.push(Band { cutter: snip.cutter, tiles })
+  @bands.push(Band { cutter: snip.cutter, tiles, fury })
   snip
 }
 

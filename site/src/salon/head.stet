@@ -1,6 +1,6 @@
 // The sitter's head, which undoes every level cut: it tips toward its heavier half, and the curls
 // that were shortened spring up.
-import ../rules/haircut { Haircut }
+import ../rules/haircut { Fury, Haircut }
 import ../rules/level { Depths, Snip }
 import ../rules/sides { Both, Side, both }
 import ./drape { Pose, Tile, depths, hang, spread }
@@ -79,9 +79,9 @@ pub fn Head.locks(self, side: Side) -> List<List<Tile>> {
 
 pub fn Head.sight(self) -> Both<Depths> { both(side => depths(@locks(side))) }
 
-pub fn Head.even_up(edit self) -> Cut? {
+pub fn Head.even_up(edit self, fury: Fury? = none) -> Cut? {
   before = both(side => @locks(side))
-  snip = try @haircut.even_up(@sight())
+  snip = try @haircut.even_up(@sight(), fury: fury)
   var tiles = List<Tile>()
   for i, lock in before.on(snip.cutter) {
     kept = @haircut.hair.on(snip.cutter)[i].size

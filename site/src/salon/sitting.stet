@@ -1,11 +1,12 @@
 // One sitter's visit, scene by scene, from arriving to going home bald.
 import random
+import ../rules/haircut { Fury }
 import ../rules/level { judge }
 import ../rules/sides { Both, Side }
 import ../rules/zigzag { lay }
 import ./chin { Chin, Touch }
 import ./clipping { Clipping, scatter, sweep_seconds }
-import ./dials { Dials }
+import ./dials { Dials, Notch }
 import ./frieze { Floor }
 import ./hairstyle { Style }
 import ./head { Cut, Head }
@@ -55,6 +56,9 @@ pub type Sitting {
 
   // The tilt from a tug or a sneeze, which lasts until the next snip.
   lean: F64 = 0.0,
+
+  // A tug makes the next snip an overreaction, even if a nudge delays it or changes its cutter.
+  fury: Fury? = none,
   chin: Chin = Chin(),
   rng: random.Rng,
 }
@@ -96,7 +100,7 @@ fn Sitting.step(edit self, dials: Dials) {
   }
 
   if @progress() >= 1.0 {
-    next = @next_scene(F64(dials.rivalry) / 10.0)
+    next = @next_scene(dials.rivalry)
     if next is :cutting(_) and not @dials_used.has(dials) { @dials_used.push(dials) }
     @begin(next)
   }
@@ -107,7 +111,7 @@ fn Sitting.begin(edit self, take scene: Scene) {
   @scene_start = @clock
 }
 
-fn Sitting.next_scene(edit self, rivalry: F64) -> Scene {
+fn Sitting.next_scene(edit self, rivalry: Notch) -> Scene {
   match @scene {
     :arriving | :cutting(_) | :sneezing => :settling
     :settling => @inspect(rivalry)
@@ -118,7 +122,7 @@ fn Sitting.next_scene(edit self, rivalry: F64) -> Scene {
   }
 }
 
-fn Sitting.inspect(edit self, rivalry: F64) -> Scene {
+fn Sitting.inspect(edit self, rivalry: Notch) -> Scene {
   if @head.haircut.tiles_left() == 0 { return :bowing }
   side = judge(@head.sight())?.cutter else return :agreeing
   if @tempers.on(side) < 1.0 { return :aiming(side) }
@@ -127,17 +131,19 @@ fn Sitting.inspect(edit self, rivalry: F64) -> Scene {
   @tempers = Both { left: 0.0, right: 0.0 }
   @tempers.on(side.other()) = 0.3
   @overreactions += 1
-  @lean += side.sign * (0.12 + 0.07 * rivalry + 0.04 * @rng.float())
+  @fury = rivalry
+  @lean += side.sign * (0.12 + 0.007 * F64(rivalry) + 0.04 * @rng.float())
   :tugging(side)
 }
 
 // The head is judged afresh as the blades close, since it may have moved while they took aim.
-fn Sitting.snip(edit self, rivalry: F64) -> Scene {
-  cut = @head.even_up() else return :agreeing
+fn Sitting.snip(edit self, rivalry: Notch) -> Scene {
+  cut = @head.even_up(fury: @fury) else return :agreeing
   stroke = lay(@head.haircut.bands).last() else panic("a cut always leaves a band")
   @clippings.append(scatter(cut, stroke, @clock))
   @lean = 0.0
-  @tempers.on(cut.snip.cutter.other()) += rivalry * (0.35 + 0.3 * @rng.float())
+  @fury = none
+  @tempers.on(cut.snip.cutter.other()) += F64(rivalry) / 10.0 * (0.35 + 0.3 * @rng.float())
   :cutting(cut)
 }
 

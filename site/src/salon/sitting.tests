@@ -101,6 +101,7 @@ test "no amount of meddling loses a tile, or stops the haircut from ending" (
   }
 
   expect sitting.clippings.size == Head(style).haircut.tiles_left()
+  expect sitting.head.haircut.bands.count(band => band.fury is not none) == sitting.overreactions
 }
 
 // The haircut that the page gives this visitor, if the chin is left alone.
@@ -166,4 +167,13 @@ test "Odette's straight hair leaves a long, fine zigzag that narrows" {
   swings = sitting.swings()
   expect swings.size > 50 and sitting.cuts().all(tiles => tiles < 40)
   expect swings[0] > swings[1] > swings[2]
+}
+
+test "the bands that are marked as overreactions are those that followed a tug" (style: Style) {
+  var sitting = Sitting(style, 1)
+  tugs = sitting.watch_for_tugs(Dials { rivalry: 7 })
+  expect tugs.size > 0
+  for snip, band in sitting.floor(1).bands {
+    expect band.fury == if tugs.has(snip) { some(7) } else { none }
+  }
 }
