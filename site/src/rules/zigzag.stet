@@ -75,6 +75,26 @@ pub fn lay(bands: [Band]) -> List<Stroke> {
     result[i].from == result[i - 1].to and result[i].column == result[i - 1].end()
   }
 
+  // An overreaction ends at least two rows further from the middle than the stroke before it, or
+  // as much further as its tiles could reach in single file.
+  claim every i in 1..result.size {
+    if bands[i].fury is not none {
+      result[i].to.abs() >= result[i - 1].to.abs() + min(2, bands[i].tiles.size - 1)
+    }
+  }
+
+  // Any other stroke heads across the middle, and narrows with the square root of its cut, however
+  // big that is. It only stops short if it's down to one tile a row.
+  claim every i, stroke in result {
+    across = rows_between(stroke.from, stroke.to) - 1 - stroke.from.abs()
+    if bands[i].fury is none and stroke.tiles > 0 {
+      stroke.to.abs() == across.abs()
+        and (across <= 0 or across * across < stroke.tiles)
+        and (rows_between(stroke.from, stroke.to) == stroke.tiles
+          or (across >= 0 and stroke.tiles <= (across + 1) * (across + 1)))
+    }
+  }
+
   var strokes = List<Stroke>()
   for band in bands {
     (column, from, last_rose) = if strokes.last() is some(last) {

@@ -177,3 +177,20 @@ test "the bands that are marked as overreactions are those that followed a tug" 
     expect band.fury == if tugs.has(snip) { some(7) } else { none }
   }
 }
+
+fn Sitting.widest_swing(self) -> Int { @swings().max() else panic("nothing was cut") }
+
+test "at any Curliness, Rivalry 0, 5 and 10 each swing plainly wider than the last" {
+  set_time_limit(120s)
+  (visit, curliness) = (each(1..=6), each(0..=10))
+  widest = [0, 5, 10].map(rivalry => visited(visit, curliness, rivalry).widest_swing())
+  expect widest[0] + 2 <= widest[1] and widest[1] + 2 <= widest[2]
+}
+
+test "at any Rivalry, bedsprings leave far fewer strokes than straight hair, and wider ones" {
+  set_time_limit(120s)
+  (visit, rivalry) = (each(1..=6), each(0..=10))
+  (straight, curly) = (visited(visit, 0, rivalry), visited(visit, 10, rivalry))
+  expect 3 * straight.cuts().size >= 4 * curly.cuts().size
+  expect curly.swings()[2] >= straight.swings()[2] + 4
+}
