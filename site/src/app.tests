@@ -37,19 +37,19 @@ test "the page fits a phone" {
   expect pixel(tab, 191.0, 143.0) == (0xf6, 0xc9, 0xa8)
 }
 
-// The first cuts are of 40 and 28 tiles. So one stroke rises from ten rows below the middle of the
-// floor to ten above it, and the next comes down to seven below.
+// The first cuts are of 40 and 28 tiles. So one stroke rises from six rows below the middle of the
+// floor to six above it, and the next comes down to five below.
 test "the first two snips set in the floor as a red stroke up and a blue stroke down" {
   tab = open_salon()
   stage = css("#stage")
-  expect not is_ruby(tab.color_at(stage, 85.0, 795.0))
+  expect not is_ruby(tab.color_at(stage, 84.0, 749.0))
   wait(6500ms)
   expect tally(tab)[2] == 28
-  expect is_ruby(tab.color_at(stage, 85.0, 795.0)) and is_ruby(tab.color_at(stage, 125.0, 635.0))
-  expect not is_ruby(tab.color_at(stage, 125.0, 627.0))
-  expect is_cobalt(tab.color_at(stage, 135.0, 635.0))
-  expect is_cobalt(tab.color_at(stage, 165.0, 771.0))
-  expect not is_cobalt(tab.color_at(stage, 165.0, 779.0))
+  expect is_ruby(tab.color_at(stage, 84.0, 749.0)) and is_ruby(tab.color_at(stage, 132.0, 671.0))
+  expect not is_ruby(tab.color_at(stage, 132.0, 664.0))
+  expect is_cobalt(tab.color_at(stage, 140.0, 671.0))
+  expect is_cobalt(tab.color_at(stage, 172.0, 742.0))
+  expect not is_cobalt(tab.color_at(stage, 172.0, 749.0))
 }
 
 test "the line that's drawn is the one that Ruby is about to cut along" {

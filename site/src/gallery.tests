@@ -65,14 +65,14 @@ test "saved floors are listed newest first, each with its own bands" {
     "2 snips, 1 overreaction · wavy, prickly",
   ]
 
-  // A lone tile lies just below and left of the center. These points are the middles of tiles.
+  // A lone tile lies just left of the center. These points are the middles of tiles.
   (newer, older) = (css("figure:first-child canvas"), css("figure:last-child canvas"))
   box = tab.bounding_box(newer)
   (x, y) = (box.width / 2.0 - 3.0, box.height / 2.0)
-  expect is_cobalt(tab.color_at(newer, x, y + 5.0))
-    and not is_ruby(tab.color_at(newer, x + 4.0, y - 20.0))
-  expect is_ruby(tab.color_at(older, x + 4.0, y - 20.0))
-  expect is_cobalt(tab.color_at(older, x + 17.0, y - 49.0))
+  expect is_cobalt(tab.color_at(newer, x, y))
+    and not is_ruby(tab.color_at(newer, x + 4.0, y - 12.0))
+  expect is_ruby(tab.color_at(older, x + 4.0, y - 12.0))
+  expect is_cobalt(tab.color_at(older, x + 19.5, y - 23.5))
 }
 
 test "a wall with room for five panels shows the newest five" {

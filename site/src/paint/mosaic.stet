@@ -9,8 +9,8 @@ import ./enamel { Stamps, stamp }
 import ./pen { Pen }
 
 // The floor is seen at a slant, so its tiles look wider than they're deep.
-pub const column_width = 10.0
-pub const row_height = 8.0
+pub const column_width = 8.0
+pub const row_height = 6.5
 
 // Where a mosaic lies: the start of its middle row, and the size of one tile.
 pub data Bed { start: Point, width: F64, height: F64 }
@@ -27,18 +27,19 @@ pub fn Bed.toward(self, other: Bed, share: F64) -> Bed {
 // A long or wild quarrel is squeezed up like a concertina, so that all of it stays in view.
 pub fn floor_bed(room_width: F64, columns: F64, reach: F64) -> Bed {
   half = max(1.0, room_width / 2.0 - 20.0)
-  start = Point { x: -min(half, 620.0), y: floor_top + 15.5 * row_height }
+  start = Point { x: -min(half, 620.0), y: floor_top + 18.5 * row_height }
   width = min(column_width, (half - start.x) / max(columns, 1.0))
   Bed { start, width, height: row_height * F64(usual_reach) / reach }
 }
 
-expect floor_bed(1400.0, 30.0, 12.0).point(Spot { along: 0.0, row: 0 })
-  == Point { x: -615.0, y: 714.0 }
-
-expect floor_bed(840.0, 200.0, 12.0).point(Spot { along: 199.0, row: 12 })
-  == Point { x: 398.0, y: 810.0 }
-
-expect floor_bed(840.0, 30.0, 24.0).point(Spot { along: 0.0, row: 24 }).y == 810.0
+test "the floor's middle and its edges stay put, however it's squeezed" {
+  expect floor_bed(1400.0, 30.0, 16.0).point(Spot { along: 0.0, row: 0 }).x == -616.0
+  expect floor_bed(840.0, 200.0, 16.0).point(Spot { along: 199.0, row: 0 }).x == 398.0
+  reach = each(16, 32)
+  bed = floor_bed(840.0, 30.0, F64(reach))
+  expect [-reach, 0, reach].map(row => bed.point(Spot { along: 0.0, row }).y)
+    == [606.25, 710.25, 814.25]
+}
 
 pub fn paint_bands(pen: Pen, stamps: Stamps, bands: [Band], bed: Bed) {
   for i, stroke in lay(bands) {

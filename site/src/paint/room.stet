@@ -54,7 +54,7 @@ fn paint_floor(pen: Pen, width: F64) {
   left = -width / 2.0
   slab(pen, "#e3d7c0", left, floor_top, width, room_height - floor_top)
   columns = columns_across(width, column_width)
-  for row in 0..29 {
+  for row in 0..36 {
     for column in -columns..columns {
       pen.fill_style = "hsl(42 58% {90.0 + 4.0 * mottle(row, column)}%)"
       (x, y) = (F64(column) * column_width, floor_top + F64(row) * row_height)

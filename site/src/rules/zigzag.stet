@@ -1,9 +1,13 @@
 // Lays the bands in the floor. Each is a slanted stroke that starts where the last one ended and
-// crosses back over the middle, further for a bigger cut. Everything here is measured in tiles.
-import ./haircut { Band }
+// crosses back over the middle, further for a bigger cut, and further still for an overreaction.
+// Everything here is measured in tiles.
+import ./haircut { Band, Fury }
 
 // The floor has this many rows on each side of its middle one, unless a stroke needs more.
-pub const usual_reach = 12
+pub const usual_reach = 16
+
+// How many rows further out a stroke has to end, for anyone to see it as a flare.
+const least_flare = 2
 
 // The place of one tile, by its left edge and by how many rows it is below the middle.
 pub data Spot { along: F64, row: Int }
@@ -24,7 +28,7 @@ spec fn rows_between(from: Int, to: Int) -> Int { (to - from).abs() + 1 }
 fn Stroke.rows(self) -> Int { (@to - @from).abs() + 1 }
 
 // How many columns further on the last row is than the first.
-fn Stroke.slant(self) -> Int { 1 + @rows() / 10 }
+fn Stroke.slant(self) -> Int { 1 + @rows() / 6 }
 
 // The first column that's free after this stroke.
 pub fn Stroke.end(self) -> Int { @column + @slant() + @tiles.ceil_div(@rows()) }
@@ -103,7 +107,7 @@ pub fn lay(bands: [Band]) -> List<Stroke> {
       (0, swing_of(band.tiles.size), false)
     }
 
-    strokes.push(stroke_of(band.tiles.size, column, from, last_rose))
+    strokes.push(stroke_of(band, column, from, last_rose))
   }
 
   strokes
@@ -125,13 +129,46 @@ pub fn reach_of(bands: [Band]) -> Int {
 // How far past the middle row a cut of this size carries the zigzag. With the square root, even a
 // stroke that starts on the middle row is as tall as it's wide.
 fn swing_of(tiles: Size) -> Int {
-  max(min(tiles.ceil_div(4), usual_reach), max(0, tiles - 1).isqrt())
+  claim result >= 0 and result * result < max(1, tiles) <= (result + 1) * (result + 1)
+
+  max(0, tiles - 1).isqrt()
+}
+
+table extra_rows(fury: Fury) -> Int {
+  0..=5 => 3
+  6..=7 => 4
+  8..=9 => 5
+  else  => 6
+}
+
+// An overreaction outdoes both its own size and the last stroke. It stops at the floor's usual
+// edge, unless it would then lie flat or fail to flare.
+fn flare_of(tiles: Size, fury: Fury, last_swing: Int) -> Int {
+  wanted = max(swing_of(tiles), last_swing) + extra_rows(fury)
+  needed = max(swing_of(tiles), last_swing + least_flare)
+  max(min(wanted, usual_reach), needed)
 }
 
 // A stroke that runs out of tiles stops short. If that leaves it on the side where it began, the
 // next one goes on the same way, since turning back would leave it nowhere to go.
-fn stroke_of(tiles: Size, column: Int, from: Int, last_rose: Bool) -> Stroke {
+fn stroke_of(band: Band, column: Int, from: Int, last_rose: Bool) -> Stroke {
   is_rising = if from == 0 { not last_rose } else { from > 0 }
-  steps = min(from.abs() + swing_of(tiles), max(0, tiles - 1))
-  Stroke { column, from, to: if is_rising { from - steps } else { from + steps }, tiles }
+  steps = steps_across(band, from.abs())
+  to = if is_rising { from - steps } else { from + steps }
+  Stroke { column, from, to, tiles: band.tiles.size }
+}
+
+// How many rows a stroke moves toward the far side, if it starts `last_swing` from the middle.
+fn steps_across(band: Band, last_swing: Int) -> Int {
+  proved require last_swing >= 0
+  claim band.tiles.size <= (result.abs() + 1) * (result.abs() + 1)
+
+  tiles = band.tiles.size
+  most_steps = max(0, tiles - 1)
+  fury = band.fury else return min(last_swing + swing_of(tiles), most_steps)
+  flare = flare_of(tiles, fury, last_swing)
+  if most_steps >= 2 * last_swing + least_flare { return min(last_swing + flare, most_steps) }
+
+  // With too few tiles to flare on the far side, it flicks outward on this one.
+  -min(max(flare - last_swing, swing_of(tiles)), most_steps)
 }

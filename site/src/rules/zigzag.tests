@@ -1,19 +1,38 @@
-fn bands_of(sizes: [u8]) -> List<Band> {
-  sizes.map(size => Band { cutter: :left, tiles: List.filled(Int(size), :mint) })
+fn band_of(size: u8, fury: Fury?) -> Band {
+  Band { cutter: :left, tiles: List.filled(Int(size), :mint), fury }
 }
 
-test "the zigzag narrows as the cuts get smaller, and flares at a big one" {
-  turns = lay(bands_of([22, 40, 28, 16, 8, 4, 60, 48])).map(stroke => stroke.to)
-  expect turns == [-6, 10, -7, 4, -2, 1, -12, 12]
+fn bands_of(sizes: [u8]) -> List<Band> { sizes.map(size => band_of(size, none)) }
+
+fn turns(bands: [Band]) -> List<Int> { lay(bands).map(stroke => stroke.to) }
+
+test "the zigzag narrows as the cuts get smaller, and widens at a big one" {
+  expect turns(bands_of([22, 40, 28, 16, 8, 4, 130, 80, 48])) == [-4, 6, -5, 3, -2, 1, -11, 8, -6]
+}
+
+test "an overreaction flares even if it's the smaller cut, and further in a worse feud" {
+  expect turns([band_of(80, none), band_of(55, 5)]) == [-8, 11]
+  expect turns([band_of(80, none), band_of(55, 10)]) == [-8, 14]
+}
+
+test "an overreaction with too few tiles to cross flicks outward, as far as they allow" {
+  sizes: List<u8> = [19, 18, 3, 2, 1]
+  expect sizes.map(size => turns([band_of(80, none), band_of(size, 5)])[1])
+    == [10, -12, -10, -9, -8]
 }
 
 test "a stroke that fell short of the middle is carried on, and not turned back" {
-  turns = lay(bands_of([16, 2, 14, 9])).map(stroke => stroke.to)
-  expect turns == [-4, -3, 4, -3]
+  expect turns(bands_of([16, 2, 14, 9])) == [-3, -2, 3, -2]
+}
+
+test "the floor gains rows only for a flare that couldn't show without them" {
+  expect reach_of([band_of(225, none), band_of(225, 10)]) == 16
+  expect reach_of([band_of(226, none), band_of(225, 10)]) == 17
 }
 
 test "the floor gains rows for a cut that would otherwise lie flat" {
-  expect (reach_of(bands_of([1, 169])), reach_of(bands_of([1, 250]))) == (12, 15)
+  huge = Band { cutter: :left, tiles: List.filled(400, :mint), fury: each(none, some(10)) }
+  expect reach_of([band_of(1, none), huge]) == 19
 }
 
 test "a stroke leans forward, and is thickest in the middle" {
@@ -23,8 +42,8 @@ test "a stroke leans forward, and is thickest in the middle" {
   expect stroke.end() == 13
 }
 
-test "every tile has a spot to itself" (sizes: List<u8>) {
-  bands = bands_of(sizes)
+test "every tile has a spot to itself" (cuts: List<(u8, Fury?)>) {
+  bands = cuts.map(((size, fury)) => band_of(size, fury))
   var free_from = Map<Int, F64>()
   for stroke in lay(bands) {
     for spot in stroke.spots() {
@@ -34,6 +53,7 @@ test "every tile has a spot to itself" (sizes: List<u8>) {
   }
 }
 
-test "a new band never moves those that have set" (sizes: List<u8>, next: u8) {
-  expect lay(bands_of(sizes + [next]))[..sizes.size] == lay(bands_of(sizes))
+test "a new band never moves those that have set" (cuts: List<(u8, Fury?)>, next: (u8, Fury?)) {
+  bands = cuts.map(((size, fury)) => band_of(size, fury))
+  expect lay(bands + [band_of(next.0, next.1)])[..bands.size] == lay(bands)
 }
