@@ -141,10 +141,17 @@ fn Sitting.snip(edit self, rivalry: Notch) -> Scene {
   cut = @head.even_up(fury: @fury) else return :agreeing
   stroke = lay(@head.haircut.bands).last() else panic("a cut always leaves a band")
   @clippings.append(scatter(cut, stroke, @clock))
+  touchiness = F64(rivalry) / 10.0 * (0.35 + 0.3 * @rng.float())
+  @tempers.on(cut.snip.cutter.other()) += touchiness * @sting_of(cut)
   @lean = 0.0
   @fury = none
-  @tempers.on(cut.snip.cutter.other()) += F64(rivalry) / 10.0 * (0.35 + 0.3 * @rng.float())
   :cutting(cut)
+}
+
+// A big cut stings more, or curly hair would be gone before anyone lost their temper. An
+// overreaction doesn't, or each would set off the next.
+fn Sitting.sting_of(self, cut: Cut) -> F64 {
+  if @fury is none { (F64(cut.tiles.size) / 45.0).clamp(1.0, 1.5) } else { 1.0 }
 }
 
 // If one sneeze doesn't end the truce, the next is bigger and goes the other way.
