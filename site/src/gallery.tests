@@ -118,3 +118,38 @@ test "a frieze that was saved before bands had a fury still opens" {
   expect tab.attribute(css("figure:first-child canvas"), "aria-label") == "A zigzag of 3 tiles"
   expect tab.attribute(css("figure:last-child canvas"), "aria-label") == "A zigzag of 4 tiles"
 }
+
+// Barnaby's feud is 92 columns long. Cobalt's flare ends 16 rows down at column 33, and Ruby's 16
+// rows up at column 61. A panel is 38 rows high, and its center is at `x` and `y`.
+fn has_barnabys_flares(tab: BrowserTab, canvas: Str, x: F64, y: F64, height: F64) -> Bool {
+  row = height / 38.0
+  (cobalt_x, ruby_x) = (x - 13.0 * 1.4 * row, x + 15.3 * 1.4 * row)
+  (top, bottom) = (y - 15.0 * row, y + 15.0 * row)
+  is_cobalt(tab.color_at(canvas, cobalt_x, bottom))
+    and is_ruby(tab.color_at(canvas, ruby_x, top))
+    and not is_cobalt(tab.color_at(canvas, cobalt_x, top))
+    and not is_ruby(tab.color_at(canvas, ruby_x, bottom))
+}
+
+test "a feud has the same flares on the wall and in the frieze, also after a reload" {
+  set_time_limit(120s)
+  var frieze = Frieze {}
+  frieze.add(Floor { visit: 1, bands: [], overreactions: 0, dials: none })
+  tab = open_salon()
+  tab.store(:local, "frieze", json.encode(frieze))
+  tab.reload()
+  tab.type("Curliness", "10")
+  tab.type("Rivalry", "10")
+  tab.click("5×")
+  expect becomes_true(20s, () => tab.is_visible("Winifred, in the High Court"))
+
+  panel = css("figure:first-child canvas")
+  for is_reloaded in [false, true] {
+    if is_reloaded { tab.reload() }
+    wait(500ms)
+    box = tab.bounding_box(panel)
+    expect tab.attribute(panel, "aria-label") == "A zigzag of 781 tiles"
+    expect has_barnabys_flares(tab, panel, box.width / 2.0, box.height / 2.0, box.height)
+    expect has_barnabys_flares(tab, css("#stage"), 420.0, 31.0, 56.0)
+  }
+}

@@ -194,3 +194,31 @@ test "at any Rivalry, bedsprings leave far fewer strokes than straight hair, and
   expect 3 * straight.cuts().size >= 4 * curly.cuts().size
   expect curly.swings()[2] >= straight.swings()[2] + 4
 }
+
+// The third snip is nudged, with the other cutter one snip from losing its temper.
+test "an overreaction still flares if it answers a cut that a nudge made huge" {
+  (visit, dials) = (each(1..=6), Dials { curliness: each(0, 3, 10), rivalry: 10 })
+  var sitting = Sitting(style_at(visit), visit)
+  loop {
+    sitting.advance(0.05, dials)
+    if sitting.scene is :aiming(side) and sitting.head.haircut.bands.size == 2 {
+      for _ in 0..2 { sitting.touch(:nudge(side.other())) }
+      sitting.tempers.on(side.other()) = 0.9
+      break
+    }
+  }
+
+  expect sitting.watch_for_tugs(dials)[0] == 3
+  expect sitting.cuts()[2] > visited(visit, dials.curliness, 10).cuts()[2] + 30
+  expect sitting.swings()[3] >= sitting.swings()[2] + 2
+}
+
+test "a tug ends in a flare, however the chin is held against it" {
+  var sitting = Sitting(:bell, 1)
+  while sitting.scene is not :tugging(_) { sitting.advance(0.25, Dials {}) }
+
+  sitting.touch(:hold(F64(each(-25..=25)) / 100.0))
+  snip = sitting.watch_for_tugs(Dials {})[0]
+  expect sitting.floor(1).bands[snip].fury == 4
+  expect sitting.swings()[snip] >= sitting.swings()[snip - 1] + min(2, sitting.cuts()[snip] - 1)
+}
