@@ -1,6 +1,6 @@
 import json
 import test_tabs { BrowserTab, becomes_true, css, wait }
-import ./helpers { is_cobalt, is_ruby, open_salon, pixel, tally }
+import ./helpers { is_cobalt, is_ruby, open_salon, open_salon_at, pixel, tally }
 import ./rules/haircut { Band }
 import ./salon/dials { Dials }
 import ./salon/frieze { Floor, Frieze }
@@ -133,11 +133,7 @@ fn has_barnabys_flares(tab: BrowserTab, canvas: Str, x: F64, y: F64, height: F64
 
 test "a feud has the same flares on the wall and in the frieze, also after a reload" {
   set_time_limit(120s)
-  var frieze = Frieze {}
-  frieze.add(Floor { visit: 1, bands: [], overreactions: 0, dials: none })
-  tab = open_salon()
-  tab.store(:local, "frieze", json.encode(frieze))
-  tab.reload()
+  tab = open_salon_at(2)
   tab.type("Curliness", "10")
   tab.type("Rivalry", "10")
   tab.click("5×")

@@ -1,4 +1,6 @@
+import json
 import test_tabs { BrowserTab, TestColor, css, open_blank_tab }
+import ./salon/frieze { Floor, Frieze }
 
 // In a window of this size, a pixel is one of the room's units, and x = 700 is its middle.
 pub fn open_salon() -> BrowserTab {
@@ -6,6 +8,16 @@ pub fn open_salon() -> BrowserTab {
   tab.resize(1400, 820)
   tab.set_frame_rate(4)
   tab.visit("/")
+  tab
+}
+
+// The page goes on from the last visit in its frieze.
+pub fn open_salon_at(visit: Int) -> BrowserTab {
+  var frieze = Frieze {}
+  frieze.add(Floor { visit: visit - 1, bands: [], overreactions: 0, dials: none })
+  tab = open_salon()
+  tab.store(:local, "frieze", json.encode(frieze))
+  tab.reload()
   tab
 }
 

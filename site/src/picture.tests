@@ -1,5 +1,5 @@
 import test_tabs { BrowserTab, css, wait }
-import ./helpers { open_salon, pixel, tally }
+import ./helpers { is_cobalt, is_ruby, open_salon, open_salon_at, pixel, tally }
 
 with test_tabs
 
@@ -77,4 +77,28 @@ test "nudges aren't saved up during a pause" {
   paused.press("p")
   wait(1s)
   expect first_cut(paused) == first_cut(alone)
+}
+
+// Whether Ruby's and Cobalt's handles show, this many pixels in from their edges of the picture.
+// It looks from the middle of the wall down to just above the duck.
+fn handles_at(tab: BrowserTab, inset: F64) -> (Bool, Bool) {
+  stage = css("#stage")
+  box = tab.bounding_box(stage)
+  heights = List.filled_by(36, i => box.height * F64(30 + i) / 100.0)
+  (
+    heights.any(y => is_ruby(tab.color_at(stage, inset, y))),
+    heights.any(y => is_cobalt(tab.color_at(stage, box.width - inset, y))),
+  )
+}
+
+test "on a phone, the handles are in the picture just after Imani's second snip" {
+  set_time_limit(120s)
+  (width, height) = each((360, 740), (390, 800))
+  tab = open_salon_at(4)
+  tab.resize(width, height)
+  tab.type("Curliness", each("3", "10"))
+  wait(5250ms)
+  expect tab.has_text(css("#commentary"), "Snip 2:")
+  expect handles_at(tab, 0.5) == (false, false)
+  expect handles_at(tab, 16.0) == (true, true)
 }
