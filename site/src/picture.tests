@@ -1,5 +1,6 @@
-import test_tabs { BrowserTab, css, wait }
+import test_tabs { BoundingBox, BrowserTab, css, wait }
 import ./helpers { is_cobalt, is_ruby, open_salon, open_salon_at, pixel, tally }
+import ./salon/geometry { clear_half_width, room_height }
 
 with test_tabs
 
@@ -101,4 +102,23 @@ test "on a phone, the handles are in the picture just after Imani's second snip"
   expect tab.has_text(css("#commentary"), "Snip 2:")
   expect handles_at(tab, 0.5) == (false, false)
   expect handles_at(tab, 16.0) == (true, true)
+}
+
+test "from 360 wide upward, the cutters' part of the room is all in view and uncovered" {
+  set_time_limit(120s)
+  tab = open_salon()
+  tab.click("Pause")
+  for width in [360, 390, 600, 768, 1099, 1100, 1280, 1440, 1920, 2560] {
+    for height in [360, 600, 800, 1400] {
+      tab.resize(width, height)
+      stage = tab.bounding_box(css("#stage"))
+      half = clear_half_width * stage.height / room_height
+      expect 2.0 * half <= stage.width <= F64(width)
+
+      clear = BoundingBox { ..stage, x: stage.x + stage.width / 2.0 - half, width: 2.0 * half }
+      for box in tab.bounding_boxes(css("header, .controls, .tally")) {
+        expect not box.overlaps(clear)
+      }
+    }
+  }
 }

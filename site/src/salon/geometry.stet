@@ -4,6 +4,10 @@
 pub const room_height = 820.0
 pub const floor_top = 590.0
 
+// In any window, the picture shows this far to each side, with nothing over it. style.css sees to
+// that, and the cutters keep within it.
+pub const clear_half_width = 450.0
+
 // The point that the head turns about, which is roughly between the eyes.
 pub const head_center = Point { x: 0.0, y: 290.0 }
 
