@@ -16,18 +16,26 @@ body, main { background: var(--wall); color: var(--ivory) }
 h1, h2 { font: italic 600 1em/1.2 var(--font-heading); color: var(--butter) }
 
 /* On a narrow screen, the words go above and below the picture. */
-.salon { position: relative; display: grid; grid-template-columns: minmax(0, 1fr) }
+.salon { position: relative; display: grid; grid-template-columns: minmax(0, 1fr); container-type: inline-size }
 .salon > header { padding: 0.9rem 1rem }
 .salon > header h1 { font-size: 1.9rem; line-height: 1 }
 .salon > header p { margin-top: 0.5em; color: var(--soft) }
 
 .controls, .tally { width: min(100%, 33rem); margin-inline: auto; padding: 1rem }
-.picture { position: relative; height: min(105vw, max(72svh, 20rem)) }
+
+/* The room is 820 high, and the cutters need 450 on each side of its middle (geometry.stet). */
+.picture { position: relative; height: min(50cqw * 820 / 450, max(72svh, 20rem)) }
 
 /* On a wide one, the picture fills the window and the words hang on its wall. */
 @media (min-width: 1100px) and (min-height: 600px) {
-  .picture { height: min(100svh, 62.5vw) }
-  .salon > header { position: absolute; z-index: 1; top: 12.5%; left: 2%; width: 17%; padding: 0 }
+  .salon { --controls-width: clamp(12.5rem, 16cqw, 17rem) }
+
+  .picture {
+    --middle-to-words: min(32.8cqw, 48.6cqw - var(--controls-width));
+    height: min(100svh, var(--middle-to-words) * 820 / 450);
+  }
+
+  .salon > header { position: absolute; z-index: 1; top: 12.5%; left: 2%; width: 15%; padding: 0 }
   .salon > header h1 { font-size: min(2.7vw, 5.4svh) }
   .salon > header p, .tally { font-size: clamp(0.8rem, min(1.1vw, 2.1svh), 1.25rem) }
   .tally { position: absolute; bottom: 33%; left: 2%; width: 15%; padding: 0 }
@@ -36,7 +44,7 @@ h1, h2 { font: italic 600 1em/1.2 var(--font-heading); color: var(--butter) }
     position: absolute;
     top: 12.5%;
     right: 1.2%;
-    width: clamp(12.5rem, 16%, 17rem);
+    width: var(--controls-width);
     padding: 0.85rem;
     border: 1px solid #d9ab5560;
     border-radius: 0.8rem;

@@ -34,7 +34,7 @@ test "the page fits a phone" {
   wait(2s)
   expect not tab.overflows_horizontally(css("html"))
   expect not tab.bounding_box(css(".controls")).overlaps(tab.bounding_box(css("#stage")))
-  expect pixel(tab, 191.0, 143.0) == (0xf6, 0xc9, 0xa8)
+  expect pixel(tab, 190.0, 124.0) == (0xf6, 0xc9, 0xa8)
 }
 
 // The first cuts are of 40 and 28 tiles. So one stroke rises from six rows below the middle of the

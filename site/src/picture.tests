@@ -101,7 +101,7 @@ test "on a phone, the handles are in the picture just after Imani's second snip"
   wait(5250ms)
   expect tab.has_text(css("#commentary"), "Snip 2:")
   expect handles_at(tab, 0.5) == (false, false)
-  expect handles_at(tab, 16.0) == (true, true)
+  expect handles_at(tab, 27.0) == (true, true)
 }
 
 test "from 360 wide upward, the cutters' part of the room is all in view and uncovered" {

@@ -69,7 +69,7 @@ fn paint_floor(pen: Pen, width: F64) {
 
 fn paint_duck(pen: Pen) {
   pen.save()
-  pen.translate(-425, floor_top + 7.0)
+  pen.translate(-415, floor_top + 7.0)
   pen.scale(-1, 1)
   oval(pen, "#3a2a1a30", 2.0, 0.0, 25.0, 4.0)
   shape(pen, "#ffcf3f", "M-12 0 C-30 -2 -26 -26 -8 -24 Q12 -18 26 -30 C32 -10 22 0 10 0Z")

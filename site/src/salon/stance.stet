@@ -3,11 +3,14 @@ import math { pi }
 import ../rules/level { Snip, hem, judge }
 import ../rules/sides { Side }
 import ./drape { Tile, depths, spread }
-import ./geometry { Point, floor_top, mix, ramp }
+import ./geometry { Point, clear_half_width, floor_top, mix, ramp }
 import ./sitting { Sitting }
 
 // Nobody needs to reach higher than this, even to match a bald side.
 const crown = 96.0
+
+// How far the handles stick out behind the screw.
+const handle_length = 90.0
 
 // `at` is the screw. A pitch of 0 points the blades at the sitter, and a positive one lifts them.
 pub data Stance { at: Point, pitch: F64 = 0.0, opening: F64 = 0.0 }
@@ -42,7 +45,15 @@ pub fn snip_in_view(sitting: Sitting) -> Snip? {
   }
 }
 
+// Beside very wide hair, a cutter crowds the sitter rather than back out of the picture.
 pub fn stance_in(sitting: Sitting, side: Side) -> Stance {
+  var stance = preferred_stance(sitting, side)
+  furthest = clear_half_width - handle_length
+  stance.at.x = stance.at.x.clamp(-furthest, furthest)
+  stance
+}
+
+fn preferred_stance(sitting: Sitting, side: Side) -> Stance {
   (locks, progress) = (sitting.head.locks(side), sitting.progress())
   match sitting.scene {
     :arriving | :leaving | :gone => standing(side)
