@@ -11,15 +11,26 @@ It's a web page written in Stet, whose pages are experimental. It has been tried
 ## Using it
 
 - **Curliness** sets how far cut ends spring. Straight hair leaves a long, fine zigzag, and bedsprings a few broad strokes.
-- **Rivalry** sets how soon a cutter overreacts, which makes the zigzag flare. Watch their eyebrows.
+- **Rivalry** sets how soon a cutter overreacts, and how far that makes the zigzag flare. Big cuts fray tempers faster. Watch their eyebrows.
 - **Nudge the chin** by poking or dragging it, or with the buttons or the left and right arrow keys. A nudge wears off, so the worst moment is just before a snip.
 - Pause (or P), the pace and the sound are beside those. If your device asks for reduced motion, the page starts paused.
 
 The top of the wall shows the newest floors, and the last 48 are hung full size below the salon. They're kept in this browser. A reload starts the current haircut over, with the dials as they first were.
 
+From 360 pixels wide upward, both pairs of scissors stay whole in the picture, and clear of the controls.
+
+## Reading the floor
+
+- **An ordinary stroke** crosses the middle, and ends further out for a bigger cut: 2 rows for 9 tiles, 5 for 36 and 8 for 81. If it runs out of tiles before the middle, the next stroke goes on the same way.
+- **An overreaction** ends at least two rows further from the middle than the stroke before it. It aims for three rows up to Rivalry 5, and for six at Rivalry 10, beyond both that stroke and an ordinary one of its own size. With too few tiles to flare on the far side, it flicks outward on the side where it starts.
+- **The limit is one tile to a row,** beginning on the row where the last stroke ended. So a flare takes three tiles. An overreaction of two tiles gains one row, and a single tile gains none.
+- **No stroke lies flat.** Each covers at least as many rows as it has tiles in its fullest row.
+- The floor has 16 rows on each side of the middle, and gains more if meddling calls for them. A long or wide zigzag is squeezed to fit the picture, but every tile keeps its row and its place in it.
+- Floors that were saved without a record of which snips were overreactions are drawn as ordinary strokes.
+
 ## Where the brief was silent
 
-- An overreaction is still a level cut. The cutter hauls its own side down first, and so takes too much.
+- An overreaction is still a level cut. The cutter hauls its own side down first, and so takes too much. The next snip after a tug is the overreaction, even if a nudge delays it or hands it to the other cutter.
 - An unevenness counts as visible if it's about half a tile or more. With less, the cutters agree, until the sitter sneezes.
 - A lock parts at its first tile below the line, so a curl that dips under the line falls whole.
 - Turning curliness down lets the curls unwind and hang lower, but adds no tiles.
@@ -29,11 +40,14 @@ The top of the wall shows the newest floors, and the last 48 are hung full size 
 
 | Rule | Proved | Only tested |
 |-|-|-|
-| Every tile that leaves the head lands in the floor. | Color for color, the head and the floor's bands always add up to the original hair. Each snip adds one band in its cutter's name, and changes no earlier one. The layout has one spot for each tile of a band. | That no two spots overlap, that the tiles you see falling are the band's, and that they reach their spots. |
+| Every tile that leaves the head lands in the floor. | Color for color, the head and the floor's bands always add up to the original hair. Each snip adds one band in its cutter's name, and changes no earlier one. The layout has one spot for each tile of a band. | That no two spots overlap, that a later snip moves none, that the tiles you see falling are the band's, and that they reach their spots. |
 | Hair never grows back mid-cut. | A snip leaves every lock as it was, or shorter from the tip. No other code can change the hair. | That the remaining tiles don't jump at the cut. |
 | Each snip answers an unevenness that you can see, and is level. | Given how low each tile hangs, there's a snip exactly when the sides' lowest points are 6 units or more apart, where a tile is 12.5. It cuts the lower side level with the other's lowest point, takes at least one tile, and leaves the other side alone. | Working out how low the tiles hang. The cutters and the painter get their tiles from the same function. |
+| An overreaction flares, and other strokes narrow with their cuts. | For any bands, one that's marked as an overreaction ends at least two rows further out than the stroke before, within the limit above. Any other ends past the middle by the square root of its tiles, rounded up, less one, unless it runs out of tiles. | That the marked bands are those that followed a tug, that the marks are saved, and how far beyond two rows a flare goes. |
+| No stroke lies flat. | A stroke has tiles in every row from its start to its end, and never more in one row than it has rows. | |
+| The scissors stay in the picture. | | That they keep within a fixed part of the room, under random meddling, and that this part is in view and uncovered at 40 window sizes. |
 | The floor joins the frieze. | Adding a floor keeps it as it is, and drops only the oldest panels beyond 48. | That it's added at baldness, and saved. |
-| Different settings leave different patterns. | | Each dial's extremes, on every hairstyle. |
+| Different settings leave different patterns. | | For the first six sitters, at every notch of the other dial: Rivalry 0, 5 and 10 each swing at least two rows wider than the last, and Curliness 10 leaves fewer strokes than 0, and starts wider. |
 | Every sitter ends up bald. | | Every hairstyle, at nine settings and under random meddling. |
 
 The tipping, the springing and the controls are tested too. The drawing is checked only at sample pixels and by eye. Which noise comes when is tested, but nobody has listened to the sound.
