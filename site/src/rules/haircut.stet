@@ -89,6 +89,11 @@ pub fn Haircut.even_up(edit self, sight: Both<Depths>, fury: Fury? = none) -> Sn
       and @bands[@bands.size - 1].fury == fury
   }
 
+  // That band is the very tiles that left the head, lock by lock, each from the cut to its tip.
+  claim if result is some(snip) {
+    @bands[@bands.size - 1].tiles == lost_ends((old @hair).on(snip.cutter), @hair.on(snip.cutter))
+  }
+
   // Nobody is cut for nothing. Some tile was hanging clearly below every tile of the other side.
   claim if result is some(snip) {
     any lock in sight.on(snip.cutter) {
@@ -120,10 +125,19 @@ spec fn is_trimmed_from(after: [Lock], before: [Lock]) -> Bool {
   }
 }
 
+// What each lock had beyond the length that it has now, one lock after another.
+pub spec fn lost_ends(before: [Lock], after: [Lock]) -> [Enamel] {
+  last = before.size - 1
+  if last < 0 or last >= after.size { return [] }
+  lost_ends(before[..last], after[..last])
+    + before[last][min(after[last].size, before[last].size)..]
+}
+
 // Cuts one side along a line, and returns what falls.
 fn trim(edit locks: List<Lock>, depths: [List<Depth>], line: Depth) -> List<Enamel> {
   proved require is_sight_of(depths, locks)
   claim is_trimmed_from(locks, old locks)
+  claim result == lost_ends(old locks, locks)
   claim every i, lock in locks { lock.size == tiles_kept(depths[i], line) }
   claim every i, lock in locks { lock.size == depths[i].size or result.size > 0 }
   claim every enamel: Enamel {
