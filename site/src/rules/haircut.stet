@@ -69,7 +69,7 @@ fn is_sight_of(depths: [List<Depth>], locks: [Lock]) -> Bool {
 
 // Trims the lower side level with the other, if it's visibly lower.
 pub fn Haircut.even_up(edit self, sight: Both<Depths>, fury: Fury? = none) -> Snip? {
-  require is_sight_of(sight.left, @hair.left), is_sight_of(sight.right, @hair.right)
+  proved require is_sight_of(sight.left, @hair.left), is_sight_of(sight.right, @hair.right)
   claim result == judge(sight) and @uncut == old @uncut
   claim if result is none { identical(self, old self) }
 

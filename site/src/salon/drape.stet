@@ -15,7 +15,12 @@ pub data Pose { tilt: F64 = 0.0, sway: F64 = 0.0, crimp: F64 = 0.0 }
 
 pub data Tile { at: Point, angle: F64, width: F64, enamel: Enamel }
 
-pub fn Tile.depth(self) -> Depth { (@at.y + tile_size / 2.0).round().to_int_clamped(0, 10_000) }
+pub fn Tile.depth(self) -> Depth {
+  // Anywhere in the picture, it's half a tile below the tile's middle, to the nearest unit.
+  claim if 0.0 <= @at.y <= 820.0 { (F64(result) - (@at.y + 6.25)).abs() <= 0.501 }
+
+  (@at.y + tile_size / 2.0).round().to_int_clamped(0, 10_000)
+}
 
 pub fn depths(locks: [List<Tile>]) -> Depths { locks.map(lock => lock.map(tile => tile.depth())) }
 

@@ -1,7 +1,7 @@
 // The sitter's head, which undoes every level cut: it tips toward its heavier half, and the curls
 // that were shortened spring up.
-import ../rules/haircut { Fury, Haircut }
-import ../rules/level { Depths, Snip }
+import ../rules/haircut { Band, Fury, Haircut, Lock, lost_ends }
+import ../rules/level { Depths, Snip, judge }
 import ../rules/sides { Both, Side, both }
 import ./drape { Pose, Tile, depths, hang, spread }
 import ./hairstyle { Setting, Style, locks_a_side }
@@ -26,6 +26,10 @@ data Curl { tension: F64 = 3.0, coil: Spring = Spring {} }
 // A snip, with the tiles that it took, as they were hanging.
 pub data Cut { snip: Snip, tiles: List<Tile> }
 
+pub spec fn is_band_of(band: Band, cut: Cut) -> Bool {
+  band.cutter == cut.snip.cutter and band.tiles == cut.tiles.map(tile => tile.enamel)
+}
+
 // How far from the middle the blades have to start.
 pub fn Cut.outermost(self) -> F64 { spread(@tiles) }
 
@@ -43,6 +47,16 @@ pub type Head {
   curls: Both<List<Curl>>,
   neck: Spring = Spring {},
   crimp: Spring = Spring {},
+}
+  // Every tile of the haircut has a place in the style, in its own color.
+  claim is_set_in(@haircut.hair.left, @settings.left)
+  claim is_set_in(@haircut.hair.right, @settings.right)
+
+spec fn is_set_in(hair: [Lock], settings: [List<Setting>]) -> Bool {
+  hair.size == locks_a_side and settings.size == locks_a_side and every i, lock in hair {
+    lock.size <= settings[i].size
+      and every place, enamel in lock { settings[i][place].enamel == enamel }
+  }
 }
 
 pub fn Head.new(style: Style) -> Head {
@@ -70,6 +84,10 @@ pub fn Head.move(edit self, seconds: F64, curliness: F64, lean: F64) {
 
 // The tiles that are still on one side, where they hang just now.
 pub fn Head.locks(self, side: Side) -> List<List<Tile>> {
+  // What hangs there is the haircut's own hair, tile for tile.
+  claim result.size == @haircut.hair.on(side).size
+  claim every i, lock in result { lock.map(tile => tile.enamel) == @haircut.hair.on(side)[i] }
+
   pose = Pose { tilt: @neck.value, sway: 22.0 * @neck.speed, crimp: @crimp.value }
   List.filled_by(locks_a_side, lock => {
     length = @haircut.hair.on(side)[lock].size
@@ -77,13 +95,33 @@ pub fn Head.locks(self, side: Side) -> List<List<Tile>> {
   })
 }
 
-pub fn Head.sight(self) -> Both<Depths> { both(side => depths(@locks(side))) }
+pub fn Head.sight(self) -> Both<Depths> {
+  // The cutters see every tile that hangs there, on its own side.
+  claim every side: Side {
+    result.on(side) == @locks(side).map(lock => lock.map(tile => tile.depth()))
+  }
+
+  both(side => depths(@locks(side)))
+}
 
 pub fn Head.even_up(edit self, fury: Fury? = none) -> Cut? {
+  claim result?.snip == judge((old self).sight())
+  claim if result is none { @haircut == old @haircut }
+
+  // The tiles that are seen to fall are the new band's, in its order.
+  claim if result is some(cut) {
+    @haircut.bands.size == old @haircut.bands.size + 1
+      and @haircut.bands[..@haircut.bands.size - 1] == old @haircut.bands
+      and is_band_of(@haircut.bands[@haircut.bands.size - 1], cut)
+  }
+
   before = both(side => @locks(side))
   snip = try @haircut.even_up(@sight(), fury: fury)
   var tiles = List<Tile>()
   for i, lock in before.on(snip.cutter) {
+    invariant tiles.map(tile => tile.enamel)
+      == lost_ends((old @haircut.hair).on(snip.cutter)[..i], @haircut.hair.on(snip.cutter)[..i])
+
     kept = @haircut.hair.on(snip.cutter)[i].size
     tiles.extend(lock[kept..])
     if kept < lock.size {
