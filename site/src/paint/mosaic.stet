@@ -1,7 +1,7 @@
 // The zigzag in the floor, and the clippings that are on their way to it.
 import browser
 import ../rules/haircut { Band }
-import ../rules/zigzag { Spot, lay, usual_reach }
+import ../rules/zigzag { Spot, spots_of, usual_reach }
 import ../salon/clipping { Clipping, Flight }
 import ../salon/geometry { Point, floor_top, mix, ramp, tile_size }
 import ../salon/salon { Salon }
@@ -42,11 +42,9 @@ test "the floor's middle and its edges stay put, however it's squeezed" {
 }
 
 pub fn paint_bands(pen: Pen, stamps: Stamps, bands: [Band], bed: Bed) {
-  for i, stroke in lay(bands) {
-    for place, spot in stroke.spots() {
-      tile = stamps.in_floor(bands[i].tiles[place], bands[i].cutter)
-      stamp(pen, tile, bed.point(spot), 0.0, bed.width, bed.height)
-    }
+  tiles = bands.flat_map(band => band.tiles.map(enamel => stamps.in_floor(enamel, band.cutter)))
+  for i, spot in spots_of(bands) {
+    stamp(pen, tiles[i], bed.point(spot), 0.0, bed.width, bed.height)
   }
 }
 

@@ -3,6 +3,8 @@
 // Everything here is measured in tiles.
 import ./haircut { Band, Fury }
 
+part proofs/zigzag
+
 // The floor has this many rows on each side of its middle one, unless a stroke needs more.
 pub const usual_reach = 16
 
@@ -11,6 +13,38 @@ const least_flare = 2
 
 // The place of one tile, by its left edge and by how many rows it is below the middle.
 pub data Spot { along: F64, row: Int }
+
+// A spot's place is a float, so claims about it allow for rounding, and stop at this many columns.
+// A stroke takes at most two for each of its tiles, and no head has a thousand tiles.
+const most_columns = 100_000
+const rounding = 1e-6
+
+// `b` is in another row, or at least a whole tile further along.
+spec fn are_apart(a: Spot, b: Spot) -> Bool { a.row != b.row or are_a_tile_apart(a, b) }
+
+spec fn are_a_tile_apart(a: Spot, b: Spot) -> Bool {
+  opaque
+  b.along - a.along >= 1.0 - rounding
+}
+
+spec fn are_all_apart(spots: [Spot]) -> Bool {
+  opaque
+  every later, spot in spots {
+    every earlier in 0..later { are_apart(spots[earlier], spot) }
+  }
+}
+
+// The whole tile lies between these two columns.
+spec fn is_between(spot: Spot, start: Int, end: Int) -> Bool {
+  opaque
+  F64(start) - 1e-7 <= spot.along <= F64(end) - 1.0 + 1e-7
+}
+
+spec fn is_measured(start: Int, end: Int) -> Bool { 0 <= start <= end <= most_columns }
+
+spec fn fit_between(spots: [Spot], start: Int, end: Int) -> Bool {
+  are_all_apart(spots) and every spot in spots { is_between(spot, start, end) }
+}
 
 pub type Stroke {
   pub readonly column: Int,
@@ -46,9 +80,14 @@ pub fn Stroke.spots(self) -> List<Spot> {
       and width <= rows_between(@from, @to)
   }
 
+  // Its tiles keep to its own columns, and none lies on another.
+  claim if is_measured(@column, @end()) { fit_between(result, @column, @end()) }
+
   rows = @rows()
   (share, spare) = (@tiles / rows, @tiles % rows)
   first_swollen = (rows - spare) / 2
+  spec end = @column + @slant() + share + min(spare, 1)
+  prove share >= 0 and @tiles.ceil_div(rows) == share + min(spare, 1)
   var spots = List<Spot>()
   for course in 0..rows {
     invariant spots.size == course * share + (course - first_swollen).clamp(0, spare)
@@ -58,16 +97,49 @@ pub fn Stroke.spots(self) -> List<Spot> {
       (laid > 0) == (@tiles > 0 and 0 <= steps < course) and laid <= rows
     }
 
+    invariant if is_measured(@column, end) { fit_between(spots, @column, end) }
+
     width = share + if first_swollen <= course < first_swollen + spare { 1 } else { 0 }
 
     // The thin rows at each end lie against the stroke that they join.
-    inset = if spare > 0 and course >= first_swollen + spare { 1.0 } else { 0.0 }
-    start = F64(@column) + inset + F64(@slant() * course) / F64(max(1, rows - 1))
+    inset = if spare > 0 and course >= first_swollen + spare { 1 } else { 0 }
+    lean = lean_of(@slant(), course, max(1, rows - 1))
     row = if @to < @from { @from - course } else { @from + course }
-    spots.append(List.filled_by(width, i => Spot { along: start + F64(i), row }))
+    added = course_of(row, width, @column + inset, @slant(), lean)
+    prove spots.count(spot => spot.row == row) == 0
+    proof if is_measured(@column, end) {
+      fits_wider(added, @column + inset, @column + inset + @slant() + width, @column, end)
+      join_apart(spots, added)
+    }
+
+    spots.append(added)
   }
 
   spots
+}
+
+// How far a stroke has leaned forward, when it has taken `step` of its steps from row to row.
+fn lean_of(slant: Int, step: Int, steps: Int) -> F64 {
+  proved require 0 <= step <= steps, 1 <= steps < 6 * slant
+  claim if slant <= most_columns { 0.0 <= result <= F64(slant) + 1e-9 }
+
+  F64(slant * step) / F64(steps)
+}
+
+// One row's tiles, edge to edge. They start `lean` past their column, which is at most `slant`.
+fn course_of(row: Int, width: Size, column: Int, slant: Int, lean: F64) -> List<Spot> {
+  spec end = column + slant + width
+  proved require slant >= 0, if slant <= most_columns { 0.0 <= lean <= F64(slant) + 1e-9 }
+  claim result.size == width and every spot in result { spot.row == row }
+  claim if is_measured(column, end) { fit_between(result, column, end) }
+
+  start = F64(column) + lean
+  List.filled_by(width, i => Spot { along: start + F64(i), row })
+}
+
+spec fn follows(stroke: Stroke, before: Stroke?, band: Band) -> Bool {
+  opaque
+  stroke_after(before, band) returns _ and stroke_after(before, band) == stroke
 }
 
 pub fn lay(bands: [Band]) -> List<Stroke> {
@@ -77,6 +149,11 @@ pub fn lay(bands: [Band]) -> List<Stroke> {
   // The strokes join up, and none is laid over the one before.
   claim every i in 1..result.size {
     result[i].from == result[i - 1].to and result[i].column == result[i - 1].end()
+  }
+
+  // Nor is it laid over any earlier one.
+  claim every later, stroke in result {
+    stroke.column >= 0 and every earlier in 0..later { result[earlier].end() <= stroke.column }
   }
 
   // An overreaction ends at least two rows further from the middle than the stroke before it, or
@@ -99,18 +176,52 @@ pub fn lay(bands: [Band]) -> List<Stroke> {
     }
   }
 
-  var strokes = List<Stroke>()
-  for band in bands {
-    (column, from, last_rose) = if strokes.last() is some(last) {
-      (last.end(), last.to, last.to < last.from)
-    } else {
-      (0, swing_of(band.tiles.size), false)
-    }
+  // A stroke depends on nothing but its own band and the stroke before it.
+  claim every i, stroke in result { follows(stroke, result.get(i - 1), bands[i]) }
 
-    strokes.push(stroke_of(band, column, from, last_rose))
-  }
+  var strokes = List<Stroke>()
+  for band in bands { strokes.push(stroke_after(strokes.last(), band)) }
 
   strokes
+}
+
+// The spots of a whole floor, in the order that their tiles were cut.
+pub fn spots_of(bands: [Band]) -> List<Spot> {
+  claim result.size == bands.sum(band => band.tiles.size)
+  claim are_spots_of(result, lay(bands))
+
+  // No two tiles overlap, whether they're of one stroke or of two, and none is past either end.
+  claim if length_of(bands) <= most_columns { fit_between(result, 0, length_of(bands)) }
+
+  strokes = lay(bands)
+  spec is_short = every stroke in strokes { is_measured(stroke.column, stroke.end()) }
+  var spots = List<Spot>()
+  for i, stroke in strokes {
+    invariant spots.size == bands[..i].sum(band => band.tiles.size)
+    invariant are_spots_of(spots, strokes[..i])
+    invariant if is_short {
+      fit_between(spots, 0, if i == 0 { 0 } else { strokes[i - 1].end() })
+    }
+
+    added = stroke.spots()
+    proof if is_short { stroke_fits_after(spots, added, stroke.column, stroke.end()) }
+    spots.append(added)
+  }
+
+  spots
+}
+
+pub spec fn are_spots_of(spots: [Spot], strokes: [Stroke]) -> Bool {
+  (every stroke in strokes { stroke.spots() returns _ })
+    and identical(spots, strokes.flat_map(stroke => stroke.spots()))
+}
+
+// However many snips come later, they move no stroke that has been laid.
+pub proof fn later_snips_move_nothing(bands: [Band], laid: Size) {
+  require laid <= bands.size
+  claim lay(bands)[..laid] == lay(bands[..laid])
+
+  strokes_agree(bands, bands[..laid], laid)
 }
 
 // How many columns the whole zigzag takes.
@@ -151,7 +262,13 @@ fn flare_of(tiles: Size, fury: Fury, last_swing: Int) -> Int {
 
 // A stroke that runs out of tiles stops short. If that leaves it on the side where it began, the
 // next one goes on the same way, since turning back would leave it nowhere to go.
-fn stroke_of(band: Band, column: Int, from: Int, last_rose: Bool) -> Stroke {
+fn stroke_after(before: Stroke?, band: Band) -> Stroke {
+  (column, from, last_rose) = if before is some(last) {
+    (last.end(), last.to, last.to < last.from)
+  } else {
+    (0, swing_of(band.tiles.size), false)
+  }
+
   is_rising = if from == 0 { not last_rose } else { from > 0 }
   steps = steps_across(band, from.abs())
   to = if is_rising { from - steps } else { from + steps }
