@@ -142,6 +142,27 @@ spec fn follows(stroke: Stroke, before: Stroke?, band: Band) -> Bool {
   stroke_after(before, band) returns _ and stroke_after(before, band) == stroke
 }
 
+spec fn crosses(stroke: Stroke) -> Bool {
+  stroke.from < 0 < stroke.to or stroke.to < 0 < stroke.from
+}
+
+// It ends on the far side exactly when it has a tile for each row from its start to a flare there.
+spec fn crosses_if_it_can(stroke: Stroke) -> Bool {
+  opaque
+  out = stroke.from.abs()
+  out == 0 or crosses(stroke) == (stroke.tiles >= rows_between(out, -(out + 2)))
+}
+
+// It ends `aim` rows beyond both its start and an ordinary stroke of its size, unless it runs out
+// of tiles or reaches row 16 first. If it crosses the floor, it goes no further than that.
+spec fn aims_for(stroke: Stroke, aim: Int) -> Bool {
+  opaque
+  (out, base) = (stroke.from.abs(), stroke.to.abs() - aim)
+  is_stopped = rows_between(stroke.from, stroke.to) >= stroke.tiles or stroke.to.abs() >= 16
+  (is_stopped or (base >= out and (base + 1) * (base + 1) >= stroke.tiles))
+    and (not crosses(stroke) or base <= out or base * base < stroke.tiles)
+}
+
 pub fn lay(bands: [Band]) -> List<Stroke> {
   claim result.size == bands.size
   claim every i, stroke in result { stroke.tiles == bands[i].tiles.size }
@@ -164,6 +185,13 @@ pub fn lay(bands: [Band]) -> List<Stroke> {
     }
   }
 
+  // It crosses the floor if it can, and aims for three rows up to Rivalry 5, and six at 10.
+  claim every i, stroke in result {
+    if bands[i].fury is some(fury) {
+      crosses_if_it_can(stroke) and aims_for(stroke, max(3, fury / 2 + 1))
+    }
+  }
+
   // Any other stroke heads across the middle, and narrows with the square root of its cut, however
   // big that is. It only stops short if it's down to one tile a row.
   claim every i, stroke in result {
@@ -173,6 +201,16 @@ pub fn lay(bands: [Band]) -> List<Stroke> {
         and (across <= 0 or across * across < stroke.tiles)
         and (rows_between(stroke.from, stroke.to) == stroke.tiles
           or (across >= 0 and stroke.tiles <= (across + 1) * (across + 1)))
+    }
+  }
+
+  // From the middle row there's no far side, so an ordinary stroke goes back the way the last came.
+  claim every i in 1..result.size {
+    if bands[i].fury is none
+        and result[i].from == 0
+        and result[i].to != 0
+        and result[i - 1].from != 0 {
+      (result[i].to > 0) == (result[i - 1].from > 0)
     }
   }
 
@@ -263,6 +301,9 @@ fn flare_of(tiles: Size, fury: Fury, last_swing: Int) -> Int {
 // A stroke that runs out of tiles stops short. If that leaves it on the side where it began, the
 // next one goes on the same way, since turning back would leave it nowhere to go.
 fn stroke_after(before: Stroke?, band: Band) -> Stroke {
+  claim if band.fury is not none { crosses_if_it_can(result) }
+  claim if band.fury is some(fury) { aims_for(result, max(3, fury / 2 + 1)) }
+
   (column, from, last_rose) = if before is some(last) {
     (last.end(), last.to, last.to < last.from)
   } else {
