@@ -1,8 +1,9 @@
 // A cut tile's way down: it drops, bounces across the floor, and sets in its spot.
 import math { pi }
 import random
+import ../rules/haircut { Band }
 import ../rules/sides { Side }
-import ../rules/zigzag { Spot, Stroke }
+import ../rules/zigzag { Spot, Stroke, are_spots_of, lay }
 import ./drape { Tile }
 import ./geometry { Point, floor_top, mix, ramp }
 import ./head { Cut }
@@ -26,8 +27,23 @@ pub type Clipping {
 // `settled` goes from 0 as the tile first hits the floor to 1 when it has set.
 pub data Flight { at: Point, angle: F64, settled: F64 }
 
+// One for one and in order, these are the bands' tiles, in their cutters' names.
+pub spec fn are_tiles_of(clippings: [Clipping], bands: [Band]) -> Bool {
+  clippings.map(clipping => (clipping.cutter, clipping.tile.enamel))
+    == bands.flat_map(band => band.tiles.map(enamel => (band.cutter, enamel)))
+}
+
+// Each is bound for the spot that a panel of these bands gives it.
+pub spec fn are_bound_for(clippings: [Clipping], bands: [Band]) -> Bool {
+  if bands.is_empty() { return clippings.is_empty() }
+  lay(bands) returns _ and are_spots_of(clippings.map(clipping => clipping.spot), lay(bands))
+}
+
 pub fn scatter(cut: Cut, stroke: Stroke, now: F64) -> List<Clipping> {
-  // Each tile that was cut is on its way to the floor, in its cutter's name.
+  proved require stroke.tiles == cut.tiles.size
+
+  // Each tile that was cut is on its way to its own spot in the stroke, in its cutter's name.
+  claim are_spots_of(result.map(clipping => clipping.spot), [stroke])
   claim result.size == cut.tiles.size
   claim every i, clipping in result {
     clipping.tile.enamel == cut.tiles[i].enamel and clipping.cutter == cut.snip.cutter

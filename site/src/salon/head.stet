@@ -74,6 +74,8 @@ pub fn Head.share_lost(self) -> F64 {
 
 // `curliness` is from 0 to 1, and `lean` is any tilt that the hair's weight doesn't account for.
 pub fn Head.move(edit self, seconds: F64, curliness: F64, lean: F64) {
+  claim @haircut == old @haircut
+
   balance = tilt_per_tile * F64(@haircut.weight(:right) - @haircut.weight(:left))
   @neck.pull((balance + lean).clamp(-furthest_tilt, furthest_tilt), 70.0, seconds)
   @crimp.pull(5.0 * curliness, 70.0, seconds)

@@ -3,9 +3,9 @@ import random
 import ../rules/haircut { Fury }
 import ../rules/level { judge }
 import ../rules/sides { Both, Side }
-import ../rules/zigzag { lay }
+import ../rules/zigzag { later_snips_move_nothing, lay }
 import ./chin { Chin, Touch }
-import ./clipping { Clipping, scatter, sweep_seconds }
+import ./clipping { Clipping, are_bound_for, are_tiles_of, scatter, sweep_seconds }
 import ./dials { Dials, Notch }
 import ./frieze { Floor }
 import ./hairstyle { Style }
@@ -62,6 +62,9 @@ pub type Sitting {
   chin: Chin = Chin(),
   rng: random.Rng,
 }
+  // What sets in the floor is what the frieze will show, tile for tile and spot for spot.
+  claim are_tiles_of(@clippings, @head.haircut.bands)
+  claim are_bound_for(@clippings, @head.haircut.bands)
 
 pub fn Sitting.new(style: Style, seed: Int) -> Sitting {
   Sitting { head: Head(style), rng: random.new(seed) }
@@ -140,6 +143,7 @@ fn Sitting.inspect(edit self, rivalry: Notch) -> Scene {
 fn Sitting.snip(edit self, rivalry: Notch) -> Scene {
   cut = @head.even_up(fury: @fury) else return :agreeing
   stroke = lay(@head.haircut.bands).last() else panic("a cut always leaves a band")
+  proof later_snips_move_nothing(@head.haircut.bands, @head.haircut.bands.size - 1)
   @clippings.append(scatter(cut, stroke, @clock))
   touchiness = F64(rivalry) / 10.0 * (0.35 + 0.3 * @rng.float())
   @tempers.on(cut.snip.cutter.other()) += touchiness * @sting_of(cut)
