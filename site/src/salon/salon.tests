@@ -1,4 +1,6 @@
+import ./clipping { Flight }
 import ./geometry { clear_half_width, room_height }
+import ./helpers { Meddle, play }
 
 // The handles and the eyebrows are painted within 88 of the screw, and the blades are 98 long.
 fn is_whole(stance: Stance, side: Side) -> Bool {
@@ -33,4 +35,31 @@ test "both cutters stay whole in the narrowest picture, whatever the hair and th
 
   salon.touch(:let_go)
   while salon.sitting.scene != :gone { salon.watch_cutters(dials) }
+}
+
+// The floor that slides away is painted from the bands, so anything unfinished would jump.
+test "every clipping has set, and the floor has stopped squeezing, before it slides away" (
+  visit: u8,
+  dials: Dials,
+  meddling: List<Meddle>,
+) {
+  set_time_limit(120s)
+  home = Point { x: 100.0, y: 700.0 }
+  var is_at_rest = false, sliding_frames = 0
+  _ = play(visit, dials, meddling, salon => {
+    (sitting, bands) = (salon.sitting, salon.sitting.head.haircut.bands)
+    if salon.floor_lift() > 0.0 {
+      expect is_at_rest
+      sliding_frames += 1
+    } else {
+      is_at_rest = sitting.head.haircut.tiles_left() == 0
+        and sitting.clippings.all(clipping => {
+          clipping.flight(sitting.clock, home) == Flight { at: home, angle: 0.0, settled: 1.0 }
+        })
+        and salon.columns.is_near(F64(length_of(bands)), 0.001)
+        and salon.reach.is_near(F64(reach_of(bands)), 0.001)
+    }
+  })
+
+  expect sliding_frames > 8
 }
