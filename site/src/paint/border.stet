@@ -1,12 +1,14 @@
 // The frieze as it runs along the top of the wall, and the floor that slides up to join it.
 import browser
 import ../rules/haircut { Band }
-import ../rules/zigzag { length_of, reach_of }
+import ../rules/zigzag { Spot, is_between, length_of, reach_of, spots_of }
 import ../salon/frieze { Frieze }
 import ../salon/geometry { Point, floor_top, mix, room_height }
 import ./enamel { Stamps }
 import ./mosaic { Bed, floor_bed, paint_bands }
 import ./pen { Pen, brass, ivory, slab }
+
+part proofs/border
 
 pub const border_height = 64.0
 
@@ -21,10 +23,13 @@ fn Frame.toward(self, other: Frame, share: F64) -> Frame {
   }
 }
 
+pub fn Frame.bed(self, bands: [Band]) -> Bed {
+  @bed_for(F64(max(1, length_of(bands))), F64(reach_of(bands)))
+}
+
 // A short zigzag is centered, and a long one is squeezed to fit.
-fn Frame.bed(self, bands: [Band]) -> Bed {
-  columns = F64(max(1, length_of(bands)))
-  height = @height / F64(2 * reach_of(bands) + 6)
+fn Frame.bed_for(self, columns: F64, reach: F64) -> Bed {
+  height = @height / (2.0 * reach + 6.0)
   width = min(1.4 * height, @width / (columns + 6.0))
   start = Point { x: @x + (@width - width * columns) / 2.0, y: @y + @height / 2.0 }
   Bed { start, width, height }
@@ -75,6 +80,20 @@ pub fn next_slot(frieze: Frieze, room_width: F64) -> Frame {
   slot(min(frieze.panels.size, slots_across(room_width) - 1), room_width)
 }
 
+fn floor_frame(room_width: F64) -> Frame {
+  Frame { x: -room_width / 2.0, y: floor_top, width: room_width, height: room_height - floor_top }
+}
+
+fn finished_bed(bands: [Band], room_width: F64) -> Bed {
+  floor_bed(room_width, F64(length_of(bands)), F64(reach_of(bands)))
+}
+
+// Where a finished floor and its mosaic are, when it has slid this share of the way to its slot.
+fn slid(bands: [Band], room_width: F64, to: Frame, share: F64) -> (Frame, Bed) {
+  bed = finished_bed(bands, room_width).toward(to.bed(bands), share)
+  (floor_frame(room_width).toward(to, share), bed)
+}
+
 pub fn paint_sliding_floor(
   pen: Pen,
   stamps: Stamps,
@@ -83,18 +102,67 @@ pub fn paint_sliding_floor(
   to: Frame,
   share: F64,
 ) {
-  floor = Frame {
-    x: -room_width / 2.0,
-    y: floor_top,
-    width: room_width,
-    height: room_height - floor_top,
-  }
-
-  frame = floor.toward(to, share)
+  (frame, bed) = slid(bands, room_width, to, share)
   pen.global_alpha = min(1.0, 12.0 * share)
   slab(pen, "#00000040", frame.x, frame.y + 10.0 * (1.0 - share), frame.width, frame.height)
   slab(pen, ivory, frame.x, frame.y, frame.width, frame.height)
   pen.global_alpha = 1
-  bed = floor_bed(room_width, F64(length_of(bands)), F64(reach_of(bands)))
-  paint_bands(pen, stamps, bands, bed.toward(to.bed(bands), share))
+  paint_bands(pen, stamps, bands, bed)
+}
+
+// The tile at this spot has some size, and all of it is inside the frame.
+spec fn Frame.holds(self, bed: Bed, spot: Spot) -> Bool {
+  opaque
+  (at, half_width, half_height) = (bed.point(spot), bed.width / 2.0, bed.height / 2.0)
+  bed.width > 0.0
+    and bed.height > 0.0
+    and @x <= at.x - half_width
+    and at.x + half_width <= @x + @width
+    and @y <= at.y - half_height
+    and at.y + half_height <= @y + @height
+}
+
+// A proof about floats needs ranges. These are far beyond any haircut or window.
+spec fn is_floor(bands: [Band]) -> Bool {
+  length_of(bands) <= 100_000 and reach_of(bands) <= 100_000
+}
+
+spec fn is_room(width: F64) -> Bool { 100.0 <= width <= 1e5 }
+
+spec fn is_panel(frame: Frame) -> Bool {
+  frame.x.abs() <= 1e5
+    and frame.y.abs() <= 1e5
+    and 10.0 <= frame.width <= 1e5
+    and 10.0 <= frame.height <= 1e5
+}
+
+// However long or wild the quarrel and however narrow the window, every tile is on the floor.
+pub proof fn floor_holds_every_tile(bands: [Band], room_width: F64, tile: Size) {
+  require is_floor(bands), is_room(room_width), tile < spots_of(bands).size
+
+  spec spot = spots_of(bands)[tile]
+  claim floor_frame(room_width).holds(finished_bed(bands, room_width), spot)
+
+  measure(spot, length_of(bands), reach_of(bands))
+  floor_holds(spot, F64(length_of(bands)), F64(reach_of(bands)), room_width)
+}
+
+// And so it is in its panel, on the wall or below the salon.
+pub proof fn panel_holds_every_tile(bands: [Band], frame: Frame, tile: Size) {
+  require is_floor(bands), is_panel(frame), tile < spots_of(bands).size
+
+  spec spot = spots_of(bands)[tile]
+  claim frame.holds(frame.bed(bands), spot)
+
+  measure(spot, length_of(bands), reach_of(bands))
+  panel_holds(spot, F64(length_of(bands)), F64(reach_of(bands)), frame)
+}
+
+// Each panel on the wall is inside the picture, and inside the border.
+pub proof fn wall_holds_every_panel(position: Size, room_width: F64) {
+  require is_room(room_width), position < slots_across(room_width)
+
+  spec frame = slot(position, room_width)
+  claim is_panel(frame) and 0.0 <= frame.y and frame.y + frame.height <= border_height
+  claim -room_width / 2.0 <= frame.x and frame.x + frame.width <= room_width / 2.0
 }

@@ -35,7 +35,7 @@ spec fn are_all_apart(spots: [Spot]) -> Bool {
 }
 
 // The whole tile lies between these two columns.
-spec fn is_between(spot: Spot, start: Int, end: Int) -> Bool {
+pub spec fn is_between(spot: Spot, start: Int, end: Int) -> Bool {
   opaque
   F64(start) - 1e-7 <= spot.along <= F64(end) - 1.0 + 1e-7
 }
@@ -79,6 +79,8 @@ pub fn Stroke.spots(self) -> List<Spot> {
     (width > 0) == (@tiles > 0 and min(@from, @to) <= row <= max(@from, @to))
       and width <= rows_between(@from, @to)
   }
+
+  claim every spot in result { min(@from, @to) <= spot.row <= max(@from, @to) }
 
   // Its tiles keep to its own columns, and none lies on another.
   claim if is_measured(@column, @end()) { fit_between(result, @column, @end()) }
@@ -231,6 +233,9 @@ pub fn spots_of(bands: [Band]) -> List<Spot> {
   // No two tiles overlap, whether they're of one stroke or of two, and none is past either end.
   claim if length_of(bands) <= most_columns { fit_between(result, 0, length_of(bands)) }
 
+  // Every tile is in one of the floor's rows.
+  claim every spot in result { spot.row.abs() <= reach_of(bands) }
+
   strokes = lay(bands)
   spec is_short = every stroke in strokes { is_measured(stroke.column, stroke.end()) }
   var spots = List<Spot>()
@@ -239,6 +244,10 @@ pub fn spots_of(bands: [Band]) -> List<Spot> {
     invariant are_spots_of(spots, strokes[..i])
     invariant if is_short {
       fit_between(spots, 0, if i == 0 { 0 } else { strokes[i - 1].end() })
+    }
+
+    invariant every spot in spots {
+      any laid in strokes { spot.row.abs() <= max(laid.from.abs(), laid.to.abs()) }
     }
 
     added = stroke.spots()
@@ -263,11 +272,20 @@ pub proof fn later_snips_move_nothing(bands: [Band], laid: Size) {
 }
 
 // How many columns the whole zigzag takes.
-pub fn length_of(bands: [Band]) -> Int { lay(bands).last()?.end() else 0 }
+pub fn length_of(bands: [Band]) -> Int {
+  claim result >= 0
+
+  lay(bands).last()?.end() else 0
+}
 
 // How many rows its floor has on each side of the middle.
 pub fn reach_of(bands: [Band]) -> Int {
   claim every stroke in lay(bands) { stroke.from.abs() <= result and stroke.to.abs() <= result }
+
+  // It has 16, and gains only those that a stroke needs.
+  claim result >= 16
+  claim result == 16
+    or any stroke in lay(bands) { max(stroke.from.abs(), stroke.to.abs()) == result }
 
   var reach = usual_reach
   for stroke in lay(bands) { reach = max(reach, max(stroke.from.abs(), stroke.to.abs())) }
