@@ -1,6 +1,11 @@
 import json
-import test_tabs { BrowserTab, TestColor, css, open_blank_tab }
+import test_tabs { BrowserTab, TestColor, css, open_blank_tab, wait }
+import ./rules/sides { Side }
+import ./salon/dials { Dials }
 import ./salon/frieze { Floor, Frieze }
+import ./salon/geometry { Point }
+import ./salon/salon { Salon }
+import ./salon/stance { height_of_line, snip_in_view }
 
 // In a window of this size, a pixel is one of the room's units, and x = 700 is its middle.
 pub fn open_salon() -> BrowserTab {
@@ -34,3 +39,50 @@ pub fn tally(tab: BrowserTab) -> List<Int> {
 pub fn is_ruby(color: TestColor) -> Bool { color.r > color.b + 70 and color.r > color.g + 70 }
 
 pub fn is_cobalt(color: TestColor) -> Bool { color.b > color.r + 70 }
+
+// A page, and a salon of the test's own that keeps in step with it, to say what it should show.
+pub data Twin { tab: BrowserTab, salon: Salon, dials: Dials, pace: Int = 1 }
+
+pub fn Twin.new(visit: Int, dials: Dials) -> Twin {
+  tab = open_salon_at(visit)
+  tab.type("Curliness", "{dials.curliness}")
+  tab.type("Rivalry", "{dials.rivalry}")
+  Twin { tab, salon: Salon(visit), dials }
+}
+
+pub fn Twin.set_pace(edit self, pace: Int) {
+  @tab.click("{pace}×")
+  @pace = pace
+}
+
+pub fn Twin.next_frame(edit self) {
+  wait(250ms)
+  @salon.advance(0.25 * F64(@pace), @dials)
+}
+
+// The picture's colors at these points of the room, in a window of any size.
+pub fn colors_at(tab: BrowserTab, points: [Point]) -> List<TestColor> {
+  box = tab.bounding_box(css("#stage"))
+  scale = box.height / 820.0
+  points.map(at => tab.color_at(css("#stage"), box.width / 2.0 + at.x * scale, at.y * scale))
+}
+
+// The most that any of red, green and blue is off.
+pub fn difference(color: TestColor, rgb: Int) -> Int {
+  (red, green, blue) = (rgb / 0x10000, rgb / 0x100 % 0x100, rgb % 0x100)
+  max((color.r - red).abs(), max((color.g - green).abs(), (color.b - blue).abs()))
+}
+
+pub fn is_under_bubble(salon: Salon, at: Point) -> Bool {
+  Side.all.any(side => {
+    speech = salon.speeches.on(side) else return false
+    middle = speech.at.y + if speech.at.y < 175.0 { 84.0 } else { -84.0 }
+    speech.seconds_left > 0.0 and (at.x - speech.at.x).abs() < 130.0 and (at.y - middle).abs() < 32.0
+  })
+}
+
+// The line has a knob at each end.
+pub fn is_under_line(salon: Salon, at: Point) -> Bool {
+  snip = snip_in_view(salon.sitting) else return false
+  (at.y - height_of_line(snip)).abs() < if at.x.abs() < 290.0 { 4.0 } else { 7.0 }
+}

@@ -1,11 +1,14 @@
 import ../rules/sides { Side }
 import ./dials { Dials }
+import ./geometry { Point }
 import ./salon { Salon }
+import ./stance { Stance }
 
 // What a viewer can do. A hold's shift is in four-hundredths of the face's width.
 pub type Meddle = turn(Dials) | nudge(Side) | hold(i8) | let_go
 
-// Holding the chin at these shifts, a second at a time, gives Barnaby's curliest feud 19 rows a side.
+// Holding the chin at these shifts, a second at a time, gives Barnaby's curliest feud 19 rows a
+// side.
 pub const wild_shifts: List<i8> = [0, 100, -100, 0, 100, 100, 100, 100, 0, -100, 100, 100, -100]
 
 // Plays a visit to its end, with one piece of meddling each second, and shows `watch` each frame.
@@ -28,4 +31,29 @@ pub fn play(visit: Int, first_dials: Dials, meddling: [Meddle], watch: fn(Salon)
   }
 
   salon
+}
+
+// The handles and the eyebrows are painted within 88 of the screw, and the blades are 98 long.
+pub const handle_radius = 88.0
+pub const blade_length = 98.0
+
+pub fn blade_tips(stance: Stance, side: Side) -> List<Point> {
+  [-1.0, 1.0].map(flip => {
+    angle = stance.pitch + flip * stance.opening
+    (x, y) = (-side.sign * blade_length * angle.cos(), -blade_length * angle.sin())
+    Point { x: stance.at.x + x, y: stance.at.y + y }
+  })
+}
+
+// How far a point is from the middle line of the nearer blade.
+pub fn distance_to_blades(stance: Stance, side: Side, at: Point) -> F64 {
+  var nearest = F64.infinity()
+  for tip in blade_tips(stance, side) {
+    screw = stance.at
+    along = (at.x - screw.x) * (tip.x - screw.x) + (at.y - screw.y) * (tip.y - screw.y)
+    foot = screw.toward(tip, (along / blade_length.powi(2)).clamp(0.0, 1.0))
+    nearest = min(nearest, foot.distance_to(at))
+  }
+
+  nearest
 }

@@ -1,17 +1,16 @@
 import ./clipping { Flight }
 import ./geometry { clear_half_width, room_height }
-import ./helpers { Meddle, play }
+import ./helpers { Meddle, blade_tips, handle_radius, play }
 
-// The handles and the eyebrows are painted within 88 of the screw, and the blades are 98 long.
 fn is_whole(stance: Stance, side: Side) -> Bool {
-  tips = [-1.0, 1.0].map(flip => {
-    angle = stance.pitch + flip * stance.opening
-    (-side.sign * 98.0 * angle.cos(), -98.0 * angle.sin())
+  corners = [-handle_radius, handle_radius].map(offset => Point {
+    x: stance.at.x + offset,
+    y: stance.at.y + offset,
   })
 
-  (tips + [(-88.0, -88.0), (88.0, 88.0)]).all(((x, y)) => {
-    (stance.at.x + x).abs() <= clear_half_width and 0.0 <= stance.at.y + y <= room_height
-  })
+  (blade_tips(stance, side) + corners).all(
+    at => at.x.abs() <= clear_half_width and 0.0 <= at.y <= room_height
+  )
 }
 
 fn Salon.watch_cutters(edit self, dials: Dials) {
