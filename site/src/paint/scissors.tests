@@ -1,0 +1,103 @@
+import math { tau }
+import test_tabs { BrowserTab }
+import ../helpers { Twin, colors_at, difference, is_under_bubble, is_under_line, open_salon }
+import ../salon/dials { Dials }
+import ../salon/geometry { Point }
+import ../salon/helpers as salon_helpers {
+  blade_length, blade_tips, distance_to_blades, handle_radius,
+}
+import ../salon/stance { standing }
+
+with test_tabs
+
+// The room before the first sitter has rolled in.
+fn open_empty_room() -> BrowserTab {
+  tab = open_salon()
+  tab.click("Pause")
+  tab
+}
+
+// Whether nothing but this cutter could make the point differ from the empty room's.
+fn is_clear(salon: Salon, hair: [Point], side: Side, at: Point) -> Bool {
+  is_on_sitter = at.x.abs() < 160.0
+  is_on_stand = (at.x - standing(side).at.x).abs() < 45.0 and at.y > 410.0
+  is_on_hair = hair.any(tile => tile.distance_to(at) < 15.0)
+  not (is_on_sitter
+    or is_on_stand
+    or is_on_hair
+    or at.y > 560.0
+    or is_under_bubble(salon, at)
+    or is_under_line(salon, at))
+}
+
+fn ring(center: Point, radius: F64) -> List<Point> {
+  List.filled_by(60, i => {
+    angle = tau * F64(i) / 60.0
+    Point { x: center.x + radius * angle.cos(), y: center.y + radius * angle.sin() }
+  })
+}
+
+// How many of each part were seen, so that the test can't pass by looking at nothing.
+data Seen { outline: Int = 0, tips: Int = 0, handles: Int = 0 }
+
+fn Seen.measure(edit self, twin: Twin, empty: BrowserTab, side: Side) {
+  (salon, stance) = (twin.salon, twin.salon.cutters.on(side))
+  hair = salon.sitting.head.locks(side).flat_map(lock => lock.map(tile => tile.at))
+    + salon.sitting.clippings.map(
+      it => it.flight(salon.sitting.clock, Point { x: 0.0, y: 700.0 }).at
+    )
+
+  // Just beyond the figures, the room is untouched.
+  tips = blade_tips(stance, side)
+  around =
+    ring(stance.at, handle_radius + 1.0).filter(at => distance_to_blades(stance, side, at) > 6.0)
+  beyond = tips.map(tip => stance.at.toward(tip, (blade_length + 1.5) / blade_length))
+  outline = (around + beyond).filter(at => is_clear(salon, hair, side, at))
+  expect colors_at(twin.tab, outline) == colors_at(empty, outline)
+  @outline += outline.size
+
+  // Just within them, there's a blade or a handle.
+  steel = tips.map(tip => stance.at.toward(tip, 0.95)).filter(at => is_clear(salon, hair, side, at))
+  for at in steel { expect colors_at(twin.tab, [at]) != colors_at(empty, [at]) }
+  @tips += steel.size
+
+  // The line, and the glow behind the tiles that hang below it, have a handle's color too.
+  tint = if side == :left { 0xff5468 } else { 0x5aa2ff }
+  below = snip_in_view(salon.sitting)?.line else 10_000
+  glowing = salon.sitting.head.locks(side).flat_map(lock => lock.filter(it => it.depth() > below))
+  loops = ring(stance.at, handle_radius - 9.0).filter(at => {
+    at.x.abs() > stance.at.x.abs()
+      and not is_under_line(salon, at)
+      and glowing.all(tile => tile.at.distance_to(at) > 13.0)
+  })
+
+  if colors_at(twin.tab, loops).any(color => difference(color, tint) == 0) { @handles += 1 }
+}
+
+// salon.tests keeps scissors of these figures in the picture, whatever the hair and the meddling.
+test "hovering, aiming, tugging or cutting, the scissors are the size that's allowed for" {
+  set_time_limit(240s)
+  empty = open_empty_room()
+  var twin = Twin(4, Dials { curliness: 6, rivalry: 10 })
+  var seen = Seen {}, scenes = List<Text>()
+  while twin.salon.sitting.scene != :bowing {
+    twin.next_frame()
+
+    // Until the hair is shorter, the cutters are down among the clippings.
+    if twin.salon.sitting.head.haircut.bands.size < 4 { continue }
+    scene = match twin.salon.sitting.scene {
+      :settling => "both hover"
+      :aiming(side) => "{side.cutter} aims"
+      :tugging(side) if twin.salon.sitting.progress() > 0.3 => "{side.cutter} tugs"
+      :cutting(cut) => "{cut.snip.cutter.cutter} cuts"
+      else => continue
+    }
+
+    if scenes.count(other => other == scene) == 2 { continue }
+    scenes.push(scene)
+    for side in Side.all { seen.measure(twin, empty, side) }
+  }
+
+  expect Set.of(scenes).size == 7
+  expect seen.handles == 2 * scenes.size and seen.tips > 10 and seen.outline > 500
+}
