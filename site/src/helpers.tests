@@ -77,7 +77,9 @@ pub fn is_under_bubble(salon: Salon, at: Point) -> Bool {
   Side.all.any(side => {
     speech = salon.speeches.on(side) else return false
     middle = speech.at.y + if speech.at.y < 175.0 { 84.0 } else { -84.0 }
-    speech.seconds_left > 0.0 and (at.x - speech.at.x).abs() < 130.0 and (at.y - middle).abs() < 32.0
+    speech.seconds_left > 0.0
+      and (at.x - speech.at.x).abs() < 130.0
+      and (at.y - middle).abs() < 32.0
   })
 }
 

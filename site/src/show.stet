@@ -2,7 +2,7 @@
 import storage
 import ./salon/chin { Touch }
 import ./salon/dials { Dials, Notch }
-import ./salon/frieze { Frieze }
+import ./salon/frieze { Floor, Frieze }
 import ./salon/noises { noises }
 import ./salon/salon { Salon }
 import ./sound
@@ -59,11 +59,11 @@ fn advance(seconds: F64) {
   @salon.advance(seconds, @dials)
   for noise in noises(@salon.sitting, since) { sound.play(noise) }
 
-  if @salon.sitting.scene == :gone { call_next_sitter() }
+  sitting = @salon.sitting
+  if sitting.scene == :gone { call_next_sitter(sitting.floor(@salon.visit)) }
 }
 
-fn call_next_sitter() {
-  floor = @salon.sitting.floor(@salon.visit)
+fn call_next_sitter(floor: Floor) {
   @saved.change(it => it.add(floor))
   @salon = Salon(@salon.visit + 1)
 }

@@ -46,9 +46,31 @@ pub fn Haircut.new(hair: Both<List<Lock>>) -> Haircut {
   Haircut { uncut: hair, hair, bands: [] }
 }
 
+// It's the same haircut further on: no lock has grown, and no band that had set has changed.
+pub spec fn Haircut.goes_on_from(self, before: Haircut) -> Bool {
+  @uncut == before.uncut
+    and is_trimmed_from(@hair.left, before.hair.left)
+    and is_trimmed_from(@hair.right, before.hair.right)
+    and before.bands.size <= @bands.size
+    and @bands[..before.bands.size] == before.bands
+}
+
+pub spec fn Haircut.is_bald(self) -> Bool {
+  (every lock in @hair.left { lock.is_empty() }) and every lock in @hair.right { lock.is_empty() }
+}
+
+// Color for color, these bands have all the hair that the sitter came in with.
+pub spec fn Haircut.is_all_in(self, bands: [Band]) -> Bool {
+  every enamel: Enamel { in_floor(bands, enamel) == on_head(@uncut, enamel) }
+}
+
 pub fn Haircut.weight(self, side: Side) -> Int { @hair.on(side).sum(lock => lock.size) }
 
-pub fn Haircut.tiles_left(self) -> Int { @weight(:left) + @weight(:right) }
+pub fn Haircut.tiles_left(self) -> Int {
+  claim (result == 0) == @is_bald()
+
+  @weight(:left) + @weight(:right)
+}
 
 pub fn Haircut.tiles_cut_by(self, cutter: Side) -> Int {
   @bands.sum(band => if band.cutter == cutter { band.tiles.size } else { 0 })

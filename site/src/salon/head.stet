@@ -109,11 +109,13 @@ pub fn Head.sight(self) -> Both<Depths> {
 pub fn Head.even_up(edit self, fury: Fury? = none) -> Cut? {
   claim result?.snip == judge((old self).sight())
   claim if result is none { @haircut == old @haircut }
+  claim @haircut.goes_on_from(old @haircut)
 
   // The tiles that are seen to fall are the new band's, in its order.
   claim if result is some(cut) {
     @haircut.bands.size == old @haircut.bands.size + 1
       and @haircut.bands[..@haircut.bands.size - 1] == old @haircut.bands
+      and @haircut.bands[@haircut.bands.size - 1].fury == fury
       and is_band_of(@haircut.bands[@haircut.bands.size - 1], cut)
   }
 

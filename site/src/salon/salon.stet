@@ -26,9 +26,16 @@ pub type Salon {
 
 pub fn Salon.new(visit: Int) -> Salon { Salon { visit, sitting: Sitting(style_at(visit), visit) } }
 
-pub fn Salon.touch(edit self, touch: Touch) { @sitting.touch(touch) }
+pub fn Salon.touch(edit self, touch: Touch) {
+  claim @sitting.head.haircut == old @sitting.head.haircut
+
+  @sitting.touch(touch)
+}
 
 pub fn Salon.advance(edit self, seconds: F64, dials: Dials) {
+  // Hair never grows back, however much time passes and wherever the dials are turned.
+  claim @sitting.head.haircut.goes_on_from(old @sitting.head.haircut)
+
   @sitting.advance(seconds, dials)
   easing = 1.0 - (-12.0 * seconds).exp()
   @face = @face.toward(expression_in(@sitting), easing)

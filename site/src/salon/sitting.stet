@@ -41,6 +41,8 @@ pub fn Scene.seconds(self) -> F64 {
   }
 }
 
+spec fn Scene.is_finale(self) -> Bool { self is :bowing | :leaving | :gone }
+
 pub type Sitting {
   pub readonly head: Head,
   pub readonly scene: Scene = :arriving,
@@ -65,6 +67,8 @@ pub type Sitting {
   // What sets in the floor is what the frieze will show, tile for tile and spot for spot.
   claim are_tiles_of(@clippings, @head.haircut.bands)
   claim are_bound_for(@clippings, @head.haircut.bands)
+  // Nobody bows, and no floor slides away, while there's a tile on the head.
+  claim if @scene.is_finale() { @head.haircut.is_bald() }
 
 pub fn Sitting.new(style: Style, seed: Int) -> Sitting {
   Sitting { head: Head(style), rng: random.new(seed) }
@@ -74,11 +78,17 @@ pub fn Sitting.new(style: Style, seed: Int) -> Sitting {
 pub fn Sitting.progress(self) -> F64 { (@clock - @scene_start) / @scene.seconds() }
 
 pub fn Sitting.floor(self, visit: Int) -> Floor {
+  // Only a finished floor goes to the frieze, and it takes every tile with it.
+  proved require @scene is :gone
+  claim result.bands == @head.haircut.bands and @head.haircut.is_all_in(result.bands)
+
   dials = if @dials_used is [only] { some(only) } else { none }
   Floor { visit, bands: @head.haircut.bands, overreactions: @overreactions, dials }
 }
 
 pub fn Sitting.touch(edit self, touch: Touch) {
+  claim @head.haircut == old @head.haircut
+
   @chin.feel(touch)
 
   // A truce doesn't survive being jogged.
@@ -86,6 +96,8 @@ pub fn Sitting.touch(edit self, touch: Touch) {
 }
 
 pub fn Sitting.advance(edit self, seconds: F64, dials: Dials) {
+  claim @head.haircut.goes_on_from(old @head.haircut)
+
   @spare_seconds += seconds
   while @spare_seconds >= step_seconds {
     @spare_seconds -= step_seconds
@@ -110,6 +122,8 @@ fn Sitting.step(edit self, dials: Dials) {
 }
 
 fn Sitting.begin(edit self, take scene: Scene) {
+  proved require if scene.is_finale() { @head.haircut.is_bald() }
+
   @scene = scene
   @scene_start = @clock
 }
