@@ -87,7 +87,7 @@ pub fn Sitting.floor(self, visit: Int) -> Floor {
 }
 
 pub fn Sitting.touch(edit self, touch: Touch) {
-  claim @head.haircut == old @head.haircut
+  claim @head.haircut == old @head.haircut and @fury == old @fury
 
   @chin.feel(touch)
 
@@ -106,6 +106,19 @@ pub fn Sitting.advance(edit self, seconds: F64, dials: Dials) {
 }
 
 fn Sitting.step(edit self, dials: Dials) {
+  spec snips = old @head.haircut.bands.size
+
+  // A tug leaves a fury, at the Rivalry of that moment, which marks the next band and no other.
+  claim if @scene is :tugging(_) and (old @scene) is not :tugging(_) {
+    @fury == dials.rivalry and @head.haircut.bands.size == snips
+  } else if @head.haircut.bands.size > snips {
+    @head.haircut.bands.size == snips + 1
+      and @head.haircut.bands[snips].fury == old @fury
+      and @fury is none
+  } else {
+    @fury == old @fury
+  }
+
   @clock += step_seconds
 
   // Nobody moves while there are blades in their hair.
