@@ -41,6 +41,25 @@ test "a floor isn't credited to settings that were changed partway" {
   expect tab.has_text(css("figcaption"), "mixed settings")
 }
 
+test "two tabs that finish at the same moment each add their floor, and both show both" {
+  set_time_limit(120s)
+  tabs = [open_salon(), open_salon()]
+  for tab in tabs {
+    tab.type("Curliness", "10")
+    tab.click("5×")
+  }
+
+  expect becomes_true(20s, () => tabs[0].is_visible("Barnaby, in the Mermaid"))
+  expect tabs[1].is_visible("Barnaby, in the Mermaid")
+  wait(500ms)
+  both: List<Text> = ["2. Odette, in the Grand Bell", "1. Odette, in the Grand Bell"]
+  for tab in tabs {
+    expect tab.texts(css("figcaption strong")) == both
+    tab.reload()
+    expect tab.texts(css("figcaption strong")) == both
+  }
+}
+
 test "the salon stays open when nothing can be saved" {
   set_time_limit(120s)
   tab = open_salon()

@@ -39,3 +39,9 @@ test "a full frieze goes on counting" {
 
   expect (frieze.panels[0].number, frieze.newest_number(), frieze.next_visit()) == (3, 50, 61)
 }
+
+test "a floor is read back as it was saved" (floor: Floor) {
+  var frieze = Frieze {}
+  frieze.add(floor)
+  expect json.decode<Frieze>(json.encode(frieze)) == frieze
+}
