@@ -45,7 +45,7 @@ test "every clipping has set, and the floor has stopped squeezing, before it sli
   set_time_limit(120s)
   home = Point { x: 100.0, y: 700.0 }
   var is_at_rest = false, sliding_frames = 0
-  _ = play(visit, dials, meddling, salon => {
+  finished = play(visit, dials, meddling, salon => {
     (sitting, bands) = (salon.sitting, salon.sitting.head.haircut.bands)
     if salon.floor_lift() > 0.0 {
       expect is_at_rest
@@ -61,4 +61,8 @@ test "every clipping has set, and the floor has stopped squeezing, before it sli
   })
 
   expect sliding_frames > 8
+
+  // The claims about a floor's spots stop at 100,000 columns or rows.
+  floor = finished.sitting.floor(visit)
+  expect length_of(floor.bands) < 2000 and reach_of(floor.bands) < 2000
 }
