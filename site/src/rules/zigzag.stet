@@ -144,6 +144,15 @@ spec fn follows(stroke: Stroke, before: Stroke?, band: Band) -> Bool {
   stroke_after(before, band) returns _ and stroke_after(before, band) == stroke
 }
 
+spec fn narrows_with_its_cut(stroke: Stroke) -> Bool {
+  opaque
+  across = rows_between(stroke.from, stroke.to) - 1 - stroke.from.abs()
+  stroke.to.abs() == across.abs()
+    and (across <= 0 or across * across < stroke.tiles)
+    and (rows_between(stroke.from, stroke.to) == stroke.tiles
+      or (across >= 0 and stroke.tiles <= (across + 1) * (across + 1)))
+}
+
 spec fn crosses(stroke: Stroke) -> Bool {
   stroke.from < 0 < stroke.to or stroke.to < 0 < stroke.from
 }
@@ -197,13 +206,7 @@ pub fn lay(bands: [Band]) -> List<Stroke> {
   // Any other stroke heads across the middle, and narrows with the square root of its cut, however
   // big that is. It only stops short if it's down to one tile a row.
   claim every i, stroke in result {
-    across = rows_between(stroke.from, stroke.to) - 1 - stroke.from.abs()
-    if bands[i].fury is none and stroke.tiles > 0 {
-      stroke.to.abs() == across.abs()
-        and (across <= 0 or across * across < stroke.tiles)
-        and (rows_between(stroke.from, stroke.to) == stroke.tiles
-          or (across >= 0 and stroke.tiles <= (across + 1) * (across + 1)))
-    }
+    if bands[i].fury is none and stroke.tiles > 0 { narrows_with_its_cut(stroke) }
   }
 
   // From the middle row there's no far side, so an ordinary stroke goes back the way the last came.
@@ -319,6 +322,7 @@ fn flare_of(tiles: Size, fury: Fury, last_swing: Int) -> Int {
 // A stroke that runs out of tiles stops short. If that leaves it on the side where it began, the
 // next one goes on the same way, since turning back would leave it nowhere to go.
 fn stroke_after(before: Stroke?, band: Band) -> Stroke {
+  claim if band.fury is none and band.tiles.size > 0 { narrows_with_its_cut(result) }
   claim if band.fury is not none { crosses_if_it_can(result) }
   claim if band.fury is some(fury) { aims_for(result, max(3, fury / 2 + 1)) }
 

@@ -5,14 +5,20 @@ proof fn stroke_fits_after(spots: [Spot], added: [Spot], start: Int, end: Int) {
   require is_measured(start, end), fit_between(spots, 0, start), fit_between(added, start, end)
   claim fit_between(spots + added, 0, end)
 
+  // What was laid is within the longer floor.
   fits_wider(spots, 0, start, 0, end)
+
+  // So is the new stroke.
   fits_wider(added, start, end, 0, end)
+
+  // An old tile ends by the column where the new ones start.
   prove every a in spots {
     every b in added { are_apart(a, b) }
   } by {
     columns_keep_apart(a, b, start, end)
   }
 
+  // That's every kind of pair.
   join_apart(spots, added)
 }
 
