@@ -40,20 +40,29 @@ From 360 pixels wide upward, both pairs of scissors stay whole in the picture, a
 
 | Rule | Proved | Only tested |
 |-|-|-|
-| Every tile that leaves the head lands in the floor. | Color for color, the head and the floor's bands always add up to the original hair. Each snip adds one band in its cutter's name, and changes no earlier one. The layout has one spot for each tile of a band. | That no two spots overlap, that a later snip moves none, that the tiles you see falling are the band's, and that they reach their spots. |
-| Hair never grows back mid-cut. | A snip leaves every lock as it was, or shorter from the tip. No other code can change the hair. | That the remaining tiles don't jump at the cut. |
-| Each snip answers an unevenness that you can see, and is level. | Given how low each tile hangs, there's a snip exactly when the sides' lowest points are 6 units or more apart, where a tile is 12.5. It cuts the lower side level with the other's lowest point, takes at least one tile, and leaves the other side alone. | Working out how low the tiles hang. The cutters and the painter get their tiles from the same function. |
-| An overreaction flares, and other strokes narrow with their cuts. | For any bands, one that's marked as an overreaction ends at least two rows further out than the stroke before, within the limit above. Any other ends past the middle by the square root of its tiles, rounded up, less one, unless it runs out of tiles. | That the marked bands are those that followed a tug, that the marks are saved, and how far beyond two rows a flare goes. |
+| Every tile that leaves the head lands in the floor. | Color for color, the head and the floor's bands always add up to the original hair. Each snip adds one band in its cutter's name, which is the cut tiles in order: lock by lock, from the cut to the tip. The clippings are always the bands' tiles, one for one, and each is bound for the spot that the frieze gives it. | That a clipping gets to its spot without a jump, and that all have set, and the floor has stopped squeezing, before it slides away. |
+| Each tile has a spot to itself, and keeps it. | A floor has one spot for each tile, and no two overlap by more than a millionth of a tile. Later snips change no band and move no spot, though the picture may squeeze them all together. | |
+| Every tile of a finished floor is in view. | The place and size that are worked out for each tile put all of it inside the picture's floor, and inside its panel. Each of the wall's slots is inside the picture. | That tiles stay on the floor as it slides, and that they're painted in those places. For the longest zigzag and for one that gained rows, each tile's color is read back in its panel, on the wall and, unless a cutter is in front of it, on a phone's floor. |
+| Hair never grows back mid-cut. | However time passes or the chin is touched during a visit, every lock stays as it was, or gets shorter from the tip. The tiles that hang on the head are those locks', color for color. | That the remaining tiles don't jump at the cut, and that the page keeps a sitter until the visit is over. |
+| Each snip answers an unevenness that you can see, and is level. | The cutters judge every tile that hangs on the head, by the point half a tile below its middle. When the blades close, there's a snip exactly if the sides' lowest points are 6 units or more apart, where a tile is 12.5. It cuts the lower side level with the other's lowest point, takes at least one tile, and leaves the other side alone. | Working out where the tiles hang, and that they're painted there. Before each snip of one haircut in every style, the locks' ends, a fifth of the other tiles, the space below each side and the line are read back, where nothing covers them. |
+| An overreaction flares, and other strokes narrow with their cuts. | A tug marks the next band as an overreaction, and no other. That stroke ends at least two rows further out than the one before, within the limit above. Unless it starts on the middle row, it ends on the far side exactly if it has the tiles to flare there. It gains the three to six rows that it aims for, unless it runs out of tiles or reaches row 16. Any other stroke ends past the middle by the square root of its tiles, rounded up, less one, unless it runs out of tiles. | When tempers lead to a tug, and that the marks are saved. |
 | No stroke lies flat. | A stroke has tiles in every row from its start to its end, and never more in one row than it has rows. | |
-| The scissors stay in the picture. | | That they keep within a fixed part of the room, under random meddling, and that this part is in view and uncovered at 40 window sizes. |
-| The floor joins the frieze. | Adding a floor keeps it as it is, and drops only the oldest panels beyond 48. | That it's added at baldness, and saved. |
+| The scissors stay in the picture. | | That scissors of a stated size keep within a fixed part of the room, under random meddling, and that this part is in view and uncovered at 40 window sizes. That size is read back from the painted handles and blades as they hover, aim, tug and cut, but not as they stand or bow. |
+| At baldness, the floor joins the frieze. | Nobody bows, and no floor is handed over, while there's a tile on the head. That floor has all the hair that the sitter came in with. Adding it keeps it as it is, and drops only the oldest panels beyond 48. | That it's added and saved, also when two tabs finish together. |
 | Different settings leave different patterns. | | For the first six sitters, at every notch of the other dial: Rivalry 0, 5 and 10 each swing at least two rows wider than the last, and Curliness 10 leaves fewer strokes than 0, and starts wider. |
-| Every sitter ends up bald. | | Every hairstyle, at nine settings and under random meddling. |
+| Every sitter ends up bald. | | Every hairstyle, at nine settings, and after random meddling, even if the chin is left held. |
+| The sitter's expression changes slowly. | | From snip to snip, in every style, it goes from trust through alarm to resignation, in step with the hair that's lost. It also follows the blades, winces at a tug, and stays in range under random meddling. One sitter's painted mouth is read back at three points of a haircut. |
 
-The tipping, the springing and the controls are tested too. The drawing is checked only at sample pixels and by eye. Which noise comes when is tested, but nobody has listened to the sound.
+Where the proofs stop:
+
+- They're about the values that the painter is given, and never about the canvas. That's checked by reading pixels in Chromium, and by eye.
+- Places are floats, so the proofs of overlap and fit have ranges: floors of up to 100,000 columns and rows, and pictures from 100 to 100,000 units wide. It's only tested that a real floor has under 2,000 of either, and that a picture is at least 900 wide.
+- They cover calls that return. Indexes and sums that the compiler can't prove safe are checked at run time, as are the ranges of a saved frieze's furies and dials when it's read.
+
+The tipping, the springing and the controls are tested too. Which noise comes when is tested, but nobody has listened to the sound.
 
 ## The code
 
-It's all in site/src. rules/ has the judging, the cutting and the floor's layout. salon/ moves the head, the hair and the cutters, and knows nothing of the browser. paint/ draws on the canvas. At the top, show.stet has the page's state, sound.stet plays the noises, and the rest are views.
+It's all in site/src. rules/ has the judging, the cutting and the floor's layout. salon/ moves the head, the hair and the cutters, and knows nothing of the browser. paint/ draws on the canvas. At the top, show.stet has the page's state, sound.stet plays the noises, and the rest are views. The lemmas are in rules/proofs/ and paint/proofs/.
 
 The page uses Stet's look, icons, shortcuts and tooltips. None of the other parts has a job here.
