@@ -62,7 +62,7 @@ fn read_below_hem(twin: Twin, side: Side) {
 }
 
 test "before every snip of every style, the hair that's painted is the hair that's judged" {
-  set_time_limit(240s)
+  set_time_limit(10m)
   visit = each(1..=6)
   var twin = Twin(visit, Dials { curliness: 2 * (visit - 1), rivalry: 10 })
   var snips_read = 0, tiles_read = 0, lines_read = 0

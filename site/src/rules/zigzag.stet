@@ -335,6 +335,10 @@ fn stroke_after(before: Stroke?, band: Band) -> Stroke {
   is_rising = if from == 0 { not last_rose } else { from > 0 }
   steps = steps_across(band, from.abs())
   to = if is_rising { from - steps } else { from + steps }
+  proof if band.fury is some(fury) {
+    squares_keep_order(to.abs() - max(3, fury / 2 + 1), swing_of(band.tiles.size))
+  }
+
   Stroke { column, from, to, tiles: band.tiles.size }
 }
 

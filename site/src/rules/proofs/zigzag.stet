@@ -56,3 +56,8 @@ proof fn strokes_agree(bands: [Band], others: [Band], laid: Size) {
 
   if laid > 0 { strokes_agree(bands, others, laid - 1) }
 }
+
+proof fn squares_keep_order(rows: Int, swing: Int) {
+  claim if 0 <= swing <= rows { (swing + 1) * (swing + 1) <= (rows + 1) * (rows + 1) }
+  claim if 0 <= rows <= swing { rows * rows <= swing * swing }
+}
