@@ -104,6 +104,18 @@ test "no amount of meddling loses a tile, or stops the haircut from ending" (
   expect sitting.head.haircut.bands.count(band => band.fury is not none) == sitting.overreactions
 }
 
+// Either way, the chin is as far over as it goes, so these touches don't move it.
+test "the haircut ends under an arrow key that's held down, or a hand that trembles" {
+  touch = each(Touch.nudge(:left), Touch.hold(0.5))
+  var sitting = Sitting(:bell, 1)
+  while sitting.scene != :gone and sitting.clock < 300.0 {
+    sitting.touch(touch)
+    sitting.advance(1.0 / 30.0, Dials {})
+  }
+
+  expect sitting.head.haircut.tiles_left() == 0
+}
+
 // The haircut that the page gives this visitor, if the chin is left alone.
 fn visited(visit: Int, curliness: Notch, rivalry: Notch) -> Sitting {
   finished(style_at(visit), Dials { curliness, rivalry }, seed: visit)
