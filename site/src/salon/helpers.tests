@@ -1,4 +1,5 @@
 import ../rules/sides { Side }
+import ./chin { Touch }
 import ./dials { Dials }
 import ./geometry { Point }
 import ./salon { Salon }
@@ -6,6 +7,15 @@ import ./stance { Stance }
 
 // What a viewer can do. A hold's shift is in four-hundredths of the face's width.
 pub type Meddle = turn(Dials) | nudge(Side) | hold(i8) | let_go
+
+pub fn Meddle.touch(self) -> Touch? {
+  match self {
+    :turn(_) => none
+    :nudge(side) => Touch.nudge(side)
+    :hold(shift) => Touch.hold(F64(shift) / 400.0)
+    :let_go => Touch.let_go
+  }
+}
 
 // Holding the chin at these shifts, a second at a time, gives Barnaby's curliest feud 19 rows a
 // side.
@@ -16,12 +26,8 @@ pub fn play(visit: Int, first_dials: Dials, meddling: [Meddle], watch: fn(Salon)
   var salon = Salon(visit), dials = first_dials, frame = 0
   while salon.sitting.scene != :gone {
     if frame % 8 == 0 and meddling.get(frame / 8) is some(meddle) {
-      match meddle {
-        :turn(turned) => dials = turned
-        :nudge(side) => salon.touch(:nudge(side))
-        :hold(shift) => salon.touch(:hold(F64(shift) / 400.0))
-        :let_go => salon.touch(:let_go)
-      }
+      if meddle is :turn(turned) { dials = turned }
+      if meddle.touch() is some(touch) { salon.touch(touch) }
     }
 
     salon.advance(0.125, dials)

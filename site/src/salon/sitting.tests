@@ -1,5 +1,6 @@
 import ../rules/level { hem }
 import ./dials { Notch }
+import ./helpers { Meddle }
 import ./sitters { style_at }
 
 fn finished(style: Style, dials: Dials, frame_seconds: F64 = 0.25, seed: Int = 1) -> Sitting {
@@ -114,6 +115,33 @@ test "the haircut ends under an arrow key that's held down, or a hand that tremb
   }
 
   expect sitting.head.haircut.tiles_left() == 0
+}
+
+type Eighths = Int where 1 <= it <= 16
+
+// Each piece of meddling is followed by a wait, in eighths of a second.
+type Habit = List<(Meddle, Eighths)> where 1 <= it.size <= 6
+
+test "under meddling that never stops, a snip or a sneeze comes every six seconds until baldness" (
+  visit: u8,
+  first_dials: Dials,
+  habit: Habit,
+) {
+  set_time_limit(120s)
+  var sitting = Sitting(style_at(visit), visit), dials = first_dials, last_event = 0.0
+  while sitting.head.haircut.tiles_left() > 0 {
+    for (meddle, eighths) in habit {
+      if meddle is :turn(turned) { dials = turned }
+      if meddle.touch() is some(touch) { sitting.touch(touch) }
+      for _ in 0..eighths {
+        sitting.advance(0.125, dials)
+        if sitting.scene is :cutting(_) | :sneezing { last_event = sitting.scene_start }
+        expect sitting.clock - last_event < 6.0 or sitting.head.haircut.tiles_left() == 0
+      }
+    }
+
+    expect sitting.clock < 400.0
+  }
 }
 
 // The haircut that the page gives this visitor, if the chin is left alone.
