@@ -31,7 +31,7 @@ From 360 pixels wide upward, both pairs of scissors stay whole in the picture, a
 ## Where the brief was silent
 
 - An overreaction is still a level cut. The cutter hauls its own side down first, and so takes too much. The next snip after a tug is the overreaction, even if a nudge delays it or hands it to the other cutter.
-- An unevenness counts as visible if it's about half a tile or more. With less, the cutters agree, until the sitter sneezes.
+- An unevenness counts as visible if it's about half a tile or more. With less, the cutters agree, until the sitter sneezes. A touch of the chin makes them look again, and if it's still level, the sneeze comes at once.
 - A lock parts at its first tile below the line, so a curl that dips under the line falls whole.
 - Turning curliness down lets the curls unwind and hang lower, but adds no tiles.
 - The cutters needn't take turns. Whoever's side is lower as the blades close makes the cut.
@@ -50,7 +50,7 @@ From 360 pixels wide upward, both pairs of scissors stay whole in the picture, a
 | The scissors stay in the picture. | | That scissors of a stated size keep within a fixed part of the room, under random meddling, and that this part is in view and uncovered at 40 window sizes. That size is read back from the painted handles and blades as they hover, aim, tug and cut, but not as they stand or bow. |
 | At baldness, the floor joins the frieze. | Nobody bows, and no floor is handed over, while there's a tile on the head. That floor has all the hair that the sitter came in with. Adding it keeps it as it is, and drops only the oldest panels beyond 48. | That it's added and saved, also when two tabs finish together. |
 | Different settings leave different patterns. | | For the first six sitters, at every notch of the other dial: Rivalry 0, 5 and 10 each swing at least two rows wider than the last, and Curliness 10 leaves fewer strokes than 0, and starts wider. |
-| Every sitter ends up bald. | | Every hairstyle, at nine settings, and after random meddling, even if the chin is left held. |
+| Every sitter ends up bald. | | Every hairstyle, at nine settings, and under random meddling, even if it never stops or the chin is left held. A snip or a sneeze comes at least every six seconds. |
 | The sitter's expression changes slowly. | | From snip to snip, in every style, it goes from trust through alarm to resignation, in step with the hair that's lost. It also follows the blades, winces at a tug, and stays in range under random meddling. One sitter's painted mouth is read back at three points of a haircut. |
 
 Where the proofs stop:

@@ -59,6 +59,9 @@ pub type Sitting {
   // The tilt from a tug or a sneeze, which lasts until the next snip.
   lean: F64 = 0.0,
 
+  // Whether there has been a truce since the last snip or sneeze.
+  has_agreed: Bool = false,
+
   // A tug makes the next snip an overreaction, even if a nudge delays it or changes its cutter.
   fury: Fury? = none,
   chin: Chin = Chin(),
@@ -154,7 +157,7 @@ fn Sitting.next_scene(edit self, rivalry: Notch) -> Scene {
 
 fn Sitting.inspect(edit self, rivalry: Notch) -> Scene {
   if @head.haircut.tiles_left() == 0 { return :bowing }
-  side = judge(@head.sight())?.cutter else return :agreeing
+  side = judge(@head.sight())?.cutter else return @agree()
   if @tempers.on(side) < 1.0 { return :aiming(side) }
 
   // Even an overreaction is cut perfectly level. The cutter just hauls the hair down first.
@@ -168,7 +171,7 @@ fn Sitting.inspect(edit self, rivalry: Notch) -> Scene {
 
 // The head is judged afresh as the blades close, since it may have moved while they took aim.
 fn Sitting.snip(edit self, rivalry: Notch) -> Scene {
-  cut = @head.even_up(fury: @fury) else return :agreeing
+  cut = @head.even_up(fury: @fury) else return @agree()
   stroke = lay(@head.haircut.bands).last() else panic("a cut always leaves a band")
   proof later_snips_move_nothing(@head.haircut.bands, @head.haircut.bands.size - 1)
   @clippings.append(scatter(cut, stroke, @clock))
@@ -176,6 +179,7 @@ fn Sitting.snip(edit self, rivalry: Notch) -> Scene {
   @tempers.on(cut.snip.cutter.other()) += touchiness * @sting_of(cut)
   @lean = 0.0
   @fury = none
+  @has_agreed = false
   :cutting(cut)
 }
 
@@ -185,10 +189,19 @@ fn Sitting.sting_of(self, cut: Cut) -> F64 {
   if @fury is none { (F64(cut.tiles.size) / 45.0).clamp(1.0, 1.5) } else { 1.0 }
 }
 
+// If a jog has left the head level, the sneeze comes at once. A second truce could be jogged too,
+// and so on for ever.
+fn Sitting.agree(edit self) -> Scene {
+  if @has_agreed { return @sneeze() }
+  @has_agreed = true
+  :agreeing
+}
+
 // If one sneeze doesn't end the truce, the next is bigger and goes the other way.
 fn Sitting.sneeze(edit self) -> Scene {
   is_rightward = if @lean == 0.0 { @rng.chance(0.5) } else { @lean < 0.0 }
   size = @lean.abs() + 0.06 + 0.03 * @rng.float()
   @lean = if is_rightward { size } else { -size }
+  @has_agreed = false
   :sneezing
 }

@@ -105,6 +105,21 @@ test "no amount of meddling loses a tile, or stops the haircut from ending" (
   expect sitting.head.haircut.bands.count(band => band.fury is not none) == sitting.overreactions
 }
 
+fn scene_after_jogging_a_truce(touch: Touch) -> Scene {
+  var sitting = Sitting(:bell, 1)
+  dials = Dials { curliness: 0, rivalry: 0 }
+  while sitting.scene != :agreeing { sitting.advance(0.05, dials) }
+
+  sitting.touch(touch)
+  sitting.advance(0.7, dials)
+  sitting.scene
+}
+
+test "a jog ends a truce: with a snip if it tips the head, and with a sneeze if it doesn't" {
+  expect scene_after_jogging_a_truce(:nudge(:right)) == :aiming(:left)
+  expect scene_after_jogging_a_truce(:hold(0.0)) == :sneezing
+}
+
 // Either way, the chin is as far over as it goes, so these touches don't move it.
 test "the haircut ends under an arrow key that's held down, or a hand that trembles" {
   touch = each(Touch.nudge(:left), Touch.hold(0.5))
