@@ -1,5 +1,5 @@
 import json
-import test_tabs { BrowserTab, becomes_true, css, wait }
+import test_tabs { BrowserTab, TestColor, becomes_true, css, wait }
 import ./helpers { is_cobalt, is_ruby, open_salon, open_salon_at, pixel, tally }
 import ./rules/haircut { Band }
 import ./salon/dials { Dials }
@@ -67,6 +67,43 @@ test "the salon stays open when nothing can be saved" {
   hurry_to_the_bow(tab)
   expect becomes_true(3s, () => tab.is_visible("Barnaby, in the Mermaid"))
   expect tab.count(css("figure")) == 1
+}
+
+// The colors along the middle of the wall's panels, and of each panel below the salon.
+fn look_at_frieze(tab: BrowserTab) -> List<TestColor> {
+  var colors = List.filled_by(35, i => tab.color_at(css("#stage"), 20.0 + 20.0 * F64(i), 31.0))
+  for place in 1..=tab.count(css("figure")) {
+    canvas = css("figure:nth-child({place}) canvas")
+    box = tab.bounding_box(canvas)
+    for i in -5..=5 {
+      colors.push(tab.color_at(canvas, box.width / 2.0 + 8.0 * F64(i), box.height / 2.0))
+    }
+  }
+
+  colors
+}
+
+fn looks_the_same_after_a_reload(tab: BrowserTab) -> Bool {
+  wait(250ms)
+  before = look_at_frieze(tab)
+  tab.reload()
+  wait(250ms)
+  look_at_frieze(tab) == before
+}
+
+// Two tabs that save within a few milliseconds give their panels one number, and the later wins.
+test "if another tab's floor replaces this one's, its picture does too" {
+  set_time_limit(120s)
+  tab = open_salon()
+  hurry_to_the_bow(tab)
+  expect becomes_true(3s, () => tab.is_visible("1. Odette, in the Grand Bell"))
+
+  var theirs = Frieze {}
+  band = Band { cutter: :right, tiles: List.filled(250, :pink) }
+  theirs.add(Floor { visit: 3, bands: [band], overreactions: 0, dials: none })
+  tab.store(:local, "frieze", json.encode(theirs))
+  expect tab.texts(css("figcaption strong")) == ["1. Winifred, in the High Court"]
+  expect looks_the_same_after_a_reload(tab)
 }
 
 test "saved floors are listed newest first, each with its own bands" {
