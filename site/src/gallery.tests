@@ -1,7 +1,7 @@
 import json
 import test_tabs { BrowserTab, TestColor, becomes_true, css, wait }
 import ./helpers { is_cobalt, is_ruby, open_salon, open_salon_at, pixel, tally }
-import ./rules/haircut { Band }
+import ./rules/haircut { Band, Enamel }
 import ./salon/dials { Dials }
 import ./salon/frieze { Floor, Frieze }
 
@@ -103,6 +103,31 @@ test "if another tab's floor replaces this one's, its picture does too" {
   theirs.add(Floor { visit: 3, bands: [band], overreactions: 0, dials: none })
   tab.store(:local, "frieze", json.encode(theirs))
   expect tab.texts(css("figcaption strong")) == ["1. Winifred, in the High Court"]
+  expect looks_the_same_after_a_reload(tab)
+}
+
+type Alteration = removed | recolored | reshaped
+
+test "whichever panel changes in storage, and however, the page shows the frieze as it now is" {
+  set_time_limit(120s)
+  var frieze = Frieze {}
+  for visit in 1..=3 {
+    band = Band { cutter: :left, tiles: List.filled(250, Enamel.all[visit - 1]) }
+    frieze.add(Floor { visit, bands: [band], overreactions: 0, dials: none })
+  }
+
+  tab = open_salon()
+  tab.store(:local, "frieze", json.encode(frieze))
+  wait(250ms)
+  tab.click("Pause")
+  place = each(0..3)
+  match each(Alteration.removed, Alteration.recolored, Alteration.reshaped) {
+    :removed => frieze.panels.remove_range(place, place + 1)
+    :recolored => frieze.panels[place].floor.bands[0].cutter = :right
+    :reshaped => frieze.panels[place].floor.bands[0].tiles.truncate(2)
+  }
+
+  tab.store(:local, "frieze", json.encode(frieze))
   expect looks_the_same_after_a_reload(tab)
 }
 
