@@ -30,7 +30,10 @@ view Exhibit(panel: Panel) {
     floor = panel.floor
     snips = floor.bands.size.with_noun("snip", "snips")
     overreactions = floor.overreactions.with_noun("overreaction", "overreactions")
+
+    // It's painted as it appears, so other bands need another canvas.
     <canvas
+      key={floor.bands}
       width={frame.width}
       height={frame.height}
       role="img"

@@ -12,16 +12,18 @@ import ./scissors { paint_cutters, paint_level, paint_offense }
 import ./sitter { paint_sitter }
 import ./speech { paint_speech }
 
-// What the parts of the picture that seldom change depend on.
-data Layout { width: Int = 0, height: Int = 0, newest_panel: Int = 0 }
+data Layout { width: Int = 0, height: Int = 0 }
 
 pub type Stage {
   pen: Pen,
   stamps: Stamps,
   room: Pen,
   panels: Pen,
-  layout: Layout = Layout {},
   painted_at: F64 = 0.0,
+
+  // The room and the panels are painted again only when one of these changes.
+  layout: Layout = Layout {},
+  frieze: Frieze = Frieze {},
 }
 
 pub fn Stage.new(canvas: HTMLCanvasElement) -> Stage {
@@ -36,15 +38,17 @@ pub fn Stage.new(canvas: HTMLCanvasElement) -> Stage {
 // This does nothing if the picture is as it was, so a paused page costs next to nothing.
 pub fn Stage.refresh(edit self, salon: Salon, frieze: Frieze) {
   (width, height) = (pixels(@pen.canvas.client_width), pixels(@pen.canvas.client_height))
-  layout = Layout { width, height, newest_panel: frieze.newest_number() }
-  if layout == @layout and salon.sitting.clock == @painted_at { return }
-  if layout != @layout { @lay_out(layout, frieze) }
+  layout = Layout { width, height }
+  is_laid_out = layout == @layout and frieze == @frieze
+  if is_laid_out and salon.sitting.clock == @painted_at { return }
+  if not is_laid_out { @lay_out(layout, frieze) }
   @painted_at = salon.sitting.clock
   @paint(salon, frieze)
 }
 
 fn Stage.lay_out(edit self, layout: Layout, frieze: Frieze) {
   @layout = layout
+  @frieze = frieze
   for canvas in [@pen.canvas, @room.canvas, @panels.canvas] {
     canvas.width = layout.width
     canvas.height = layout.height
