@@ -34,6 +34,14 @@ test "nothing is cut during a pause, and Play goes on from where it stopped" {
   expect tally(tab)[1] > 0 and tally(tab)[2] == 0
 }
 
+test "P pauses the page, even if it's held until it repeats" {
+  tab = open_salon()
+  tab.key_down("p")
+  tab.key_repeat("p")
+  tab.key_up("p")
+  expect tab.is_visible("Play")
+}
+
 // The first snip is at 2.6 seconds, and the rest are 1.45 apart.
 test "at five times the pace, six snips take two seconds" {
   tab = open_salon()
