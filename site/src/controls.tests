@@ -34,12 +34,22 @@ test "nothing is cut during a pause, and Play goes on from where it stopped" {
   expect tally(tab)[1] > 0 and tally(tab)[2] == 0
 }
 
-test "P pauses the page, even if it's held until it repeats" {
+test "P pauses or plays once for each press, however long it's held and wherever the focus is" {
+  set_time_limit(120s)
   tab = open_salon()
-  tab.key_down("p")
-  tab.key_repeat("p")
-  tab.key_up("p")
-  expect tab.is_visible("Play")
+  if each(none, some("Rivalry"), some("Pause")) is some(control) { tab.focus(control) }
+  for repeats in 0..=3 {
+    for button in ["Play", "Pause"] {
+      tab.key_down("p")
+      for _ in 0..repeats {
+        tab.key_repeat("p")
+        expect tab.is_visible(button)
+      }
+
+      tab.key_up("p")
+      expect tab.is_visible(button)
+    }
+  }
 }
 
 // The first snip is at 2.6 seconds, and the rest are 1.45 apart.
