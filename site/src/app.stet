@@ -21,7 +21,7 @@ fn hear_key(event: KeyEvent) {
   shortcut = @listener.press(event, commands) else return
   match shortcut {
     :nudge(side) => show.touch(:nudge(side))
-    :pause => show.toggle_pause()
+    :pause => if not event.repeat { show.toggle_pause() }
   }
 }
 
