@@ -56,6 +56,17 @@ test "a touch that the browser cancels lets go of the chin" {
   expect first_cut(touched) < first_cut(alone) + 5
 }
 
+test "a second finger that brushes the face doesn't take the chin from the first" {
+  set_time_limit(120s)
+  (alone, brushed) = (open_salon(), open_salon())
+  brushed.finger_down(css(".chin"), 100.0, 150.0)
+  brushed.finger_move(css(".chin"), 150.0, 150.0)
+  brushed.finger_down(css(".chin"), 60.0, 60.0, finger: 2)
+  brushed.finger_up(finger: 2)
+  wait(3250ms)
+  expect first_cut(brushed) > first_cut(alone) + 15
+}
+
 test "the button and the arrow key nudge alike, but a slider keeps its own arrows" {
   set_time_limit(120s)
   (alone, clicked, pressed, sliding) = (open_salon(), open_salon(), open_salon(), open_salon())
