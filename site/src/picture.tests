@@ -56,15 +56,33 @@ test "a touch that the browser cancels lets go of the chin" {
   expect first_cut(touched) < first_cut(alone) + 5
 }
 
-test "a second finger that brushes the face doesn't take the chin from the first" {
-  set_time_limit(120s)
-  (alone, brushed) = (open_salon(), open_salon())
-  brushed.finger_down(css(".chin"), 100.0, 150.0)
-  brushed.finger_move(css(".chin"), 150.0, 150.0)
-  brushed.finger_down(css(".chin"), 60.0, 60.0, finger: 2)
-  brushed.finger_up(finger: 2)
+fn take_step_of_drag(tab: BrowserTab, step: Int) {
+  x = 100.0 + 20.0 * F64(step)
+  if step == 0 {
+    tab.finger_down(css(".chin"), x, 150.0)
+  } else {
+    tab.finger_move(css(".chin"), x, 150.0)
+  }
+}
+
+test "a drag does just the same, whenever a second finger or the mouse pokes the face during it" {
+  set_time_limit(240s)
+  (dragged, poked) = (open_salon(), open_salon())
+  (poke_after, is_mouse) = (each(0..3), each(false, true))
+  for step in 0..3 {
+    for tab in [dragged, poked] { take_step_of_drag(tab, step) }
+    if step != poke_after { continue }
+    if is_mouse {
+      poked.click(css(".chin"))
+    } else {
+      poked.finger_down(css(".chin"), 60.0, 60.0, finger: 2)
+      poked.finger_up(finger: 2)
+    }
+  }
+
+  // Left alone, Ruby takes 40.
   wait(3250ms)
-  expect first_cut(brushed) > first_cut(alone) + 15
+  expect first_cut(poked) == first_cut(dragged) and first_cut(dragged) > 55
 }
 
 test "the button and the arrow key nudge alike, but a slider keeps its own arrows" {
