@@ -30,6 +30,13 @@ data Grip { pointer: Int, start: F64, has_moved: Bool = false }
 view Chin() {
   var grip: Grip? = none
 
+  // The first pointer keeps the chin. It may press again, if a menu swallowed its release.
+  fn press(event: PointerEvent) {
+    if event.button != 0 { return }
+    if @grip is some(held) and held.pointer != event.id { return }
+    @grip = Grip { pointer: event.id, start: event.x }
+  }
+
   fn drag(event: PointerEvent) {
     held = @grip else return
     shift = (event.x - held.start) / event.width
@@ -52,7 +59,7 @@ view Chin() {
     class="chin"
     class.still={show.is_paused}
     aria-hidden="true"
-    on.pointerdown={if event.button == 0 { @grip = Grip { pointer: event.id, start: event.x } }}
+    on.pointerdown={press(event)}
     on.pointermove={drag(event)}
     on.pointerup={release(event, true)}
     on.pointercancel={release(event, false)}
