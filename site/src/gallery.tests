@@ -3,7 +3,7 @@ import test_tabs { BrowserTab, TestColor, becomes_true, css, wait }
 import ./helpers { is_cobalt, is_ruby, open_salon, open_salon_at, pixel, tally }
 import ./rules/haircut { Band, Enamel }
 import ./salon/dials { Dials }
-import ./salon/frieze { Floor, Frieze }
+import ./salon/frieze { Floor, Frieze, Panel }
 
 with test_tabs
 
@@ -176,6 +176,18 @@ test "a frieze that can't be read is started afresh" {
   tab.reload()
   expect tab.is_visible("Odette, in the Grand Bell")
   expect tab.has_text(css(".gallery"), "Nobody is bald yet.")
+}
+
+test "the salon goes on from a saved frieze whose counts are as high as they go" {
+  set_time_limit(120s)
+  floor = Floor { visit: Int.max_value() - each(0, 1), bands: [], overreactions: 0, dials: none }
+  frieze = Frieze { panels: [Panel { number: Int.max_value(), floor }] }
+  tab = open_salon()
+  tab.store(:local, "frieze", json.encode(frieze))
+  tab.reload()
+  hurry_to_the_bow(tab)
+  expect becomes_true(3s, () => tab.is_visible("Just a trim, please."))
+  expect tab.count(css("figure")) == 2
 }
 
 test "a frieze that was saved before bands had a fury still opens" {
