@@ -19,13 +19,19 @@ Frieze is Json
 
 pub fn Frieze.newest_number(self) -> Int { @panels.last()?.number else 0 }
 
-pub fn Frieze.next_visit(self) -> Int { (@panels.last()?.floor.visit else 0) + 1 }
+pub fn Frieze.next_visit(self) -> Int {
+  // Whatever was saved, there's a next sitter.
+  claim never panics
+
+  (@panels.last()?.floor.visit else 0) + 1
+}
 
 pub fn Frieze.add(edit self, floor: Floor) {
   // The floor goes up exactly as it was laid, and only the oldest panels ever come down.
   claim @panels.size == min(old @panels.size + 1, 48)
   claim @panels[@panels.size - 1].floor == floor
   claim @panels[..@panels.size - 1] == (old @panels)[old @panels.size + 1 - @panels.size..]
+  claim never panics
 
   @panels.push(Panel { number: @newest_number() + 1, floor })
   if @panels.size > most_panels { @panels.remove_range(0, @panels.size - most_panels) }

@@ -19,7 +19,12 @@ pub fn sitter_at(visit: Int) -> Sitter { Sitter.all[(visit - 1).floor_mod(Sitter
 
 pub fn style_at(visit: Int) -> Style { Style.all[(visit - 1).floor_mod(Style.all.size)] }
 
-pub fn billing(visit: Int) -> Text { "{sitter_at(visit).title}, in {style_at(visit).title}" }
+pub fn billing(visit: Int) -> Text {
+  // Any number that's read from a saved frieze has a sitter and a style.
+  claim never panics
+
+  "{sitter_at(visit).title}, in {style_at(visit).title}"
+}
 
 expect (sitter_at(1), style_at(1)) == (Sitter.odette, Style.bell)
 expect (sitter_at(8), style_at(8)) == (Sitter.odette, Style.mermaid)
