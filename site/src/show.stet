@@ -2,7 +2,7 @@
 import storage
 import ./salon/chin { Touch }
 import ./salon/dials { Dials, Notch }
-import ./salon/frieze { Floor, Frieze }
+import ./salon/frieze { Floor, Frieze, count_on }
 import ./salon/noises { noises }
 import ./salon/salon { Salon }
 import ./sound
@@ -65,5 +65,5 @@ fn advance(seconds: F64) {
 
 fn call_next_sitter(floor: Floor) {
   @saved.change(it => it.add(floor))
-  @salon = Salon(@salon.visit + 1)
+  @salon = Salon(count_on(@salon.visit))
 }

@@ -17,13 +17,16 @@ Panel is Json
 pub data Frieze { panels: List<Panel> = [] }
 Frieze is Json
 
-pub fn Frieze.newest_number(self) -> Int { @panels.last()?.number else 0 }
+// A saved count may be any number at all, and after the largest it starts again.
+pub fn count_on(count: Int) -> Int { count.checked_add(1) else 1 }
+
+fn Frieze.newest_number(self) -> Int { @panels.last()?.number else 0 }
 
 pub fn Frieze.next_visit(self) -> Int {
   // Whatever was saved, there's a next sitter.
   claim never panics
 
-  (@panels.last()?.floor.visit else 0) + 1
+  count_on(@panels.last()?.floor.visit else 0)
 }
 
 pub fn Frieze.add(edit self, floor: Floor) {
@@ -33,7 +36,7 @@ pub fn Frieze.add(edit self, floor: Floor) {
   claim @panels[..@panels.size - 1] == (old @panels)[old @panels.size + 1 - @panels.size..]
   claim never panics
 
-  @panels.push(Panel { number: @newest_number() + 1, floor })
+  @panels.push(Panel { number: count_on(@newest_number()), floor })
   if @panels.size > most_panels { @panels.remove_range(0, @panels.size - most_panels) }
 }
 

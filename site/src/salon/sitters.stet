@@ -13,11 +13,14 @@ pub table Sitter | title: Str | skin: Str | shade: Str | cape: Str | feature: Fe
   noor           | "Noor"     | "#cf9868" | "#a56d44"  | "#3b2f63" | :glasses
 }
 
-// Visits are numbered from 1. There's one more sitter than there are styles, so a regular always
-// comes back with different hair.
-pub fn sitter_at(visit: Int) -> Sitter { Sitter.all[(visit - 1).floor_mod(Sitter.all.size)] }
+// Visits are numbered from 1, and turns from 0.
+fn turn_of(visit: Int, turns: Int) -> Int { (visit.floor_mod(turns) - 1).floor_mod(turns) }
 
-pub fn style_at(visit: Int) -> Style { Style.all[(visit - 1).floor_mod(Style.all.size)] }
+// There's one more sitter than there are styles, so a regular always comes back with different
+// hair.
+pub fn sitter_at(visit: Int) -> Sitter { Sitter.all[turn_of(visit, Sitter.all.size)] }
+
+pub fn style_at(visit: Int) -> Style { Style.all[turn_of(visit, Style.all.size)] }
 
 pub fn billing(visit: Int) -> Text {
   // Any number that's read from a saved frieze has a sitter and a style.
