@@ -1,7 +1,7 @@
 // The sitter's head, which undoes every level cut: it tips toward its heavier half, and the curls
 // that were shortened spring up.
 import ../rules/haircut { Band, Fury, Haircut, Lock, lost_ends }
-import ../rules/level { Depths, Snip, judge }
+import ../rules/level { Depths, Snip, judge, tiles_kept }
 import ../rules/sides { Both, Side, both }
 import ./drape { Pose, Tile, depths, hang, spread }
 import ./hairstyle { Setting, Style, locks_a_side }
@@ -108,8 +108,17 @@ pub fn Head.sight(self) -> Both<Depths> {
 
 pub fn Head.even_up(edit self, fury: Fury? = none) -> Cut? {
   claim result?.snip == judge((old self).sight())
-  claim if result is none { @haircut == old @haircut }
+  claim if result is none { identical(self, old self) }
   claim @haircut.goes_on_from(old @haircut)
+
+  // The line parts each lock where it was seen to hang, and the other side is left alone.
+  claim if result is some(cut) {
+    (cutter, line) = (cut.snip.cutter, cut.snip.line)
+    @haircut.hair.on(cutter.other()) == (old @haircut.hair).on(cutter.other())
+      and every i, lock in @haircut.hair.on(cutter) {
+        lock.size == tiles_kept((old self).sight().on(cutter)[i], line)
+      }
+  }
 
   // The tiles that are seen to fall are the new band's, in its order.
   claim if result is some(cut) {

@@ -9,7 +9,7 @@ import ./clipping { Clipping, are_bound_for, are_tiles_of, scatter, sweep_second
 import ./dials { Dials, Notch }
 import ./frieze { Floor }
 import ./hairstyle { Style }
-import ./head { Cut, Head }
+import ./head { Cut, Head, is_band_of }
 
 // Time moves in equal steps, so that neither the pace nor the screen changes the pattern.
 const step_seconds = 1.0 / 256.0
@@ -121,6 +121,21 @@ fn Sitting.step(edit self, dials: Dials) {
   } else {
     @fury == old @fury
   }
+
+  // Hair leaves the head only as the blades close, after an aim or a tug.
+  spec were_blades_open = (old @scene) is :aiming(_) | :tugging(_)
+  claim @head.haircut == old @head.haircut
+    or (were_blades_open
+      and @scene is :cutting(cut)
+      and is_band_of(@head.haircut.bands[snips], cut))
+
+  // Open blades go away with nothing only if the head looks level.
+  claim if were_blades_open and @scene != old @scene and @head.haircut.bands.size == snips {
+    judge(@head.sight()) is none
+  }
+
+  // The head stays as it was judged until the blades have crossed it.
+  claim if (old @scene) is :cutting(_) { identical(@head, old @head) }
 
   @clock += step_seconds
 
