@@ -8,6 +8,18 @@ It's a web page written in Stet, whose pages are experimental. It has been tried
     stet test           # the page tests need Chromium
     stet prove
 
+## Questions for the owner
+
+The brief doesn't settle these.
+
+1. **Should a floor be saved at the last snip?** It's saved when it reaches the wall, five seconds later. So someone who pauses at the bow, and then closes the tab, loses a finished floor.
+2. **Must two tabs never lose a floor?** The frieze is saved as one value, so if they save within a few milliseconds, one floor may be lost. And if a tab's save fails and another tab then saves, the first saves nothing more until it's reloaded, with no second warning. A record for each floor would avoid both, but saved friezes would have to be moved.
+3. **Is an unwinding curl hair that grows back?** Turning Curliness from 10 to 0 adds no tiles, but lets Odette's hem down by two and a half. The dial could wait for the next cut instead.
+4. **Must the other cutter always answer?** Whoever's side is lower makes the cut. With the chin left alone, that's the same cutter again for 7% of snips in straight hair, and 2% in bedsprings. For strict turns, the head would have to be tipped the other way first.
+5. **Should Rivalry 0 calm a temper that's already lost?** A cutter who's furious when the dial is turned down still overreacts once.
+6. **Which way should a two-tile overreaction go from the middle row?** It carries on, where other strokes turn back. None came up in 1,320 haircuts without meddling. Turning it back would flip the rest of any saved floor that has one.
+7. **Is half a tile enough to see on a phone?** At 360 wide it's 2.4 pixels, and a turned tile's corner can bring that down to about 1.6. The line and the glow point it out. A larger gap would mean more truces.
+
 ## Using it
 
 - **Curliness** sets how far cut ends spring. Straight hair leaves a long, fine zigzag, and bedsprings a few broad strokes.
@@ -33,7 +45,7 @@ From 360 pixels wide upward, both pairs of scissors stay whole in the picture, a
 - An overreaction is still a level cut. The cutter hauls its own side down first, and so takes too much. The next snip after a tug is the overreaction, even if a nudge delays it or hands it to the other cutter.
 - An unevenness counts as visible if it's about half a tile or more. With less, the cutters agree, until the sitter sneezes. A touch of the chin makes them look again, and if it's still level, the sneeze comes at once.
 - A lock parts at its first tile below the line, so a curl that dips under the line falls whole.
-- Turning curliness down lets the curls unwind and hang lower, but adds no tiles.
+- The first finger on the chin keeps it until it lifts, and any others do nothing.
 - The cutters needn't take turns. Whoever's side is lower as the blades close makes the cut.
 
 ## The rules, and how they're checked
@@ -44,11 +56,11 @@ From 360 pixels wide upward, both pairs of scissors stay whole in the picture, a
 | Each tile has a spot to itself, and keeps it. | A floor has one spot for each tile, and no two overlap by more than a millionth of a tile. Later snips change no band and move no spot, though the picture may squeeze them all together. | |
 | Every tile of a finished floor is in view. | The place and size that are worked out for each tile put all of it inside the picture's floor, and inside its panel. Each of the wall's slots is inside the picture. | That tiles stay on the floor as it slides, and that they're painted in those places. For the longest zigzag and for one that gained rows, each tile's color is read back in its panel, on the wall and, unless a cutter is in front of it, on a phone's floor. |
 | Hair never grows back mid-cut. | However time passes or the chin is touched during a visit, every lock stays as it was, or gets shorter from the tip. The tiles that hang on the head are those locks', color for color. | That the remaining tiles don't jump at the cut, and that the page keeps a sitter until the visit is over. |
-| Each snip answers an unevenness that you can see, and is level. | The cutters judge every tile that hangs on the head, by the point half a tile below its middle. When the blades close, there's a snip exactly if the sides' lowest points are 6 units or more apart, where a tile is 12.5. It cuts the lower side level with the other's lowest point, takes at least one tile, and leaves the other side alone. | Working out where the tiles hang, and that they're painted there. Before each snip of one haircut in every style, the locks' ends, a fifth of the other tiles, the space below each side and the line are read back, where nothing covers them. |
+| Each snip answers an unevenness that you can see, and is level. | The cutters judge every tile that hangs on the head, by the point half a tile below its middle. Hair is cut only as the blades close after an aim or a tug, and then there's a snip exactly if the sides' lowest points are 6 units or more apart, where a tile is 12.5. It cuts the lower side level with the other's lowest point, takes at least one tile, and leaves the other side alone. The head keeps still until the blades have crossed it. | That the blades ever close. Working out where the tiles hang, and that they're painted there. Before each snip of one haircut in every style, the locks' ends, a fifth of the other tiles, the space below each side and the line are read back, where nothing covers them. |
 | An overreaction flares, and other strokes narrow with their cuts. | A tug marks the next band as an overreaction, and no other. That stroke ends at least two rows further out than the one before, within the limit above. Unless it starts on the middle row, it ends on the far side exactly if it has the tiles to flare there. It gains the three to six rows that it aims for, unless it runs out of tiles or reaches row 16. Any other stroke ends past the middle by the square root of its tiles, rounded up, less one, unless it runs out of tiles. | When tempers lead to a tug, and that the marks are saved. |
 | No stroke lies flat. | A stroke has tiles in every row from its start to its end, and never more in one row than it has rows. | |
-| The scissors stay in the picture. | | That scissors of a stated size keep within a fixed part of the room, under random meddling, and that this part is in view and uncovered at 40 window sizes. That size is read back from the painted handles and blades as they hover, aim, tug and cut, but not as they stand or bow. |
-| At baldness, the floor joins the frieze. | Nobody bows, and no floor is handed over, while there's a tile on the head. That floor has all the hair that the sitter came in with. Adding it keeps it as it is, and drops only the oldest panels beyond 48. | That it's added and saved, also when two tabs finish together. |
+| The scissors stay in the picture. | | That scissors of a stated size keep within a fixed part of the room, under random meddling, and that this part is in view and uncovered at 40 window sizes. That size is read back from the painted handles and blades as they hover, aim, tug, cut, stand and bow, wherever they're clear of the sitter and the floor. |
+| At baldness, the floor joins the frieze. | Nobody bows, and no floor is handed over, while there's a tile on the head. That floor has all the hair that the sitter came in with. Adding it keeps it as it is, and drops only the oldest panels beyond 48. No saved count can crash that, or the choice of the next sitter. | That it's added and saved, also when two tabs save one just after the other. That the wall and the frieze are repainted when another tab changes a panel. |
 | Different settings leave different patterns. | | For the first six sitters, at every notch of the other dial: Rivalry 0, 5 and 10 each swing at least two rows wider than the last, and Curliness 10 leaves fewer strokes than 0, and starts wider. |
 | Every sitter ends up bald. | | Every hairstyle, at nine settings, and under random meddling, even if it never stops or the chin is left held. A snip or a sneeze comes at least every six seconds. |
 | The sitter's expression changes slowly. | | From snip to snip, in every style, it goes from trust through alarm to resignation, in step with the hair that's lost. It also follows the blades, winces at a tug, and stays in range under random meddling. One sitter's painted mouth is read back at three points of a haircut. |
@@ -57,6 +69,7 @@ Where the proofs stop:
 
 - They're about the values that the painter is given, and never about the canvas. That's checked by reading pixels in Chromium, and by eye.
 - Places are floats, so the proofs of overlap and fit have ranges: floors of up to 100,000 columns and rows, and pictures from 100 to 100,000 units wide. It's only tested that a real floor has under 2,000 of either, and that a picture is at least 900 wide.
+- They say what may happen to the hair, and would all hold of a salon where time stood still. That it moves on is only tested.
 - They cover calls that return. Indexes and sums that the compiler can't prove safe are checked at run time, as are the ranges of a saved frieze's furies and dials when it's read.
 
 The tipping, the springing and the controls are tested too. Which noise comes when is tested, but nobody has listened to the sound.
