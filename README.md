@@ -14,11 +14,6 @@ The brief doesn't settle these.
 
 1. **Should a floor be saved at the last snip?** It's saved when it reaches the wall, five seconds later. So someone who pauses at the bow, and then closes the tab, loses a finished floor.
 2. **Must two tabs never lose a floor?** The frieze is saved as one value, so if they save within a few milliseconds, one floor may be lost. And if a tab's save fails and another tab then saves, the first saves nothing more until it's reloaded, with no second warning. A record for each floor would avoid both, but saved friezes would have to be moved.
-3. **Is an unwinding curl hair that grows back?** Turning Curliness from 10 to 0 adds no tiles, but lets Odette's hem down by two and a half. The dial could wait for the next cut instead.
-4. **Must the other cutter always answer?** Whoever's side is lower makes the cut. With the chin left alone, that's the same cutter again for 7% of snips in straight hair, and 2% in bedsprings. For strict turns, the head would have to be tipped the other way first.
-5. **Should Rivalry 0 calm a temper that's already lost?** A cutter who's furious when the dial is turned down still overreacts once.
-6. **Which way should a two-tile overreaction go from the middle row?** It carries on, where other strokes turn back. None came up in 1,320 haircuts without meddling. Turning it back would flip the rest of any saved floor that has one.
-7. **Is half a tile enough to see on a phone?** At 360 wide it's 2.4 pixels, and a turned tile's corner can bring that down to about 1.6. The line and the glow point it out. A larger gap would mean more truces.
 
 ## Using it
 
@@ -35,7 +30,7 @@ From 360 pixels wide upward, both pairs of scissors stay whole in the picture, a
 
 - **An ordinary stroke** crosses the middle, and ends further out for a bigger cut: 2 rows for 9 tiles, 5 for 36 and 8 for 81. If it runs out of tiles before the middle, the next stroke goes on the same way.
 - **An overreaction** ends at least two rows further from the middle than the stroke before it. It aims for three rows up to Rivalry 5, and for six at Rivalry 10, beyond both that stroke and an ordinary one of its own size. With too few tiles to flare on the far side, it flicks outward on the side where it starts.
-- **The limit is one tile to a row,** beginning on the row where the last stroke ended. So a flare takes three tiles. An overreaction of two tiles gains one row, and a single tile gains none.
+- **The limit is one tile to a row,** beginning on the row where the last stroke ended. So a flare takes three tiles. An overreaction of two tiles gains one row, and a single tile gains none. From the middle row, a two-tile overreaction carries on the same way, where other strokes turn back.
 - **No stroke lies flat.** Each covers at least as many rows as it has tiles in its fullest row.
 - The floor has 16 rows on each side of the middle, and gains more if meddling calls for them. A long or wide zigzag is squeezed to fit the picture, but every tile keeps its row and its place in it.
 - Floors that were saved without a record of which snips were overreactions are drawn as ordinary strokes.
@@ -43,10 +38,12 @@ From 360 pixels wide upward, both pairs of scissors stay whole in the picture, a
 ## Where the brief was silent
 
 - An overreaction is still a level cut. The cutter hauls its own side down first, and so takes too much. The next snip after a tug is the overreaction, even if a nudge delays it or hands it to the other cutter.
-- An unevenness counts as visible if it's about half a tile or more. With less, the cutters agree, until the sitter sneezes. A touch of the chin makes them look again, and if it's still level, the sneeze comes at once.
+- An unevenness counts as visible if it's about half a tile or more. With the line and the glow, that's enough to see on a phone too. With less, the cutters agree, until the sitter sneezes. A touch of the chin makes them look again, and if it's still level, the sneeze comes at once.
 - A lock parts at its first tile below the line, so a curl that dips under the line falls whole.
 - The first finger on the chin keeps it until it lifts, and any others do nothing.
-- The cutters needn't take turns. Whoever's side is lower as the blades close makes the cut.
+- The cutters needn't take turns. Whoever's side is lower as the blades close makes the cut, even twice running.
+- An unwinding curl isn't hair that grows back, as no tile is added. So Curliness acts at once, though turning it down lowers the hem.
+- A temper that's already lost plays out, also at Rivalry 0.
 
 ## The rules, and how they're checked
 
