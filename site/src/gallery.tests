@@ -1,18 +1,13 @@
 import json
-import test_tabs { BrowserTab, TestColor, becomes_true, css, wait }
-import ./helpers { is_cobalt, is_ruby, open_salon, open_salon_at, pixel, tally }
+import test_tabs { BrowserTab, becomes_true, css, wait }
+import ./helpers {
+  hurry_to_the_bow, is_cobalt, is_ruby, look_at_frieze, open_salon, open_salon_at, pixel, tally,
+}
 import ./rules/haircut { Band, Enamel }
 import ./salon/dials { Dials }
 import ./salon/frieze { Floor, Frieze, Panel }
 
 with test_tabs
-
-fn hurry_to_the_bow(tab: BrowserTab) {
-  tab.type("Curliness", "10")
-  tab.type("Rivalry", "0")
-  tab.click("5×")
-  expect becomes_true(20s, () => tab.is_visible("Even at last."))
-}
 
 test "at baldness the whole floor joins the frieze, and the next sitter appears" {
   set_time_limit(120s)
@@ -67,20 +62,6 @@ test "the salon stays open when nothing can be saved" {
   hurry_to_the_bow(tab)
   expect becomes_true(3s, () => tab.is_visible("Barnaby, in the Mermaid"))
   expect tab.count(css("figure")) == 1
-}
-
-// The colors along the middle of the wall's panels, and of each panel below the salon.
-fn look_at_frieze(tab: BrowserTab) -> List<TestColor> {
-  var colors = List.filled_by(35, i => tab.color_at(css("#stage"), 20.0 + 20.0 * F64(i), 31.0))
-  for place in 1..=tab.count(css("figure")) {
-    canvas = css("figure:nth-child({place}) canvas")
-    box = tab.bounding_box(canvas)
-    for i in -5..=5 {
-      colors.push(tab.color_at(canvas, box.width / 2.0 + 8.0 * F64(i), box.height / 2.0))
-    }
-  }
-
-  colors
 }
 
 fn looks_the_same_after_a_reload(tab: BrowserTab) -> Bool {

@@ -1,5 +1,5 @@
 import json
-import test_tabs { BrowserTab, TestColor, css, open_blank_tab, wait }
+import test_tabs { BrowserTab, TestColor, becomes_true, css, open_blank_tab, wait }
 import ./rules/sides { Side }
 import ./salon/dials { Dials }
 import ./salon/frieze { Floor, Frieze }
@@ -34,6 +34,27 @@ pub fn pixel(tab: BrowserTab, x: F64, y: F64) -> (Int, Int, Int) {
 // The tiles on the head, and those that Ruby and Cobalt have cut.
 pub fn tally(tab: BrowserTab) -> List<Int> {
   tab.texts(css(".tally dd")).map(text => text.to_int() else panic("the tally isn't a number"))
+}
+
+pub fn hurry_to_the_bow(tab: BrowserTab) {
+  tab.type("Curliness", "10")
+  tab.type("Rivalry", "0")
+  tab.click("5×")
+  expect becomes_true(20s, () => tab.is_visible("Even at last."))
+}
+
+// The colors along the middle of the wall's panels, and of each panel below the salon.
+pub fn look_at_frieze(tab: BrowserTab) -> List<TestColor> {
+  var colors = List.filled_by(35, i => tab.color_at(css("#stage"), 20.0 + 20.0 * F64(i), 31.0))
+  for place in 1..=tab.count(css("figure")) {
+    canvas = css("figure:nth-child({place}) canvas")
+    box = tab.bounding_box(canvas)
+    for i in -5..=5 {
+      colors.push(tab.color_at(canvas, box.width / 2.0 + 8.0 * F64(i), box.height / 2.0))
+    }
+  }
+
+  colors
 }
 
 pub fn is_ruby(color: TestColor) -> Bool { color.r > color.b + 70 and color.r > color.g + 70 }
