@@ -12,8 +12,7 @@ It's a web page written in Stet, whose pages are experimental. It has been tried
 
 The brief doesn't settle these.
 
-1. **Should a floor be saved at the last snip?** It's saved when it reaches the wall, five seconds later. So someone who pauses at the bow, and then closes the tab, loses a finished floor.
-2. **Must two tabs never lose a floor?** The frieze is saved as one value, so if they save within a few milliseconds, one floor may be lost. And if a tab's save fails and another tab then saves, the first saves nothing more until it's reloaded, with no second warning. A record for each floor would avoid both, but saved friezes would have to be moved.
+1. **Must two tabs never lose a floor?** The frieze is saved as one value, so if they save within a few milliseconds, one floor may be lost. And if a tab's save fails and another tab then saves, the first saves nothing more until it's reloaded, with no second warning. A record for each floor would avoid both, but saved friezes would have to be moved.
 
 ## Using it
 
@@ -22,7 +21,10 @@ The brief doesn't settle these.
 - **Nudge the chin** by poking or dragging it, or with the buttons or the left and right arrow keys. A nudge wears off, so the worst moment is just before a snip.
 - Pause (or P), the pace and the sound are beside those. If your device asks for reduced motion, the page starts paused.
 
-The top of the wall shows the newest floors, and the last 48 are hung full size below the salon. They're kept in this browser. A reload starts the current haircut over, with the dials as they first were.
+The top of the wall shows the newest floors, and the last 48 are hung full size below the salon. They're kept in this browser. A reload puts the dials as they first were.
+
+- **A floor is saved at the snip that takes the last tile.** Someone who comes back after that finds it whole, and finds the next sitter. A reload before that snip starts the haircut over.
+- In the tab where it was cut, a floor isn't on the wall or in the frieze until it has slid up, and no old panel comes down for it before then. Other tabs show it at once.
 
 From 360 pixels wide upward, both pairs of scissors stay whole in the picture, and clear of the controls.
 

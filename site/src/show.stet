@@ -2,13 +2,16 @@
 import storage
 import ./salon/chin { Touch }
 import ./salon/dials { Dials, Notch }
-import ./salon/frieze { Floor, Frieze, count_on }
+import ./salon/frieze { Addition, Floor, Frieze, count_on }
 import ./salon/noises { noises }
 import ./salon/salon { Salon }
 import ./sound
 
 live saved = storage.slot("frieze", Frieze {})
-pub live frieze = @saved.value
+
+// A floor is saved at the last snip, but its own tab leaves it out until it has slid up.
+var underfoot: Addition? = none
+pub live frieze = if @underfoot is some(own) { @saved.value.without(own) } else { @saved.value }
 
 pub var salon = Salon(@frieze.next_visit())
 pub var dials = Dials {}
@@ -60,10 +63,22 @@ fn advance(seconds: F64) {
   for noise in noises(@salon.sitting, since) { sound.play(noise) }
 
   sitting = @salon.sitting
-  if sitting.scene == :gone { call_next_sitter(sitting.floor(@salon.visit)) }
+  if @underfoot is none and sitting.head.haircut.tiles_left() == 0 {
+    save(sitting.floor(@salon.visit))
+  }
+
+  if @salon.sitting.scene == :gone { call_next_sitter() }
 }
 
-fn call_next_sitter(floor: Floor) {
-  @saved.change(it => it.add(floor))
+fn save(floor: Floor) {
+  @underfoot = @saved.change(it => {
+    addition = it.addition(floor)
+    it.add(floor)
+    addition
+  })
+}
+
+fn call_next_sitter() {
+  @underfoot = none
   @salon = Salon(count_on(@salon.visit))
 }

@@ -1,6 +1,8 @@
 import json
-import test_tabs { BrowserTab, css }
-import ./helpers { Twin, hurry_to_the_bow, open_salon, tally }
+import test_tabs { BrowserTab, TestColor, becomes_true, css, wait }
+import ./helpers { Twin, hurry_to_the_bow, look_at_frieze, open_salon, pixel, tally }
+import ./rules/haircut { Band, Enamel }
+import ./rules/sides { Side }
 
 with test_tabs
 
@@ -40,5 +42,128 @@ test "at every frame, a floor is saved once the head is bald, and shown once it 
     }
 
     expect titles(twin.tab).size == if twin.salon.sitting.scene == :gone { 2 } else { 1 }
+  }
+}
+
+// A first visit, to an empty frieze.
+fn first_twin() -> Twin {
+  tab = open_salon()
+  tab.type("Curliness", "10")
+  Twin { tab, salon: Salon(1), dials: Dials { curliness: 10 } }
+}
+
+fn later(take ahead: Salon, seconds: F64) -> Salon {
+  ahead.advance(seconds, Dials { curliness: 10 })
+  ahead
+}
+
+fn play_until(edit twin: Twin, has_come: fn(Salon) -> Bool) {
+  twin.set_pace(5)
+  while not has_come(later(twin.salon, 1.25)) { twin.next_frame() }
+
+  twin.set_pace(1)
+  while not has_come(twin.salon) { twin.next_frame() }
+}
+
+fn is_bald(now: Salon) -> Bool { now.sitting.head.haircut.tiles_left() == 0 }
+
+fn captions_and_pictures(tab: BrowserTab) -> (List<Text>, List<TestColor>) {
+  wait(250ms)
+  (tab.texts(css("figcaption")), look_at_frieze(tab))
+}
+
+type Exit = as_clippings_fall | at_the_bow | in_mid_slide
+
+test "a floor that's left early has the picture and caption of one that slid up" {
+  set_time_limit(120s)
+  exit = each(Exit.as_clippings_fall, Exit.at_the_bow, Exit.in_mid_slide)
+  var twin = first_twin()
+  play_until(edit twin, now => match exit {
+    :as_clippings_fall => is_bald(now)
+    :at_the_bow => now.sitting.scene == :bowing
+    :in_mid_slide => now.floor_lift() >= 0.5
+  })
+
+  twin.tab.click("Pause")
+  expect tally(twin.tab)[0] == 0
+  expect titles(twin.tab).is_empty() and pixel(twin.tab, 3.0, 30.0).0 < 50
+  twin.tab.reload()
+  expect titles(twin.tab) == ["1. {odette}"] and twin.tab.is_visible(barnaby)
+  left_early = captions_and_pictures(twin.tab)
+  twin.tab.store(:local, "frieze", none)
+  twin.tab.close()
+
+  twin = first_twin()
+  play_until(edit twin, now => now.sitting.scene == :gone)
+  expect captions_and_pictures(twin.tab) == left_early
+  twin.tab.reload()
+  expect captions_and_pictures(twin.tab) == left_early
+}
+
+test "a reload just before the last snip starts the haircut over" {
+  set_time_limit(120s)
+  var twin = first_twin()
+  play_until(edit twin, now => is_bald(later(now, 0.25)))
+  twin.tab.reload()
+  expect titles(twin.tab).is_empty() and twin.tab.is_visible(odette)
+  expect tally(twin.tab) == [732, 0, 0]
+}
+
+fn numbers(tab: BrowserTab) -> List<Int> {
+  titles(tab).map(title => title.cut('.').0.to_int() else panic("a title has no number"))
+}
+
+fn open_with_floors(count: Int) -> BrowserTab {
+  var old_floors = Frieze {}
+  for visit in 1..=count {
+    band = Band { cutter: Side.all[visit % 2], tiles: List.filled(250, Enamel.all[visit % 3]) }
+    old_floors.add(Floor { visit, bands: [band], overreactions: 0, dials: none })
+  }
+
+  tab = open_salon()
+  tab.store(:local, "frieze", json.encode(old_floors))
+  tab.reload()
+  tab
+}
+
+fn await_next_sitter(tab: BrowserTab) {
+  expect becomes_true(3s, () => tab.is_visible("Just a trim, please."))
+}
+
+test "a full frieze keeps its oldest panel until the new floor has slid up" {
+  set_time_limit(120s)
+  tab = open_with_floors(48)
+  (captions, floors) = (tab.texts(css("figcaption")), stored_floors(tab))
+  wait(250ms)
+  wall = List.filled_by(5, slot => pixel(tab, 140.0 + 280.0 * F64(slot), 31.0))
+  hurry_to_the_bow(tab)
+  expect tab.texts(css("figcaption")) == captions
+  expect List.filled_by(5, slot => pixel(tab, 140.0 + 280.0 * F64(slot), 31.0)) == wall
+
+  if each(false, true) { tab.reload() } else { await_next_sitter(tab) }
+  expect numbers(tab) == List.filled_by(48, i => 49 - i)
+  expect tab.texts(css("figcaption"))[1..] == captions[..47]
+  expect stored_floors(tab)[..47] == floors[1..]
+}
+
+test "a tab that's paused at the bow has its floor hung once, before those finished meanwhile" {
+  set_time_limit(120s)
+  first = open_salon()
+  hurry_to_the_bow(first)
+  first.click("Pause")
+
+  second = open_salon()
+  expect titles(second) == ["1. {odette}"] and second.is_visible(barnaby)
+  hurry_to_the_bow(second)
+  await_next_sitter(second)
+  second.click("Pause")
+  expect titles(first) == ["2. {barnaby}"]
+
+  first.click("Play")
+  expect becomes_true(3s, () => first.is_visible(barnaby))
+  for tab in [first, second] {
+    expect titles(tab) == ["2. {barnaby}", "1. {odette}"]
+    tab.reload()
+    expect titles(tab) == ["2. {barnaby}", "1. {odette}"]
   }
 }

@@ -22,6 +22,10 @@ pub fn count_on(count: Int) -> Int { count.checked_add(1) else 1 }
 
 fn Frieze.newest_number(self) -> Int { @panels.last()?.number else 0 }
 
+fn Frieze.next_panel(self, floor: Floor) -> Panel {
+  Panel { number: count_on(@newest_number()), floor }
+}
+
 pub fn Frieze.next_visit(self) -> Int {
   // Whatever was saved, there's a next sitter.
   claim never panics
@@ -36,8 +40,41 @@ pub fn Frieze.add(edit self, floor: Floor) {
   claim @panels[..@panels.size - 1] == (old @panels)[old @panels.size + 1 - @panels.size..]
   claim never panics
 
-  @panels.push(Panel { number: count_on(@newest_number()), floor })
+  @panels.push(@next_panel(floor))
   if @panels.size > most_panels { @panels.remove_range(0, @panels.size - most_panels) }
+}
+
+// A panel, and the frieze that it was added to.
+pub data Addition { panel: Panel, before: Frieze }
+
+pub fn Frieze.addition(self, floor: Floor) -> Addition {
+  Addition { panel: @next_panel(floor), before: self }
+}
+
+// The frieze with one addition undone, whatever has been added since.
+pub fn Frieze.without(self, addition: Addition) -> Frieze {
+  place = @panels.find_last_where(panel => panel == addition.panel) else return self
+  var panels = @panels
+  panels.remove_range(place, place + 1)
+
+  // `place` of the older panels are still up, and there's now room for the one before those.
+  older = addition.before.panels
+  if @panels.size == most_panels and place < older.size {
+    panels.insert(0, older[older.size - place - 1])
+  }
+
+  Frieze { panels }
+}
+
+// Until a floor has slid up, it isn't shown, and no old panel comes down for it.
+pub proof fn an_addition_can_be_undone(before: Frieze, floor: Floor) {
+  require before.panels.size <= 48
+  claim added(before, floor).without(before.addition(floor)) == before
+}
+
+fn added(take frieze: Frieze, floor: Floor) -> Frieze {
+  frieze.add(floor)
+  frieze
 }
 
 test "a full frieze goes on counting" {

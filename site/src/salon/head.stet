@@ -107,6 +107,7 @@ pub fn Head.sight(self) -> Both<Depths> {
 }
 
 pub fn Head.even_up(edit self, fury: Fury? = none) -> Cut? {
+  claim if (old @haircut).is_bald() { result is none }
   claim result?.snip == judge((old self).sight())
   claim if result is none { identical(self, old self) }
   claim @haircut.goes_on_from(old @haircut)

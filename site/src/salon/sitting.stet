@@ -82,15 +82,22 @@ pub fn Sitting.progress(self) -> F64 { (@clock - @scene_start) / @scene.seconds(
 
 pub fn Sitting.floor(self, visit: Int) -> Floor {
   // Only a finished floor goes to the frieze, and it takes every tile with it.
-  proved require @scene is :gone
+  proved require @head.haircut.is_bald()
   claim result.bands == @head.haircut.bands and @head.haircut.is_all_in(result.bands)
 
   dials = if @dials_used is [only] { some(only) } else { none }
   Floor { visit, bands: @head.haircut.bands, overreactions: @overreactions, dials }
 }
 
+// Nothing that goes into a floor's picture or its caption has changed.
+spec fn Sitting.has_floor_of(self, before: Sitting) -> Bool {
+  @head.haircut == before.head.haircut
+    and @overreactions == before.overreactions
+    and @dials_used == before.dials_used
+}
+
 pub fn Sitting.touch(edit self, touch: Touch) {
-  claim @head.haircut == old @head.haircut and @fury == old @fury
+  claim @has_floor_of(old self) and @fury == old @fury
 
   @chin.feel(touch)
 
@@ -100,6 +107,9 @@ pub fn Sitting.touch(edit self, touch: Touch) {
 
 pub fn Sitting.advance(edit self, seconds: F64, dials: Dials) {
   claim @head.haircut.goes_on_from(old @head.haircut)
+
+  // The floor that's saved at the last snip is the one that slides up.
+  claim if (old @head.haircut).is_bald() { @has_floor_of(old self) }
 
   @spare_seconds += seconds
   while @spare_seconds >= step_seconds {
@@ -136,6 +146,9 @@ fn Sitting.step(edit self, dials: Dials) {
 
   // The head stays as it was judged until the blades have crossed it.
   claim if (old @scene) is :cutting(_) { identical(@head, old @head) }
+
+  // After the last snip, the floor is final.
+  claim if (old @head.haircut).is_bald() { @has_floor_of(old self) }
 
   @clock += step_seconds
 
