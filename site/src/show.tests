@@ -8,6 +8,7 @@ with test_tabs
 
 const odette = "Odette, in the Grand Bell"
 const barnaby = "Barnaby, in the Mermaid"
+const winifred = "Winifred, in the High Court"
 
 fn titles(tab: BrowserTab) -> List<Text> { tab.texts(css("figcaption strong")) }
 
@@ -166,4 +167,43 @@ test "a tab that's paused at the bow has its floor hung once, before those finis
     tab.reload()
     expect titles(tab) == ["2. {barnaby}", "1. {odette}"]
   }
+}
+
+fn paused(tab: BrowserTab, curliness: Notch = 10) -> BrowserTab {
+  tab.click("Pause")
+  tab.type("Curliness", "{curliness}")
+  tab.type("Rivalry", "10")
+  tab.click("5×")
+  tab
+}
+
+// Plays a paused tab until its next sitter arrives.
+fn play_a_visit(tab: BrowserTab) {
+  sitter = tab.texts(css(".tally h2"))
+  tab.click("Play")
+  expect becomes_true(60s, () => tab.texts(css(".tally h2")) != sitter)
+  tab.click("Pause")
+}
+
+test "a failed save loses no floor, though another tab saves before the next" {
+  set_time_limit(120s)
+  first = paused(open_salon())
+  first.set_storage_full(true)
+  play_a_visit(first)
+  first.set_storage_full(false)
+  second = paused(open_salon(), curliness: 0)
+  play_a_visit(second)
+  meanwhile = titles(first)
+
+  for _ in 0..2 { play_a_visit(first) }
+
+  for tab in [second, first, second, first] {
+    expect titles(tab) == ["4. {winifred}", "3. {barnaby}", "2. {odette}", "1. {odette}"]
+    captions = tab.texts(css("figcaption"))
+    expect captions[2].contains("bedsprings") and captions[3].contains("poker straight")
+    expect not tab.has_text(css("body"), "not saved")
+    tab.reload()
+  }
+
+  expect meanwhile == ["2. {odette}", "1. {odette}"]
 }
