@@ -3,6 +3,7 @@ import test_tabs { BrowserTab, TestColor, becomes_true, css, wait }
 import ./helpers { Twin, hurry_to_the_bow, look_at_frieze, open_salon, pixel, tally }
 import ./rules/haircut { Band, Enamel }
 import ./rules/sides { Side }
+import ./salon/sitters { billing }
 
 with test_tabs
 
@@ -206,4 +207,36 @@ test "a failed save loses no floor, though another tab saves before the next" {
   }
 
   expect meanwhile == ["2. {odette}", "1. {odette}"]
+}
+
+// Takes the visits that should be saved, and those that should be waiting in this tab.
+fn expect_frieze(tab: BrowserTab, kept: List<Int>, waiting: List<Int>) {
+  visits = kept + waiting
+  places = List.filled_by(min(48, visits.size), i => visits.size - 1 - i)
+  expect titles(tab) == places.map(place => "{place + 1}. {billing(visits[place])}")
+  expect tab.texts(css("figcaption")).map(caption => caption.contains("not saved"))
+    == places.map(place => place >= kept.size)
+  expect stored_floors(tab).map(floor => floor.visit) == kept[max(0, kept.size - 48)..]
+}
+
+// Tab A or B finishes a floor, and a small letter means that storage is full. Each of the four
+// comes with floors waiting in neither tab, in A, in B and in both.
+const every_turn = "aaBbabAbABbaBAAB"
+
+test "whichever tab finishes, and whenever storage is full, each floor is saved or says it isn't" {
+  set_time_limit(360s)
+  count = each(0, 40)
+  tabs = [paused(open_with_floors(count)), paused(open_salon())]
+  var kept = List.filled_by(count, i => Int(i) + 1)
+  var waiting = [List<Int>(), List<Int>()], in_chair = [count + 1, count + 1]
+  for letter in every_turn.chars {
+    (turn, is_full) = (if letter is 'A' | 'a' { 0 } else { 1 }, letter is 'a' | 'b')
+    tabs[turn].set_storage_full(is_full)
+    play_a_visit(tabs[turn])
+
+    waiting[turn].push(in_chair[turn])
+    in_chair[turn] += 1
+    if not is_full { kept.append(replace(edit waiting[turn], [])) }
+    for i, tab in tabs { expect_frieze(tab, kept, waiting[i]) }
+  }
 }
