@@ -13,3 +13,4 @@ figure { margin: 0 }
 canvas { display: block; width: 100%; height: auto; box-shadow: 0 0 0 3px var(--brass) }
 figcaption { display: flex; flex-wrap: wrap; gap: 0 0.8em; margin-top: 0.6rem }
 strong { color: var(--ivory) }
+em { color: var(--butter) }

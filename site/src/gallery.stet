@@ -20,12 +20,14 @@ pub view Gallery() {
       </p>
     }
     <div class="panels">
-      for panel in show.frieze.panels.reversed() { <Exhibit panel={panel}/> }
+      for age, panel in show.frieze.panels.reversed() {
+        <Exhibit panel={panel} is_waiting={age < show.keeper.waiting.size}/>
+      }
     </div>
   </section>
 }
 
-view Exhibit(panel: Panel) {
+view Exhibit(panel: Panel, is_waiting: Bool) {
   <figure>
     floor = panel.floor
     snips = floor.bands.size.with_noun("snip", "snips")
@@ -43,6 +45,7 @@ view Exhibit(panel: Panel) {
     <figcaption>
       <strong>"{panel.number}. {billing(floor.visit)}"</strong>
       <span>"{snips}, {overreactions} · {floor.dials?.words() else "mixed settings"}"</span>
+      if is_waiting { <em>"not saved"</em> }
     </figcaption>
   </figure>
 }

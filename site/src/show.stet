@@ -1,17 +1,22 @@
 // The page's state, and the clock that drives it.
+import json
 import storage
 import ./salon/chin { Touch }
 import ./salon/dials { Dials, Notch }
-import ./salon/frieze { Addition, Floor, Frieze, count_on }
+import ./salon/frieze { Frieze, count_on }
+import ./salon/keeper { Keeper }
 import ./salon/noises { noises }
 import ./salon/salon { Salon }
 import ./sound
 
-live saved = storage.slot("frieze", Frieze {})
+const frieze_key = "frieze"
 
-// A floor is saved at the last snip, but its own tab leaves it out until it has slid up.
-var underfoot: Addition? = none
-pub live frieze = if @underfoot is some(own) { @saved.value.without(own) } else { @saved.value }
+// This is only read. A slot whose save has failed passes off its own value as the saved one, and
+// stops hearing other tabs.
+live saved = storage.slot(frieze_key, Frieze {})
+
+pub var keeper = Keeper()
+pub live frieze = @keeper.on_show(@saved.value)
 
 pub var salon = Salon(@frieze.next_visit())
 pub var dials = Dials {}
@@ -63,22 +68,29 @@ fn advance(seconds: F64) {
   for noise in noises(@salon.sitting, since) { sound.play(noise) }
 
   sitting = @salon.sitting
-  if @underfoot is none and sitting.head.haircut.tiles_left() == 0 {
-    save(sitting.floor(@salon.visit))
+  if not @keeper.is_finished() and sitting.head.haircut.tiles_left() == 0 {
+    @keeper.finish(sitting.floor(@salon.visit))
+    save_floors()
   }
 
   if @salon.sitting.scene == :gone { call_next_sitter() }
 }
 
-fn save(floor: Floor) {
-  @underfoot = @saved.change(it => {
-    addition = it.addition(floor)
-    it.add(floor)
-    addition
-  })
+fn call_next_sitter() {
+  @keeper.hang()
+  @salon = Salon(count_on(@salon.visit))
 }
 
-fn call_next_sitter() {
-  @underfoot = none
-  @salon = Salon(count_on(@salon.visit))
+// If the browser refuses, nothing changes, and the floors wait for the next try.
+fn save_floors() {
+  stored = Storage.get(:local, frieze_key)
+  @saved.read_again()
+  var emptied = @keeper, filled = copy @saved.value
+  emptied.hand_over(edit filled)
+  if not Storage.set_if_unchanged(:local, frieze_key, stored, json.encode(filled)) { return }
+
+  // Text that couldn't be read is set aside, where a slot would put it.
+  if @saved.is_unreadable { _ = Storage.set(:local, "{frieze_key}.unread", stored) }
+  @keeper = emptied
+  @saved.read_again()
 }

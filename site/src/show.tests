@@ -1,8 +1,8 @@
-import json
-import test_tabs { BrowserTab, TestColor, becomes_true, css, wait }
+import test_tabs { BrowserTab, TestColor, becomes_true, css, role, wait }
 import ./helpers { Twin, hurry_to_the_bow, look_at_frieze, open_salon, pixel, tally }
 import ./rules/haircut { Band, Enamel }
 import ./rules/sides { Side }
+import ./salon/frieze { Floor }
 import ./salon/sitters { billing }
 
 with test_tabs
@@ -239,4 +239,52 @@ test "whichever tab finishes, and whenever storage is full, each floor is saved 
     if not is_full { kept.append(replace(edit waiting[turn], [])) }
     for i, tab in tabs { expect_frieze(tab, kept, waiting[i]) }
   }
+}
+
+fn unsaved_titles(tab: BrowserTab) -> List<Text> {
+  tab.texts(css("figcaption"))
+    .filter(caption => caption.contains("not saved"))
+    .map(caption => "{caption.cut(',').0}")
+}
+
+test "floors say that they aren't saved, from the last snip until they are" {
+  set_time_limit(120s)
+  tab = open_salon()
+  tab.set_storage_full(true)
+  hurry_to_the_bow(tab)
+  expect titles(tab).is_empty()
+  expect tab.texts(role(:alert)) == ["1 floor couldn't be saved on this device."]
+
+  tab.click("Pause")
+  for _ in 0..2 { play_a_visit(tab) }
+
+  expect unsaved_titles(tab) == ["2. Barnaby", "1. Odette"]
+  expect tab.texts(role(:alert)) == ["2 floors couldn't be saved on this device."]
+
+  tab.set_storage_full(false)
+  play_a_visit(tab)
+  expect titles(tab) == ["3. {winifred}", "2. {barnaby}", "1. {odette}"]
+  expect unsaved_titles(tab).is_empty() and tab.count(role(:alert)) == 0
+  before = captions_and_pictures(tab)
+  tab.reload()
+  expect captions_and_pictures(tab) == before
+}
+
+test "a save keeps a floor that the tab never heard of" {
+  set_time_limit(120s)
+  tab = paused(open_salon())
+  var theirs = Frieze {}
+  theirs.add(Floor { visit: 3, bands: [], overreactions: 0, dials: none })
+  tab.store(:local, "frieze", json.encode(theirs), is_heard: false)
+  play_a_visit(tab)
+  expect titles(tab) == ["2. {odette}", "1. {winifred}"] and stored_floors(tab).size == 2
+}
+
+test "a frieze that can't be read is set aside by the next save" {
+  set_time_limit(120s)
+  tab = open_salon()
+  tab.store(:local, "frieze", "a bad hair day")
+  if each(false, true) { tab.reload() }
+  play_a_visit(paused(tab))
+  expect stored_floors(tab).size == 1 and tab.stored(:local, "frieze.unread") == "a bad hair day"
 }

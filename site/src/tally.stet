@@ -5,6 +5,8 @@ import ./salon/sitters { billing, sitter_at }
 import ./show
 
 pub view Tally() {
+  live unsaved = show.keeper.unsaved().size
+
   <section class="tally" aria-label="In the chair">
     sitter = sitter_at(show.salon.visit).title
     haircut = show.salon.sitting.head.haircut
@@ -19,5 +21,12 @@ pub view Tally() {
         </div>
       }
     </dl>
+
+    // The captions are out of sight from here, and the floor in the salon has none yet.
+    if @unsaved > 0 {
+      <p role="alert">
+        "{@unsaved.with_noun("floor", "floors")} couldn't be saved on this device."
+      </p>
+    }
   </section>
 }

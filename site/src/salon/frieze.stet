@@ -44,6 +44,26 @@ pub fn Frieze.add(edit self, floor: Floor) {
   if @panels.size > most_panels { @panels.remove_range(0, @panels.size - most_panels) }
 }
 
+// It's the newest 48 of the panels from before, each with its number, followed by these floors.
+pub spec fn Frieze.extends(self, before: Frieze, floors: [Floor]) -> Bool {
+  if floors.is_empty() { return self == before }
+  dropped = max(0, before.panels.size + floors.size - 48)
+  kept = before.panels.size - dropped
+  @panels.size == kept + floors.size and every i, panel in @panels {
+    if i < kept { panel == before.panels[dropped + i] } else { panel.floor == floors[i - kept] }
+  }
+}
+
+pub fn Frieze.add_all(edit self, floors: [Floor]) {
+  claim @extends(old self, floors)
+
+  for i, floor in floors {
+    invariant @extends(old self, floors[..i])
+
+    @add(floor)
+  }
+}
+
 // A panel, and the frieze that it was added to.
 pub data Addition { panel: Panel, before: Frieze }
 

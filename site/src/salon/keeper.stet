@@ -1,0 +1,65 @@
+// One tab's own floors, from the last snip until they're both saved and hung.
+import ./frieze { Addition, Floor, Frieze, most_panels }
+
+// The floor that's in the salon.
+type Underfoot = unfinished | unsaved(Floor) | saved(Addition)
+
+pub type Keeper {
+  // These have slid up, but couldn't be saved. The oldest is first.
+  pub readonly waiting: List<Floor> = [],
+  underfoot: Underfoot = :unfinished,
+}
+  // No floor is saved ahead of one that was finished before it.
+  claim if @underfoot is :saved(_) { @waiting.is_empty() }
+
+pub fn Keeper.new() -> Keeper { Keeper {} }
+
+pub fn Keeper.is_finished(self) -> Bool { @underfoot is not :unfinished }
+
+pub fn Keeper.unsaved(self) -> List<Floor> {
+  if @underfoot is :unsaved(floor) { @waiting + [floor] } else { @waiting }
+}
+
+pub fn Keeper.finish(edit self, floor: Floor) {
+  require not @is_finished()
+  claim @is_finished() and @unsaved() == (old self).unsaved() + [floor]
+  claim @waiting == old @waiting
+
+  @underfoot = :unsaved(floor)
+}
+
+// Moves every unsaved floor to the frieze.
+pub fn Keeper.hand_over(edit self, edit frieze: Frieze) {
+  // Each goes up once, in the order that they were finished, and only 48 newer ones take one down.
+  claim frieze.extends(old frieze, (old self).unsaved())
+  claim @unsaved().is_empty() and @is_finished() == (old self).is_finished()
+
+  frieze.add_all(@waiting)
+  @waiting.clear()
+  if @underfoot is :unsaved(floor) {
+    addition = frieze.addition(floor)
+    frieze.add(floor)
+    @underfoot = :saved(addition)
+  }
+}
+
+// The salon's floor has slid up.
+pub fn Keeper.hang(edit self) {
+  spec floors = (old self).unsaved()
+  claim not @is_finished() and @waiting == floors[max(0, floors.size - 48)..]
+
+  unsaved = @unsaved()
+  @waiting = unsaved[max(0, unsaved.size - most_panels)..]
+  @underfoot = :unfinished
+}
+
+// What this tab shows: the saved floors, apart from one that's still in the salon, and then those
+// that wait.
+pub fn Keeper.on_show(self, saved: Frieze) -> Frieze {
+  claim if not @is_finished() or @unsaved().size > 0 { result.extends(saved, @waiting) }
+
+  if @underfoot is :saved(addition) { return saved.without(addition) }
+  var frieze = saved
+  frieze.add_all(@waiting)
+  frieze
+}

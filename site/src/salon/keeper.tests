@@ -1,0 +1,81 @@
+import ./frieze { Panel }
+
+type Tab = Int where 0 <= it <= 2
+
+// A tab's floor is finished, or slides up if it was finished already. Or the tab just tries again.
+type Step = go_on(tab: Tab, has_room: Bool) | retry(Tab) | reload(Tab)
+
+// Floors are told apart by their visits. `saved` has every one that was ever saved.
+type Model {
+  saved: List<Int>,
+  unsaved: List<List<Int>> = [[], [], []],
+  in_salon: List<Int?> = [none, none, none],
+}
+
+fn Model.save(edit self, tab: Tab) { @saved.append(replace(edit @unsaved[tab], [])) }
+
+fn floor_of(visit: Int) -> Floor { Floor { visit, bands: [], overreactions: 0, dials: none } }
+
+fn frieze_of(visits: [Int], left_out: Int? = none) -> Frieze {
+  var panels = List<Panel>()
+  for i, visit in visits {
+    if left_out != visit { panels.push(Panel { number: i + 1, floor: floor_of(visit) }) }
+  }
+
+  Frieze { panels: panels[max(0, panels.size - 48)..] }
+}
+
+fn expect_like_model(old_floors: Size, steps: [Step]) {
+  var model = Model { saved: List.filled_by(old_floors, i => -1 - i) }
+  var saved = frieze_of(model.saved), keepers = List.filled(3, Keeper())
+  for visit, step in steps {
+    match step {
+      :go_on(tab, _) if model.in_salon[tab] is not none => {
+        keepers[tab].hang()
+        model.in_salon[tab] = none
+        if model.unsaved[tab].size > 48 { model.unsaved[tab].remove_range(0, 1) }
+      }
+      :go_on(tab, has_room) => {
+        keepers[tab].finish(floor_of(visit))
+        model.in_salon[tab] = visit
+        model.unsaved[tab].push(visit)
+        if has_room {
+          keepers[tab].hand_over(edit saved)
+          model.save(tab)
+        }
+      }
+      :retry(tab) => {
+        keepers[tab].hand_over(edit saved)
+        model.save(tab)
+      }
+      :reload(tab) => {
+        keepers[tab] = Keeper()
+        model.in_salon[tab] = none
+        model.unsaved[tab].clear()
+      }
+    }
+
+    expect saved == frieze_of(model.saved)
+    for tab, keeper in keepers {
+      (unsaved, in_salon) = (model.unsaved[tab], model.in_salon[tab])
+      expect keeper.on_show(saved) == frieze_of(model.saved + unsaved, left_out: in_salon)
+      expect keeper.waiting == unsaved.filter(other => in_salon != other).map(floor_of)
+    }
+  }
+}
+
+test "three tabs show and save what a plain list would, however their steps interleave" (
+  steps: List<Step>,
+) {
+  for old_floors in [0, 45, 48, 60] { expect_like_model(old_floors, steps) }
+}
+
+test "a tab stays at its bow while another fills the frieze" {
+  first = Step.go_on(0, each(false, true))
+  expect_like_model(each(0, 48), [first] + List.filled(100, Step.go_on(1, true)) + [first])
+}
+
+test "when more than 48 floors wait, the newest 48 are kept" {
+  steps = List.filled(102, Step.go_on(0, false)) + List.filled(2, Step.go_on(0, true))
+  expect_like_model(each(0, 48), steps)
+}
