@@ -81,6 +81,14 @@ fn call_next_sitter() {
   @salon = Salon(count_on(@salon.visit))
 }
 
+// There may be room by now, and the floors that wait would go with the page.
+task save_on_leaving {
+  loop {
+    await Window.wait_for(["pagehide"])
+    if not @keeper.unsaved().is_empty() { save_floors() }
+  }
+}
+
 // If the browser refuses, nothing changes, and the floors wait for the next try.
 fn save_floors() {
   stored = Storage.get(:local, frieze_key)

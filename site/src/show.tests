@@ -270,6 +270,19 @@ test "floors say that they aren't saved, from the last snip until they are" {
   expect captions_and_pictures(tab) == before
 }
 
+test "floors that wait are saved as the viewer leaves, if there's room by then" {
+  set_time_limit(120s)
+  tab = paused(open_salon())
+  tab.set_storage_full(true)
+  play_a_visit(tab)
+  tab.click("Play")
+  hurry_to_the_bow(tab)
+  tab.click("Pause")
+  tab.set_storage_full(false)
+  tab.reload()
+  expect titles(tab) == ["2. {barnaby}", "1. {odette}"] and tab.is_visible(winifred)
+}
+
 test "a save keeps a floor that the tab never heard of" {
   set_time_limit(120s)
   tab = paused(open_salon())
