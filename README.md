@@ -18,7 +18,7 @@ It's a web page written in Stet, whose pages are experimental. It has been tried
 The top of the wall shows the newest floors, and the last 48 are hung full size below the salon. They're kept in this browser. A reload puts the dials as they first were.
 
 - **A floor is saved at the snip that takes the last tile.** Someone who comes back after that finds it whole, and finds the next sitter. A reload before that snip starts the haircut over.
-- In the tab where it was cut, a floor isn't on the wall or in the frieze until it has slid up, and no old panel comes down for it before then. Other tabs show it at once.
+- In the tab where it was cut, a floor isn't on the wall or in the frieze until it has slid up, and no old panel comes down for it before then. Other tabs show it at once. If they save more floors meanwhile, the wall parts and it slides in before those.
 - **A floor that couldn't be saved waits in its own tab,** and its caption says "not saved" until it is. A warning under the tally counts such floors, from the last snip on. That tab still shows what other tabs save.
 - The tab tries again to save them, all together, each time it finishes another floor, and as it's closed or reloaded. They go after the floors already saved, in the order that they were finished. So a waiting floor's number may change, but a saved floor keeps its number.
 - The frieze holds the newest 48, counting those that wait.

@@ -7,7 +7,7 @@ import ./show
 fn keep_painting(canvas: HTMLCanvasElement) {
   var stage = Stage(canvas)
   loop {
-    stage.refresh(show.salon, show.frieze)
+    stage.refresh(show.salon, show.frieze, show.newer_panels)
     _ = await Window.next_frame()
   }
 }

@@ -17,6 +17,7 @@ live saved = storage.slot(frieze_key, Frieze {})
 
 pub var keeper = Keeper()
 pub live frieze = @keeper.on_show(@saved.value)
+pub live newer_panels = @keeper.newer_panels(@saved.value)
 
 pub var salon = Salon(@frieze.next_visit())
 pub var dials = Dials {}

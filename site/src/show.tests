@@ -1,5 +1,7 @@
 import test_tabs { BrowserTab, TestColor, becomes_true, css, role, wait }
-import ./helpers { Twin, hurry_to_the_bow, look_at_frieze, open_salon, pixel, tally }
+import ./helpers {
+  Twin, hurry_to_the_bow, is_cobalt, is_ruby, look_at_frieze, open_salon, pixel, tally,
+}
 import ./rules/haircut { Band, Enamel }
 import ./rules/sides { Side }
 import ./salon/frieze { Floor }
@@ -168,6 +170,52 @@ test "a tab that's paused at the bow has its floor hung once, before those finis
     tab.reload()
     expect titles(tab) == ["2. {barnaby}", "1. {odette}"]
   }
+}
+
+// Tells an empty slot, a floor with no tiles, one that Cobalt cut alone and a real one apart.
+fn wall_slots(tab: BrowserTab) -> List<Text> {
+  List.filled_by(5, slot => {
+    left = 280.0 * F64(slot)
+    if pixel(tab, left + 10.0, 31.0).0 < 50 { return "empty" }
+    middle = List.filled_by(12, i => tab.color_at(css("#stage"), left + 110.0 + 5.0 * F64(i), 31.0))
+    if middle.any(is_ruby) { "real" } else if middle.any(is_cobalt) { "blue" } else { "bare" }
+  })
+}
+
+fn add_floors(tab: BrowserTab, count: Size, bands: List<Band>) {
+  var theirs = json.decode<Frieze>(tab.stored(:local, "frieze") else `{}`)
+  theirs.add_all(List.filled(count, Floor { visit: 3, bands, overreactions: 0, dials: none }))
+  tab.store(:local, "frieze", json.encode(theirs))
+}
+
+test "a floor slides to the slot where it stays, if other tabs have saved since its last snip" {
+  set_time_limit(120s)
+  (older, newer, wall) = each(
+    (0, 1, "real blue empty empty empty"),
+    (6, 0, "bare bare bare bare real"),
+    (6, 2, "bare bare real blue blue"),
+    (1, 6, "blue blue blue blue blue"),
+  )
+
+  var twin = first_twin()
+  add_floors(twin.tab, older, [])
+  play_until(edit twin, now => now.floor_lift() > 0.0)
+  add_floors(twin.tab, newer, [Band { cutter: :right, tiles: List.filled(250, :pink) }])
+
+  // The slide ends a tenth of a second before the visit does.
+  twin.tab.click("Pause")
+  twin.tab.set_frame_rate(20)
+  wait(250ms)
+  twin.tab.click("Play")
+  wait(50ms)
+  while twin.salon.floor_lift() < 1.0 {
+    wait(50ms)
+    twin.salon.advance(0.05, twin.dials)
+  }
+
+  expect twin.tab.is_visible(odette) and wall_slots(twin.tab).join(" ") == wall
+  wait(250ms)
+  expect twin.tab.is_visible(barnaby) and wall_slots(twin.tab).join(" ") == wall
 }
 
 fn paused(tab: BrowserTab, curliness: Notch = 10) -> BrowserTab {

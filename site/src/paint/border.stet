@@ -76,8 +76,25 @@ pub fn room_to_make(frieze: Frieze, room_width: F64) -> F64 {
   if frieze.panels.size < slots { 0.0 } else { room_width / F64(slots) }
 }
 
-pub fn next_slot(frieze: Frieze, room_width: F64) -> Frame {
-  slot(min(frieze.panels.size, slots_across(room_width) - 1), room_width)
+// A floor hangs before the `newer` panels that other tabs have saved since its last snip. If those
+// fill the wall, its place is off the left edge.
+pub fn next_slot(frieze: Frieze, room_width: F64, newer: Size = 0) -> Frame {
+  slot(max(-1, min(frieze.panels.size, slots_across(room_width) - 1) - newer), room_width)
+}
+
+// A stretch of the wall's panels, and how far it has to move.
+pub data Stretch { left: F64, right: F64, shift: F64 }
+
+// The panels part to let a floor in.
+pub fn parting(frieze: Frieze, room_width: F64, newer: Size) -> List<Stretch> {
+  (slots, edge) = (slots_across(room_width), room_width / 2.0)
+  (width, shift) = (room_width / F64(slots), -room_to_make(frieze, room_width))
+  if newer == 0 { return [Stretch { left: -edge, right: edge, shift }] }
+  gap = F64(max(0, min(frieze.panels.size, slots) - newer)) * width - edge
+  [
+    Stretch { left: -edge, right: gap, shift },
+    Stretch { left: gap, right: edge, shift: shift + width },
+  ]
 }
 
 fn floor_frame(room_width: F64) -> Frame {

@@ -36,14 +36,15 @@ pub fn Stage.new(canvas: HTMLCanvasElement) -> Stage {
 }
 
 // This does nothing if the picture is as it was, so a paused page costs next to nothing.
-pub fn Stage.refresh(edit self, salon: Salon, frieze: Frieze) {
+// `newer` counts the frieze's panels that come after the salon's floor.
+pub fn Stage.refresh(edit self, salon: Salon, frieze: Frieze, newer: Size) {
   (width, height) = (pixels(@pen.canvas.client_width), pixels(@pen.canvas.client_height))
   layout = Layout { width, height }
   is_laid_out = layout == @layout and frieze == @frieze
   if is_laid_out and salon.sitting.clock == @painted_at { return }
   if not is_laid_out { @lay_out(layout, frieze) }
   @painted_at = salon.sitting.clock
-  @paint(salon, frieze)
+  @paint(salon, frieze, newer)
 }
 
 fn Stage.lay_out(edit self, layout: Layout, frieze: Frieze) {
@@ -60,10 +61,10 @@ fn Stage.lay_out(edit self, layout: Layout, frieze: Frieze) {
   border.paint_border(@panels, @stamps, frieze, enter_room(@panels))
 }
 
-fn Stage.paint(self, salon: Salon, frieze: Frieze) {
+fn Stage.paint(self, salon: Salon, frieze: Frieze, newer: Size) {
   (width, lift) = (enter_room(@pen), salon.floor_lift())
   @pen.draw_image(@room.canvas, -width / 2.0, 0, width, room_height)
-  @paint_panels(width, lift * border.room_to_make(frieze, width))
+  for stretch in border.parting(frieze, width, newer) { @paint_panels(width, stretch, lift) }
 
   @pen.save()
   @pen.translate(salon.chair_position() * (width / 2.0 + 340.0), 0)
@@ -79,17 +80,18 @@ fn Stage.paint(self, salon: Salon, frieze: Frieze) {
   paint_cutters(@pen, salon)
   paint_speech(@pen, salon, width)
   if lift > 0.0 {
-    slot = border.next_slot(frieze, width)
+    slot = border.next_slot(frieze, width, newer: newer)
     border.paint_sliding_floor(@pen, @stamps, salon.sitting.head.haircut.bands, width, slot, lift)
   }
 }
 
-fn Stage.paint_panels(self, width: F64, shift: F64) {
+fn Stage.paint_panels(self, width: F64, stretch: border.Stretch, lift: F64) {
   @pen.save()
+  @pen.translate(lift * stretch.shift, 0)
   @pen.begin_path()
-  @pen.rect(-width / 2.0, 0, width, border.border_height)
+  @pen.rect(stretch.left, 0, stretch.right - stretch.left, border.border_height)
   @pen.clip()
-  @pen.draw_image(@panels.canvas, -width / 2.0 - shift, 0, width, room_height)
+  @pen.draw_image(@panels.canvas, -width / 2.0, 0, width, room_height)
   @pen.restore()
 }
 

@@ -71,9 +71,13 @@ pub fn Frieze.addition(self, floor: Floor) -> Addition {
   Addition { panel: @next_panel(floor), before: self }
 }
 
+pub fn Frieze.place_of(self, addition: Addition) -> Size? {
+  @panels.find_last_where(panel => panel == addition.panel)
+}
+
 // The frieze with one addition undone, whatever has been added since.
 pub fn Frieze.without(self, addition: Addition) -> Frieze {
-  place = @panels.find_last_where(panel => panel == addition.panel) else return self
+  place = @place_of(addition) else return self
   var panels = @panels
   panels.remove_range(place, place + 1)
 

@@ -63,3 +63,10 @@ pub fn Keeper.on_show(self, saved: Frieze) -> Frieze {
   frieze.add_all(@waiting)
   frieze
 }
+
+// How many of the saved panels came after the floor that's in the salon.
+pub fn Keeper.newer_panels(self, saved: Frieze) -> Size {
+  :saved(addition) = @underfoot else return 0
+  place = saved.place_of(addition) else return saved.panels.size
+  saved.panels.size - place - 1
+}
