@@ -21,13 +21,13 @@ pub view Gallery() {
     }
     <div class="panels">
       for age, panel in show.frieze.panels.reversed() {
-        <Exhibit panel={panel} is_waiting={age < show.keeper.waiting.size}/>
+        <Exhibit panel={panel} is_saved={age >= show.unsaved_panels}/>
       }
     </div>
   </section>
 }
 
-view Exhibit(panel: Panel, is_waiting: Bool) {
+view Exhibit(panel: Panel, is_saved: Bool) {
   <figure>
     floor = panel.floor
     snips = floor.bands.size.with_noun("snip", "snips")
@@ -45,7 +45,7 @@ view Exhibit(panel: Panel, is_waiting: Bool) {
     <figcaption>
       <strong>"{panel.number}. {billing(floor.visit)}"</strong>
       <span>"{snips}, {overreactions} · {floor.dials?.words() else "mixed settings"}"</span>
-      if is_waiting { <em>"not saved"</em> }
+      if not is_saved { <em>"not saved"</em> }
     </figcaption>
   </figure>
 }

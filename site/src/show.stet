@@ -19,6 +19,14 @@ pub var keeper = Keeper()
 pub live frieze = @keeper.on_show(@saved.value)
 pub live newer_panels = @keeper.newer_panels(@saved.value)
 
+// How many of the newest panels aren't saved. If what's stored turns unreadable, that's all of
+// them, since the slot holds on to them until the next save puts them back.
+pub live unsaved_panels = if @saved.is_unreadable {
+  @frieze.panels.size
+} else {
+  @keeper.waiting.size
+}
+
 pub var salon = Salon(@frieze.next_visit())
 pub var dials = Dials {}
 pub var pace = 1

@@ -349,3 +349,15 @@ test "a frieze that can't be read is set aside by the next save" {
   play_a_visit(paused(tab))
   expect stored_floors(tab).size == 1 and tab.stored(:local, "frieze.unread") == "a bad hair day"
 }
+
+test "floors don't pass for saved once what's stored is erased or spoiled" {
+  set_time_limit(120s)
+  tab = paused(open_with_floors(2))
+  tab.store(:local, "frieze", "a bad hair day")
+  expect unsaved_titles(tab) == ["2. Barnaby", "1. Odette"]
+  play_a_visit(tab)
+  expect_frieze(tab, [1, 2, 3], [])
+
+  tab.store(:local, "frieze", none)
+  expect titles(tab).is_empty()
+}
