@@ -90,17 +90,6 @@ pub fn Frieze.without(self, addition: Addition) -> Frieze {
   Frieze { panels }
 }
 
-// Until a floor has slid up, it isn't shown, and no old panel comes down for it.
-pub proof fn an_addition_can_be_undone(before: Frieze, floor: Floor) {
-  require before.panels.size <= 48
-  claim added(before, floor).without(before.addition(floor)) == before
-}
-
-fn added(take frieze: Frieze, floor: Floor) -> Frieze {
-  frieze.add(floor)
-  frieze
-}
-
 test "a full frieze goes on counting" {
   var frieze = Frieze {}
   for visit in 11..=60 {

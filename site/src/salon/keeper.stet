@@ -34,6 +34,10 @@ pub fn Keeper.hand_over(edit self, edit frieze: Frieze) {
   claim frieze.extends(old frieze, (old self).unsaved())
   claim @unsaved().is_empty() and @is_finished() == (old self).is_finished()
 
+  // Saving changes nothing that the tab shows. So the floor in the salon isn't hung early, and no
+  // old panel comes down for it.
+  claim if (old frieze).panels.size <= 48 { @on_show(frieze) == (old self).on_show(old frieze) }
+
   frieze.add_all(@waiting)
   @waiting.clear()
   if @underfoot is :unsaved(floor) {
