@@ -21,6 +21,7 @@ The top of the wall shows the newest floors, and the last 48 are hung full size 
 - In the tab where it was cut, a floor isn't on the wall or in the frieze until it has slid up, and no old panel comes down for it before then. Other tabs show it at once. If they save more floors meanwhile, the wall parts and it slides in before those.
 - **A floor that couldn't be saved waits in its own tab,** and its caption says "not saved" until it is. A warning under the tally counts such floors, from the last snip on. That tab still shows what other tabs save.
 - The tab tries again to save them, all together, each time it finishes another floor, and as it's closed or reloaded. They go after the floors already saved, in the order that they were finished. So a waiting floor's number may change, but a saved floor keeps its number.
+- Waiting floors go with their tab if storage is still full then, or if the browser ends it without warning.
 - The frieze holds the newest 48, counting those that wait.
 - **If two tabs save within a few milliseconds of each other, one floor may be lost,** since a browser has no lock on this storage. So may any waiting floors that were saved along with it.
 
@@ -57,7 +58,9 @@ From 360 pixels wide upward, both pairs of scissors stay whole in the picture, a
 | An overreaction flares, and other strokes narrow with their cuts. | A tug marks the next band as an overreaction, and no other. That stroke ends at least two rows further out than the one before, within the limit above. Unless it starts on the middle row, it ends on the far side exactly if it has the tiles to flare there. It gains the three to six rows that it aims for, unless it runs out of tiles or reaches row 16. Any other stroke ends past the middle by the square root of its tiles, rounded up, less one, unless it runs out of tiles. | When tempers lead to a tug, and that the marks are saved. |
 | No stroke lies flat. | A stroke has tiles in every row from its start to its end, and never more in one row than it has rows. | |
 | The scissors stay in the picture. | | That scissors of a stated size keep within a fixed part of the room, under random meddling, and that this part is in view and uncovered at 40 window sizes. That size is read back from the painted handles and blades as they hover, aim, tug, cut, stand and bow, wherever they're clear of the sitter and the floor. |
-| At baldness, the floor joins the frieze. | Nobody bows, and no floor is handed over, while there's a tile on the head. That floor has all the hair that the sitter came in with. Adding it keeps it as it is, and drops only the oldest panels beyond 48. No saved count can crash that, or the choice of the next sitter. | That it's added and saved, also when two tabs save one just after the other. That the wall and the frieze are repainted when another tab changes a panel. |
+| At baldness, the floor joins the frieze. | Nobody bows, and no floor is handed over, while there's a tile on the head. That floor has all the hair that the sitter came in with, and neither time nor a touch changes it after the last snip. Adding it keeps it as it is, and drops only the oldest panels beyond 48. No saved count can crash that, or the choice of the next sitter. | That it's saved once, in the frame of the last snip, also when two tabs save one just after the other. That the wall and the frieze are repainted when another tab changes a panel. |
+| A failed save loses no floor, and none passes for saved. | A finished floor joins its tab's unsaved ones, and sliding up keeps the newest 48 of those. The frieze that's made for saving is the newest 48 of the saved panels, with their numbers, followed by each unsaved floor once, in order. While floors wait, the tab's frieze is the newest 48 of the saved ones followed by those. | Reading and writing the browser's storage, that floors stay unsaved if it refuses, and the tries that follow. The new panels' numbers, the captions and the warning. Two real tabs, and three tabs' bookkeeping under random steps, are compared with plain models. |
+| A floor isn't hung until it has slid up. | Saving changes nothing in the tab's own frieze, if the saved one had at most 48 panels. | That this lasts while other tabs save, and that the floor slides to the slot where it stays. |
 | Different settings leave different patterns. | | For the first six sitters, at every notch of the other dial: Rivalry 0, 5 and 10 each swing at least two rows wider than the last, and Curliness 10 leaves fewer strokes than 0, and starts wider. |
 | Every sitter ends up bald. | | Every hairstyle, at nine settings, and under random meddling, even if it never stops or the chin is left held. A snip or a sneeze comes at least every six seconds. |
 | The sitter's expression changes slowly. | | From snip to snip, in every style, it goes from trust through alarm to resignation, in step with the hair that's lost. It also follows the blades, winces at a tug, and stays in range under random meddling. One sitter's painted mouth is read back at three points of a haircut. |
@@ -73,6 +76,6 @@ The tipping, the springing and the controls are tested too. Which noise comes wh
 
 ## The code
 
-It's all in site/src. rules/ has the judging, the cutting and the floor's layout. salon/ moves the head, the hair and the cutters, and knows nothing of the browser. paint/ draws on the canvas. At the top, show.stet has the page's state, sound.stet plays the noises, and the rest are views. The lemmas are in rules/proofs/ and paint/proofs/.
+It's all in site/src. rules/ has the judging, the cutting and the floor's layout. salon/ moves the head, the hair and the cutters, keeps track of the floors, and knows nothing of the browser. paint/ draws on the canvas. At the top, show.stet has the page's state and saves the frieze, sound.stet plays the noises, and the rest are views. The lemmas are in rules/proofs/ and paint/proofs/.
 
-The page uses Stet's look, icons, shortcuts and tooltips. None of the other parts has a job here.
+The page uses Stet's look, icons, shortcuts and tooltips. None of the other parts has a job here. The frieze is read through `storage.slot` but written with `Storage`, since a slot whose save has failed stops hearing other tabs.
