@@ -57,11 +57,7 @@ pub spec fn Frieze.extends(self, before: Frieze, floors: [Floor]) -> Bool {
 pub fn Frieze.add_all(edit self, floors: [Floor]) {
   claim @extends(old self, floors)
 
-  for i, floor in floors {
-    invariant @extends(old self, floors[..i])
-
-    @add(floor)
-  }
+  for floor in floors { @add(floor) }
 }
 
 // A panel, and the frieze that it was added to.
