@@ -25,7 +25,21 @@ The top of the wall shows the newest floors, and the last 48 are hung full size 
 - The frieze holds the newest 48, counting those that wait.
 - **If two tabs save within a few milliseconds of each other, one floor may be lost,** since a browser has no lock on this storage. So may any waiting floors that were saved along with it.
 
-From 360 pixels wide upward, both pairs of scissors stay whole in the picture, and clear of the controls.
+From 360 pixels wide upward, both pairs of scissors stay whole in the picture, and no words or buttons cover them or the floor. On a sideways phone, the whole picture is on the first screen.
+
+## Watching a floor again
+
+**Watch again,** under a floor in the frieze, brings the picture into view and presses Play. That haircut happens as it did, with every nudge, drag and turn of a dial at its moment. Pause, pace and sound stay yours. A replay adds nothing to the frieze, so its floor fades after the bow.
+
+- **The visit that you interrupted waits,** as if paused. It goes on with its own dials when the replay ends, or you press "Back to the salon". Choosing a floor during a replay switches to it, and the same visit still waits.
+- **Move the chin or turn a dial before the last snip, and it's a retake.** The rest of the recording is dropped, and a recorded drag lets go. After the last snip, a replay ignores both.
+- A retake is a real haircut, over a faint outline of the original at the same scale. There's no way back from it, and the waiting visit goes on once its floor has slid up.
+- Its floor is a new one, which can be watched and retaken too. The caption counts the whole haircut, and adds "retake of 3 from snip 6", which is the first snip after you took over. The 3 follows the original's number if saving changes that, and stays if the original comes down.
+- Retakes don't move the queue. A reload seats whoever follows the newest floor that isn't a retake, even if retakes have pushed it off the frieze.
+- **Up next.** During a retake, or from a visit's last snip to the end of its slide, the button presses Play and says "Up next" until that floor has slid up. The latest choice wins.
+- A caption says "meddled" if the chin was moved before the last snip, in a retake's replayed part too.
+- **A recording is saved with its floor, and waits with it.** If there's room for the floors but not for every recording, the oldest recordings go first. A floor whose recording is missing or unreadable keeps its picture and caption, and has no button.
+- A reload forgets any replay, unfinished retake and waiting visit.
 
 ## Reading the floor
 
