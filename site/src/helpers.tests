@@ -79,6 +79,7 @@ pub fn Twin.set_pace(edit self, pace: Int) {
 pub fn Twin.next_frame(edit self) {
   wait(250ms)
   @salon.advance(0.25 * F64(@pace), @dials)
+  @salon.catch_up(0.25 * F64(@pace))
 }
 
 // The picture's colors at these points of the room, in a window of any size.

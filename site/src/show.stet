@@ -7,6 +7,7 @@ import ./salon/frieze { Frieze, count_on }
 import ./salon/keeper { Keeper }
 import ./salon/noises { noises }
 import ./salon/salon { Salon }
+import ./salon/session { Session }
 import ./sound
 
 const frieze_key = "frieze"
@@ -27,15 +28,16 @@ pub live unsaved_panels = if @saved.is_unreadable {
   @keeper.waiting.size
 }
 
-pub var salon = Salon(@frieze.next_visit())
-pub var dials = Dials {}
+var session = Session(@frieze.next_visit(), Dials {})
+pub live salon = @session.salon
+pub live dials = @session.dials
 pub var pace = 1
 pub var is_paused = false
 pub var has_nudged = false
 
-pub fn set_curliness(curliness: Notch) { @dials.curliness = curliness }
+pub fn set_curliness(curliness: Notch) { @session.make(:turn(Dials { ..@dials, curliness })) }
 
-pub fn set_rivalry(rivalry: Notch) { @dials.rivalry = rivalry }
+pub fn set_rivalry(rivalry: Notch) { @session.make(:turn(Dials { ..@dials, rivalry })) }
 
 pub fn set_pace(times: Int) { @pace = times }
 
@@ -47,14 +49,14 @@ pub fn touch(chin: Touch) {
     @has_nudged = true
   }
 
-  @salon.touch(chin)
+  @session.make(:touch(chin))
 }
 
 // Someone who'd rather things didn't move gets a still of the first snip, until they press Play.
 task respect_reduced_motion {
   if Window.matches_media("(prefers-reduced-motion: reduce)") {
     @is_paused = true
-    @salon.advance(2.4, @dials)
+    @session.advance(2.4)
   }
 }
 
@@ -73,7 +75,7 @@ task keep_time {
 
 fn advance(seconds: F64) {
   since = @salon.sitting.clock
-  @salon.advance(seconds, @dials)
+  @session.advance(seconds)
   for noise in noises(@salon.sitting, since) { sound.play(noise) }
 
   sitting = @salon.sitting
@@ -87,7 +89,7 @@ fn advance(seconds: F64) {
 
 fn call_next_sitter() {
   @keeper.hang()
-  @salon = Salon(count_on(@salon.visit))
+  @session = Session(count_on(@salon.visit), @dials)
 }
 
 // There may be room by now, and the floors that wait would go with the page.

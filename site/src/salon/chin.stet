@@ -4,7 +4,7 @@ import ../rules/sides { Side }
 const furthest = 0.4
 
 // The head turns about its middle, so a chin that's pushed left tips the head to the right.
-pub type Chin { pub readonly tilt: F64 = 0.0, is_held: Bool = false }
+pub type Chin { pub readonly tilt: F64 = 0.0, pub readonly is_held: Bool = false }
 
 // A hold's `shift` is how far the chin has been dragged to the right, in widths of the face.
 pub type Touch = nudge(toward: Side) | hold(shift: F64) | let_go

@@ -1,8 +1,10 @@
 import ../rules/sides { Side }
 import ./chin { Touch }
+import ./cue { Move }
 import ./dials { Dials }
 import ./geometry { Point }
 import ./salon { Salon }
+import ./session { Session }
 import ./stance { Stance }
 
 // What a viewer can do. A hold's shift is in four-hundredths of the face's width.
@@ -15,6 +17,22 @@ pub fn Meddle.touch(self) -> Touch? {
     :hold(shift) => Touch.hold(F64(shift) / 400.0)
     :let_go => Touch.let_go
   }
+}
+
+pub fn Meddle.move(self) -> Move {
+  if self is :turn(dials) { return :turn(dials) }
+  :touch(@touch() else panic("all other meddling is a touch"))
+}
+
+// Plays on to the last snip.
+pub fn finish(take session: Session, frame: F64 = 0.25) -> Session {
+  while not session.is_bald() { session.advance(frame) }
+
+  session
+}
+
+pub fn cuts_of(session: Session) -> List<Int> {
+  session.salon.sitting.head.haircut.bands.map(band => Int(band.tiles.size))
 }
 
 // Holding the chin at these shifts, a second at a time, gives Barnaby's curliest feud 19 rows a
@@ -31,6 +49,7 @@ pub fn play(visit: Int, first_dials: Dials, meddling: [Meddle], watch: fn(Salon)
     }
 
     salon.advance(0.125, dials)
+    salon.catch_up(0.125)
     watch(salon)
     frame += 1
     if frame / 8 > 400 + meddling.size { panic("the haircut never ends") }

@@ -37,6 +37,12 @@ pub fn Salon.advance(edit self, seconds: F64, dials: Dials) {
   claim @sitting.head.haircut.goes_on_from(old @sitting.head.haircut)
 
   @sitting.advance(seconds, dials)
+}
+
+// Once a frame, all that's only for show follows the sitting.
+pub fn Salon.catch_up(edit self, seconds: F64) {
+  claim identical(@sitting, old @sitting)
+
   easing = 1.0 - (-12.0 * seconds).exp()
   @face = @face.toward(expression_in(@sitting), easing)
   @columns = mix(@columns, F64(length_of(@sitting.head.haircut.bands)), easing)

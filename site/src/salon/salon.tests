@@ -16,6 +16,7 @@ fn is_whole(stance: Stance, side: Side) -> Bool {
 fn Salon.watch_cutters(edit self, dials: Dials) {
   for _ in 0..9 {
     @advance(0.1, dials)
+    @catch_up(0.1)
     for side in Side.all { expect is_whole(@cutters.on(side), side) }
   }
 }

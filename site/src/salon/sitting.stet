@@ -12,7 +12,7 @@ import ./hairstyle { Style }
 import ./head { Cut, Head, is_band_of }
 
 // Time moves in equal steps, so that neither the pace nor the screen changes the pattern.
-const step_seconds = 1.0 / 256.0
+pub const step_seconds = 1.0 / 256.0
 
 pub type Scene =
   | arriving
@@ -64,7 +64,7 @@ pub type Sitting {
 
   // A tug makes the next snip an overreaction, even if a nudge delays it or changes its cutter.
   fury: Fury? = none,
-  chin: Chin = Chin(),
+  pub readonly chin: Chin = Chin(),
   rng: random.Rng,
 }
   // What sets in the floor is what the frieze will show, tile for tile and spot for spot.

@@ -1,0 +1,11 @@
+// What the viewer did during a haircut, and when.
+import ./chin { Touch }
+import ./dials { Dials }
+
+pub type Move = touch(Touch) | turn(Dials)
+
+// The move came after this many of the sitting's steps, so neither the pace nor the screen is in
+// it.
+pub data Cue { step: Int, move: Move }
+
+pub fn Move.moves_chin(self) -> Bool { self is :touch(touch) and touch != :let_go }
