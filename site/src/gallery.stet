@@ -44,7 +44,10 @@ view Exhibit(panel: Panel, is_saved: Bool) {
     ></canvas>
     <figcaption>
       <strong>"{panel.number}. {billing(floor.visit)}"</strong>
-      <span>"{snips}, {overreactions} · {floor.dials?.words() else "mixed settings"}"</span>
+      <span>
+        "{snips}, {overreactions} · {floor.dials?.words() else "mixed settings"}"
+        if floor.is_meddled { " · meddled" }
+      </span>
       if not is_saved { <em>"not saved"</em> }
     </figcaption>
   </figure>

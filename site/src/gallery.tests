@@ -223,3 +223,14 @@ test "a feud has the same flares on the wall and in the frieze, also after a rel
     expect has_barnabys_flares(tab, css("#stage"), 420.0, 31.0, 56.0)
   }
 }
+
+test "a caption says that the chin was moved, unless that was after the last snip" {
+  set_time_limit(120s)
+  (tab, is_early) = (open_salon(), each(false, true))
+  if is_early { tab.press("left") }
+  hurry_to_the_bow(tab)
+  tab.press("left")
+  tab.reload()
+  settings = if is_early { "bedsprings, cordial · meddled" } else { "bedsprings, cordial" }
+  expect tab.texts(css("figcaption span"))[0].ends_with(settings)
+}

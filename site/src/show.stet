@@ -78,9 +78,8 @@ fn advance(seconds: F64) {
   @session.advance(seconds)
   for noise in noises(@salon.sitting, since) { sound.play(noise) }
 
-  sitting = @salon.sitting
-  if not @keeper.is_finished() and sitting.head.haircut.tiles_left() == 0 {
-    @keeper.finish(sitting.floor(@salon.visit))
+  if not @keeper.is_finished() and @session.is_bald() {
+    @keeper.finish(@session.floor())
     save_floors()
   }
 

@@ -1,4 +1,5 @@
 // What the viewer did during a haircut, and when.
+import bytes { Bytes }
 import ./chin { Touch }
 import ./dials { Dials }
 
@@ -7,5 +8,6 @@ pub type Move = touch(Touch) | turn(Dials)
 // The move came after this many of the sitting's steps, so neither the pace nor the screen is in
 // it.
 pub data Cue { step: Int, move: Move }
+pub Cue is Bytes
 
 pub fn Move.moves_chin(self) -> Bool { self is :touch(touch) and touch != :let_go }

@@ -1,14 +1,26 @@
 // The finished floors, which are kept between visits to the page.
 import json { Json }
 import ../rules/haircut { Band }
+import ./cue { Cue }
 import ./dials { Dials }
+import ./recording { Recording }
 
 // The salon never closes, so the frieze can't keep everything.
 pub const most_panels = 48
 
 // `dials` is none if they were turned between one snip and another.
-pub data Floor { visit: Int, bands: List<Band>, overreactions: Int, dials: Dials? }
+pub data Floor {
+  visit: Int,
+  bands: List<Band>,
+  overreactions: Int,
+  dials: Dials?,
+  is_meddled: Bool = false,
+  recording: Recording? = none,
+}
+
 Floor is Json
+
+pub fn Floor.cues(self) -> List<Cue>? { (try @recording).cues(@visit, @bands) }
 
 // Panels have numbers of their own, since two tabs may finish the same visit.
 pub data Panel { key number: Int, floor: Floor }

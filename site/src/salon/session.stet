@@ -2,6 +2,8 @@
 // and its replay take the very same steps.
 import ./cue { Cue, Move }
 import ./dials { Dials }
+import ./frieze { Floor }
+import ./recording { Recording }
 import ./salon { Salon }
 import ./sitting { step_seconds }
 
@@ -30,6 +32,16 @@ pub fn Session.following(visit: Int, take cues: List<Cue>) -> Session {
 }
 
 pub fn Session.is_bald(self) -> Bool { @salon.sitting.head.haircut.tiles_left() == 0 }
+
+pub fn Session.floor(self) -> Floor {
+  proved require @salon.sitting.head.haircut.is_bald()
+  claim result.bands == @salon.sitting.head.haircut.bands
+
+  var floor = @salon.sitting.floor(@salon.visit)
+  floor.is_meddled = @cues.any(cue => cue.move.moves_chin())
+  floor.recording = Recording(@cues, floor.visit, floor.bands)
+  floor
+}
 
 // Whether the move would do nothing at all.
 pub fn Session.is_idle(self, move: Move) -> Bool {
