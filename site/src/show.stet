@@ -99,13 +99,16 @@ task save_on_leaving {
   }
 }
 
-// If the browser refuses, nothing changes, and the floors wait for the next try.
+// Recordings make way for floors. If the browser refuses even the floors alone, nothing changes,
+// and they wait for the next try.
 fn save_floors() {
   stored = Storage.get(:local, frieze_key)
   @saved.read_again()
   var emptied = @keeper, filled = copy @saved.value
   emptied.hand_over(edit filled)
-  if not Storage.set_if_unchanged(:local, frieze_key, stored, json.encode(filled)) { return }
+  while not Storage.set_if_unchanged(:local, frieze_key, stored, json.encode(filled)) {
+    if not filled.drop_oldest_recording() { return }
+  }
 
   // Text that couldn't be read is set aside, where a slot would put it.
   if @saved.is_unreadable { _ = Storage.set(:local, "{frieze_key}.unread", stored) }

@@ -361,3 +361,57 @@ test "floors don't pass for saved once what's stored is erased or spoiled" {
   tab.store(:local, "frieze", none)
   expect titles(tab).is_empty()
 }
+
+// Starts from a reload, so that the same visit gets the same drag each time.
+fn drag_through_a_visit(tab: BrowserTab) {
+  tab.reload()
+  tab.type("Curliness", "10")
+  tab.click("5×")
+  tab.point_at(css(".chin"), 100.0, 150.0)
+  tab.pointer_down()
+  var frame = 0
+  while tally(tab)[0] > 0 {
+    tab.point_at(css(".chin"), 80.0 + 20.0 * F64(frame % 3), 150.0)
+    wait(250ms)
+    frame += 1
+  }
+
+  tab.pointer_up()
+}
+
+// Chromium gives a site 5 MiB, counted in the characters of its keys and values.
+fn leave_room_for_frieze(tab: BrowserTab, room: Int) {
+  tab.store(:local, "filler", "x".repeat(5 * 1024 * 1024 - "frieze".size - "filler".size - room))
+}
+
+test "if there's room for the floors but not every recording, the oldest recordings go" {
+  set_time_limit(240s)
+  tab = open_salon()
+  for _ in 0..3 { drag_through_a_visit(tab) }
+
+  three = tab.stored(:local, "frieze")
+  drag_through_a_visit(tab)
+  var four = json.decode<Frieze>(tab.stored(:local, "frieze") else "")
+  for dropped in [2, 4] {
+    for edit panel in four.panels[..dropped] { panel.floor.recording = none }
+
+    tab.store(:local, "frieze", three)
+    leave_room_for_frieze(tab, json.encode(four).size)
+    drag_through_a_visit(tab)
+    expect numbers(tab) == [3, 2, 1] and tab.count(role(:alert)) == 0
+    tab.reload()
+    expect stored_floors(tab) == four.panels.map(panel => panel.floor)
+    expect tab.texts(css("figcaption")).count(caption => caption.contains("meddled")) == 4
+    expect unsaved_titles(tab).is_empty()
+  }
+}
+
+test "no recording is given up for a floor that still wouldn't fit" {
+  set_time_limit(120s)
+  tab = open_salon()
+  drag_through_a_visit(tab)
+  one = tab.stored(:local, "frieze") else panic("nothing was saved")
+  leave_room_for_frieze(tab, one.size)
+  drag_through_a_visit(tab)
+  expect tab.stored(:local, "frieze") == one and tab.count(role(:alert)) == 1
+}

@@ -72,6 +72,25 @@ pub fn Frieze.add_all(edit self, floors: [Floor]) {
   for floor in floors { @add(floor) }
 }
 
+fn Panel.unrecorded(self) -> Panel { Panel { ..self, floor: Floor { ..@floor, recording: none } } }
+
+// Returns false if there's none left.
+pub fn Frieze.drop_oldest_recording(edit self) -> Bool {
+  claim result == any panel in old @panels { panel.floor.recording is not none }
+
+  // Every floor keeps its place, its picture and its caption.
+  claim @panels.size == old @panels.size
+  claim every i, panel in @panels {
+    before = (old @panels)[i]
+    is_oldest = every older in 0..i { (old @panels)[older].floor.recording is none }
+    panel == if is_oldest { before.unrecorded() } else { before }
+  }
+
+  oldest = @panels.find_where(panel => panel.floor.recording is not none) else return false
+  @panels[oldest].floor.recording = none
+  true
+}
+
 // A panel, and the frieze that it was added to.
 pub data Addition { panel: Panel, before: Frieze }
 
@@ -79,8 +98,11 @@ pub fn Frieze.addition(self, floor: Floor) -> Addition {
   Addition { panel: @next_panel(floor), before: self }
 }
 
+// The panel may have lost its recording since.
 pub fn Frieze.place_of(self, addition: Addition) -> Size? {
-  @panels.find_last_where(panel => panel == addition.panel)
+  @panels.find_last_where(panel => {
+    panel.number == addition.panel.number and panel.unrecorded() == addition.panel.unrecorded()
+  })
 }
 
 // The frieze with one addition undone, whatever has been added since.

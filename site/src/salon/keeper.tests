@@ -1,4 +1,5 @@
 import ./frieze { Panel }
+import ./recording { Recording }
 
 type Tab = Int where 0 <= it <= 2
 
@@ -78,4 +79,12 @@ test "a tab stays at its bow while another fills the frieze" {
 test "when more than 48 floors wait, the newest 48 are kept" {
   steps = List.filled(102, Step.go_on(0, false)) + List.filled(2, Step.go_on(0, true))
   expect_like_model(each(0, 48), steps)
+}
+
+test "a floor isn't hung early for having lost its recording" {
+  var keeper = Keeper(), saved = Frieze {}
+  keeper.finish(Floor { ..floor_of(1), recording: Recording([], 1, []) })
+  keeper.hand_over(edit saved)
+  expect saved.drop_oldest_recording() and not saved.drop_oldest_recording()
+  expect keeper.on_show(saved).panels.is_empty() and keeper.newer_panels(saved) == 0
 }
