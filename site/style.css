@@ -15,6 +15,9 @@ body, main { background: var(--wall); color: var(--ivory) }
 
 h1, h2 { font: italic 600 1em/1.2 var(--font-heading); color: var(--butter) }
 
+button:not(.primary) { background: #17474d }
+button:not(.primary):hover { background: #215c63 }
+
 /* On a narrow screen, the words go above and below the picture. */
 .salon { position: relative; display: grid; grid-template-columns: minmax(0, 1fr); container-type: inline-size }
 .salon > header { padding: 0.9rem 1rem }

@@ -10,7 +10,5 @@
 
 .buttons { display: flex; gap: 0.35rem }
 button { flex: 1; padding-inline: 0.4rem }
-button:not(.primary) { background: #17474d }
-button:not(.primary):hover { background: #215c63 }
 .buttons button[aria-pressed="true"] { background: var(--butter); color: var(--wall) }
 p { margin: 0; color: var(--soft); font-size: 0.78rem; line-height: 1.35 }

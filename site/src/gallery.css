@@ -11,6 +11,7 @@ p, span { color: var(--soft) }
 
 figure { margin: 0 }
 canvas { display: block; width: 100%; height: auto; box-shadow: 0 0 0 3px var(--brass) }
-figcaption { display: flex; flex-wrap: wrap; gap: 0 0.8em; margin-top: 0.6rem }
+figcaption { display: flex; flex-wrap: wrap; align-items: baseline; gap: 0 0.8em; margin-top: 0.6rem }
 strong { color: var(--ivory) }
 em { color: var(--butter) }
+button { min-width: 7.5em; margin: 0 0.8em 0 auto }

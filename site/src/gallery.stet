@@ -21,13 +21,19 @@ pub view Gallery() {
     }
     <div class="panels">
       for age, panel in show.frieze.panels.reversed() {
-        <Exhibit panel={panel} is_saved={age >= show.unsaved_panels}/>
+        <Exhibit
+          panel={panel}
+          is_saved={age >= show.unsaved_panels}
+          on.watch={show.watch(panel, age)}
+        />
       }
     </div>
   </section>
 }
 
-view Exhibit(panel: Panel, is_saved: Bool) {
+view Exhibit(panel: Panel, is_saved: Bool, on.watch) {
+  live can_be_watched = panel.floor.cues() is not none
+
   <figure>
     floor = panel.floor
     snips = floor.bands.size.with_noun("snip", "snips")
@@ -43,12 +49,17 @@ view Exhibit(panel: Panel, is_saved: Bool) {
       on.mount={paint_panel(pen_of(element), Stamps(), floor.bands, frame)}
     ></canvas>
     <figcaption>
-      <strong>"{panel.number}. {billing(floor.visit)}"</strong>
+      <strong id="floor-{panel.number}">"{panel.number}. {billing(floor.visit)}"</strong>
       <span>
         "{snips}, {overreactions} · {floor.dials?.words() else "mixed settings"}"
         if floor.is_meddled { " · meddled" }
       </span>
       if not is_saved { <em>"not saved"</em> }
+      if @can_be_watched {
+        <button aria-describedby="floor-{panel.number}" on.click={on.watch()}>
+          if show.next_number == panel.number { "Up next" } else { "Watch again" }
+        </button>
+      }
     </figcaption>
   </figure>
 }

@@ -4,7 +4,9 @@ import ./rules/sides { Side }
 import ./salon/dials { Dials }
 import ./salon/frieze { Floor, Frieze }
 import ./salon/geometry { Point }
+import ./salon/helpers { finish }
 import ./salon/salon { Salon }
+import ./salon/session { Session }
 import ./salon/stance { height_of_line, snip_in_view }
 
 // In a window of this size, a pixel is one of the room's units, and x = 700 is its middle.
@@ -109,4 +111,45 @@ pub fn is_under_bubble(salon: Salon, at: Point) -> Bool {
 pub fn is_under_line(salon: Salon, at: Point) -> Bool {
   snip = snip_in_view(salon.sitting) else return false
   (at.y - height_of_line(snip)).abs() < if at.x.abs() < 290.0 { 4.0 } else { 7.0 }
+}
+
+pub const calm = Dials { curliness: 10, rivalry: 0 }
+
+pub fn calm_floor(visit: Int) -> Floor { finish(Session(visit, calm)).floor() }
+
+pub fn open_salon_after(floors: [Floor]) -> BrowserTab {
+  var frieze = Frieze {}
+  frieze.add_all(floors)
+  tab = open_salon()
+  tab.store(:local, "frieze", json.encode(frieze))
+  tab.reload()
+  tab
+}
+
+pub fn stored_floors(tab: BrowserTab) -> List<Floor> {
+  text = tab.stored(:local, "frieze") else return []
+  json.decode<Frieze>(text).panels.map(panel => panel.floor)
+}
+
+pub fn button_of(number: Int) -> Text { css("#floor-{number} ~ button") }
+
+pub fn dials_of(tab: BrowserTab) -> Text { "{tab.value("Curliness")} {tab.value("Rivalry")}" }
+
+pub fn await_text(tab: BrowserTab, text: Str) {
+  expect becomes_true(200s, () => tab.has_text(css(".tally"), text))
+}
+
+// The tiles that each snip takes, from now until this many are left. Snips are more than a frame
+// apart, even at five times the pace.
+pub fn cuts_until(tab: BrowserTab, left: Int) -> List<Int> {
+  var cuts = List<Int>(), before = tally(tab)[0]
+  while before > left {
+    wait(250ms)
+    now = tally(tab)[0]
+    expect now <= before
+    if now < before { cuts.push(before - now) }
+    before = now
+  }
+
+  cuts
 }

@@ -7,7 +7,7 @@ import ./show
 fn keep_painting(canvas: HTMLCanvasElement) {
   var stage = Stage(canvas)
   loop {
-    stage.refresh(show.salon, show.frieze, show.newer_panels)
+    stage.refresh(show.chair, show.frieze, show.newer_panels)
     _ = await Window.next_frame()
   }
 }
@@ -17,7 +17,8 @@ pub view Picture() {
     <canvas
       id="stage"
       role="img"
-      aria-label="{sitter_at(show.salon.visit).title} sits between two pairs of scissors"
+      tabindex="-1"
+      aria-label="{sitter_at(show.chair.session().salon.visit).title} sits between two pairs of scissors"
       on.mount={await keep_painting(element)}
     ></canvas>
     <Chin/>
@@ -64,7 +65,8 @@ view Chin() {
     on.pointerup={release(event, true)}
     on.pointercancel={release(event, false)}
   >
-    if not (show.has_nudged or show.is_paused) and show.salon.chair_position() == 0.0 {
+    if not (show.has_nudged or show.is_paused)
+        and show.chair.session().salon.chair_position() == 0.0 {
       <span>"‹ nudge ›"</span>
     }
   </div>

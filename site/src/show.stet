@@ -1,12 +1,12 @@
 // The page's state, and the clock that drives it.
 import json
 import storage
+import ./salon/chair { Chair, rerun_of }
 import ./salon/chin { Touch }
 import ./salon/dials { Dials, Notch }
-import ./salon/frieze { Frieze, count_on }
+import ./salon/frieze { Frieze, Panel }
 import ./salon/keeper { Keeper }
 import ./salon/noises { noises }
-import ./salon/salon { Salon }
 import ./salon/session { Session }
 import ./sound
 
@@ -28,16 +28,20 @@ pub live unsaved_panels = if @saved.is_unreadable {
   @keeper.waiting.size
 }
 
-var session = Session(@frieze.next_visit(), Dials {})
-pub live salon = @session.salon
-pub live dials = @session.dials
+pub var chair = Chair(Session(@frieze.next_visit(), Dials {}))
+pub live dials = @chair.session().dials
+
+// The numbers of the floor that's being done over, and of the one that's up next.
+pub live rerun_number = @chair.rerun.map(rerun => @keeper.number_of(rerun.original, @saved.value))
+pub live next_number = @chair.up_next.map(rerun => @keeper.number_of(rerun.original, @saved.value))
+
 pub var pace = 1
 pub var is_paused = false
 pub var has_nudged = false
 
-pub fn set_curliness(curliness: Notch) { @session.make(:turn(Dials { ..@dials, curliness })) }
+pub fn set_curliness(curliness: Notch) { @chair.make(:turn(Dials { ..@dials, curliness })) }
 
-pub fn set_rivalry(rivalry: Notch) { @session.make(:turn(Dials { ..@dials, rivalry })) }
+pub fn set_rivalry(rivalry: Notch) { @chair.make(:turn(Dials { ..@dials, rivalry })) }
 
 pub fn set_pace(times: Int) { @pace = times }
 
@@ -49,14 +53,29 @@ pub fn touch(chin: Touch) {
     @has_nudged = true
   }
 
-  @session.make(:touch(chin))
+  @chair.make(:touch(chin))
 }
+
+// `age` counts the newer panels.
+pub fn watch(panel: Panel, age: Size) {
+  rerun = rerun_of(panel.floor, @keeper.mark_of(panel.number, age)) else return
+  @chair.watch(rerun)
+  @is_paused = false
+
+  // The button stays in view for as long as it says "Up next".
+  if @chair.up_next is none {
+    Window.scroll_into_view("stage")
+    Window.focus("stage")
+  }
+}
+
+pub fn stop_watching() { @chair.stop_watching() }
 
 // Someone who'd rather things didn't move gets a still of the first snip, until they press Play.
 task respect_reduced_motion {
   if Window.matches_media("(prefers-reduced-motion: reduce)") {
     @is_paused = true
-    @session.advance(2.4)
+    @chair.advance(2.4)
   }
 }
 
@@ -74,21 +93,22 @@ task keep_time {
 }
 
 fn advance(seconds: F64) {
-  since = @salon.sitting.clock
-  @session.advance(seconds)
-  for noise in noises(@salon.sitting, since) { sound.play(noise) }
+  since = @chair.session().salon.sitting.clock
+  @chair.advance(seconds)
+  for noise in noises(@chair.session().salon.sitting, since) { sound.play(noise) }
 
-  if not @keeper.is_finished() and @session.is_bald() {
-    @keeper.finish(@session.floor())
+  if not @keeper.is_finished() and @chair.has_new_floor() {
+    @keeper.finish(@chair.session().floor())
     save_floors()
   }
 
-  if @salon.sitting.scene == :gone { call_next_sitter() }
+  if @chair.session().salon.sitting.scene == :gone { call_next_sitter() }
 }
 
 fn call_next_sitter() {
-  @keeper.hang()
-  @session = Session(count_on(@salon.visit), @dials)
+  if @keeper.is_finished() { @keeper.hang(@saved.value) }
+  if @chair.up_next is not none { Window.scroll_into_view("stage") }
+  @chair.call_next()
 }
 
 // There may be room by now, and the floors that wait would go with the page.

@@ -1,10 +1,12 @@
 import test_tabs { BrowserTab, TestColor, becomes_true, css, role, wait }
 import ./helpers {
-  Twin, hurry_to_the_bow, is_cobalt, is_ruby, look_at_frieze, open_salon, pixel, tally,
+  Twin, button_of, hurry_to_the_bow, is_cobalt, is_ruby, look_at_frieze, open_salon, pixel,
+  stored_floors, tally,
 }
 import ./rules/haircut { Band, Enamel }
 import ./rules/sides { Side }
 import ./salon/frieze { Floor }
+import ./salon/salon { Salon }
 import ./salon/sitters { billing }
 
 with test_tabs
@@ -23,11 +25,6 @@ test "someone who leaves at the bow comes back to that floor, and to the next si
   tab.reload()
   expect titles(tab) == ["1. {odette}"] and tab.is_visible(barnaby)
   expect tab.attribute(css("figure canvas"), "aria-label") == "A zigzag of 732 tiles"
-}
-
-fn stored_floors(tab: BrowserTab) -> List<Floor> {
-  text = tab.stored(:local, "frieze") else return []
-  json.decode<Frieze>(text).panels.map(panel => panel.floor)
 }
 
 // A viewer may leave after any frame. A twin starts with one floor in its frieze.
@@ -403,6 +400,7 @@ test "if there's room for the floors but not every recording, the oldest recordi
     expect stored_floors(tab) == four.panels.map(panel => panel.floor)
     expect tab.texts(css("figcaption")).count(caption => caption.contains("meddled")) == 4
     expect unsaved_titles(tab).is_empty()
+    expect [4, 3, 2, 1].filter(number => tab.is_visible(button_of(number))) == [4, 3][..4 - dropped]
   }
 }
 

@@ -1,6 +1,8 @@
 h2 { font-size: 1.22em; color: var(--ivory) }
 p { margin: 0.15rem 0 0.6rem; color: var(--soft) }
 p[role="alert"] { margin: 0.6rem 0 0; color: var(--butter) }
+p[role="status"] { margin: 0 0 0.15rem; color: var(--butter); font-weight: 600 }
+button { width: 100%; margin-top: 0.6rem; padding-inline: 0.4rem }
 
 dl { display: grid; grid-template-columns: 1fr; gap: 0.15rem; margin: 0 }
 dl > div { display: flex; align-items: center; gap: 0.5em }

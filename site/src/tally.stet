@@ -8,10 +8,14 @@ pub view Tally() {
   live unsaved = show.keeper.unsaved().size
 
   <section class="tally" aria-label="In the chair">
-    sitter = sitter_at(show.salon.visit).title
-    haircut = show.salon.sitting.head.haircut
-    <h2>{billing(show.salon.visit)}</h2>
-    <p id="commentary">{commentary(show.salon.sitting, sitter)}</p>
+    salon = show.chair.session().salon
+    sitter = sitter_at(salon.visit).title
+    haircut = salon.sitting.head.haircut
+    if show.rerun_number is some(number) {
+      <p role="status">"Watching floor {number} again"</p>
+    }
+    <h2>{billing(salon.visit)}</h2>
+    <p id="commentary">{commentary(salon.sitting, sitter)}</p>
     <dl>
       <div><dt>"On the head"</dt><dd>{haircut.tiles_left()}</dd></div>
       for side in Side.all {
@@ -21,6 +25,9 @@ pub view Tally() {
         </div>
       }
     </dl>
+    if show.chair.role() == :replay {
+      <button on.click={show.stop_watching()}>"Back to the salon"</button>
+    }
 
     // The captions are out of sight from here, and the floor in the salon has none yet.
     if @unsaved > 0 {

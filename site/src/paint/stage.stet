@@ -1,11 +1,11 @@
 // Puts the picture together, on a canvas of any shape. The room always fills the canvas's height.
 import browser
+import ../salon/chair { Chair, Role }
 import ../salon/frieze { Frieze }
 import ../salon/geometry { room_height }
-import ../salon/salon { Salon }
 import ./border
 import ./enamel { Stamps }
-import ./mosaic { floor_bed, paint_clippings }
+import ./mosaic { floor_bed, paint_bands, paint_clippings }
 import ./pen { Pen, pen_of, scratch_pen }
 import ./room { paint_room }
 import ./scissors { paint_cutters, paint_level, paint_offense }
@@ -19,7 +19,7 @@ pub type Stage {
   stamps: Stamps,
   room: Pen,
   panels: Pen,
-  painted_at: F64 = 0.0,
+  painted_at: (Role, F64) = (:visit, 0.0),
 
   // The room and the panels are painted again only when one of these changes.
   layout: Layout = Layout {},
@@ -37,14 +37,15 @@ pub fn Stage.new(canvas: HTMLCanvasElement) -> Stage {
 
 // This does nothing if the picture is as it was, so a paused page costs next to nothing.
 // `newer` counts the frieze's panels that come after the salon's floor.
-pub fn Stage.refresh(edit self, salon: Salon, frieze: Frieze, newer: Size) {
+pub fn Stage.refresh(edit self, chair: Chair, frieze: Frieze, newer: Size) {
   (width, height) = (pixels(@pen.canvas.client_width), pixels(@pen.canvas.client_height))
   layout = Layout { width, height }
   is_laid_out = layout == @layout and frieze == @frieze
-  if is_laid_out and salon.sitting.clock == @painted_at { return }
+  now = (chair.role(), chair.session().salon.sitting.clock)
+  if is_laid_out and now == @painted_at { return }
   if not is_laid_out { @lay_out(layout, frieze) }
-  @painted_at = salon.sitting.clock
-  @paint(salon, frieze, newer)
+  @painted_at = now
+  @paint(chair, frieze, newer)
 }
 
 fn Stage.lay_out(edit self, layout: Layout, frieze: Frieze) {
@@ -61,8 +62,13 @@ fn Stage.lay_out(edit self, layout: Layout, frieze: Frieze) {
   border.paint_border(@panels, @stamps, frieze, enter_room(@panels))
 }
 
-fn Stage.paint(self, salon: Salon, frieze: Frieze, newer: Size) {
-  (width, lift) = (enter_room(@pen), salon.floor_lift())
+fn Stage.paint(self, chair: Chair, frieze: Frieze, newer: Size) {
+  salon = chair.session().salon
+  (width, bands) = (enter_room(@pen), salon.sitting.head.haircut.bands)
+
+  // A replay's floor fades, where any other slides up.
+  fade = if chair.role() == :replay { salon.floor_lift() } else { 0.0 }
+  lift = salon.floor_lift() - fade
   @pen.draw_image(@room.canvas, -width / 2.0, 0, width, room_height)
   for stretch in border.parting(frieze, width, newer) { @paint_panels(width, stretch, lift) }
 
@@ -72,8 +78,13 @@ fn Stage.paint(self, salon: Salon, frieze: Frieze, newer: Size) {
   paint_sitter(@pen, @stamps, salon)
   @pen.restore()
 
-  if lift == 0.0 {
-    paint_clippings(@pen, @stamps, salon, floor_bed(width, salon.columns, salon.reach))
+  bed = floor_bed(width, salon.columns, salon.reach)
+  if fade > 0.0 {
+    @pen.global_alpha = 1.0 - fade
+    paint_bands(@pen, @stamps, bands, bed)
+    @pen.global_alpha = 1
+  } else if lift == 0.0 {
+    paint_clippings(@pen, @stamps, salon, bed)
   }
 
   paint_level(@pen, salon.sitting)
@@ -81,7 +92,7 @@ fn Stage.paint(self, salon: Salon, frieze: Frieze, newer: Size) {
   paint_speech(@pen, salon, width)
   if lift > 0.0 {
     slot = border.next_slot(frieze, width, newer: newer)
-    border.paint_sliding_floor(@pen, @stamps, salon.sitting.head.haircut.bands, width, slot, lift)
+    border.paint_sliding_floor(@pen, @stamps, bands, width, slot, lift)
   }
 }
 

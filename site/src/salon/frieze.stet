@@ -34,6 +34,11 @@ pub fn count_on(count: Int) -> Int { count.checked_add(1) else 1 }
 
 fn Frieze.newest_number(self) -> Int { @panels.last()?.number else 0 }
 
+// The number that a floor gets if it's added after this many others.
+pub fn Frieze.number_after(self, others: Size) -> Int {
+  @newest_number().checked_add(others + 1) else others + 1 - (Int.max_value() - @newest_number())
+}
+
 fn Frieze.next_panel(self, floor: Floor) -> Panel {
   Panel { number: count_on(@newest_number()), floor }
 }

@@ -4,10 +4,17 @@ import ./frieze { Addition, Floor, Frieze, most_panels }
 // The floor that's in the salon.
 type Underfoot = unfinished | unsaved(Floor) | saved(Addition)
 
+// Which floor is meant. One of the tab's own may change its number until it's saved, so it goes by
+// how many the tab had finished before it.
+pub type Mark = saved(number: Int) | own(turn: Size)
+
 pub type Keeper {
   // These have slid up, but couldn't be saved. The oldest is first.
   pub readonly waiting: List<Floor> = [],
   underfoot: Underfoot = :unfinished,
+
+  // The last number that each of the tab's earlier floors had, as it was saved or came down.
+  numbers: List<Int> = [],
 }
   // No floor is saved ahead of one that was finished before it.
   claim if @underfoot is :saved(_) { @waiting.is_empty() }
@@ -38,6 +45,7 @@ pub fn Keeper.hand_over(edit self, edit frieze: Frieze) {
   // old panel comes down for it.
   claim if (old frieze).panels.size <= 48 { @on_show(frieze) == (old self).on_show(old frieze) }
 
+  @settle_numbers(@unsaved().size, frieze)
   frieze.add_all(@waiting)
   @waiting.clear()
   if @underfoot is :unsaved(floor) {
@@ -48,13 +56,31 @@ pub fn Keeper.hand_over(edit self, edit frieze: Frieze) {
 }
 
 // The salon's floor has slid up.
-pub fn Keeper.hang(edit self) {
+pub fn Keeper.hang(edit self, saved: Frieze) {
   spec floors = (old self).unsaved()
   claim not @is_finished() and @waiting == floors[max(0, floors.size - 48)..]
 
   unsaved = @unsaved()
-  @waiting = unsaved[max(0, unsaved.size - most_panels)..]
+  dropped = max(0, unsaved.size - most_panels)
+  @settle_numbers(dropped, saved)
+  @waiting = unsaved[dropped..]
   @underfoot = :unfinished
+}
+
+fn Keeper.settle_numbers(edit self, floors: Size, saved: Frieze) {
+  @numbers.append(List.filled_by(floors, others => saved.number_after(others)))
+}
+
+// `age` counts the newer panels that are on show.
+pub fn Keeper.mark_of(self, number: Int, age: Size) -> Mark {
+  if age < @waiting.size { :own(@numbers.size + @waiting.size - 1 - age) } else { :saved(number) }
+}
+
+pub fn Keeper.number_of(self, mark: Mark, saved: Frieze) -> Int {
+  match mark {
+    :saved(number) => number
+    :own(turn) => @numbers.get(turn) else saved.number_after(turn - @numbers.size)
+  }
 }
 
 // What this tab shows: the saved floors, apart from one that's still in the salon, and then those

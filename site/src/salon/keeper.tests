@@ -32,7 +32,7 @@ fn expect_like_model(old_floors: Size, steps: [Step]) {
   for visit, step in steps {
     match step {
       :go_on(tab, _) if model.in_salon[tab] is not none => {
-        keepers[tab].hang()
+        keepers[tab].hang(saved)
         model.in_salon[tab] = none
         if model.unsaved[tab].size > 48 { model.unsaved[tab].remove_range(0, 1) }
       }
@@ -87,4 +87,23 @@ test "a floor isn't hung early for having lost its recording" {
   keeper.hand_over(edit saved)
   expect saved.drop_oldest_recording() and not saved.drop_oldest_recording()
   expect keeper.on_show(saved).panels.is_empty() and keeper.newer_panels(saved) == 0
+}
+
+test "a mark follows its floor's number, also past the largest that there is" {
+  newest = each(7, Int.max_value() - 2, Int.max_value())
+  var keeper = Keeper(), saved = Frieze { panels: [Panel { number: newest, floor: floor_of(0) }] }
+  for visit in 1..=3 {
+    keeper.finish(floor_of(visit))
+    keeper.hang(saved)
+  }
+
+  marks = List.filled_by(4, i => keeper.mark_of(keeper.on_show(saved).panels[i].number, 3 - i))
+  for round in 0..3 {
+    if round == 1 { keeper.hand_over(edit saved) }
+    saved.add(floor_of(9))
+    expect marks.map(mark => keeper.number_of(mark, saved))
+      == keeper.on_show(saved).panels
+        .filter(panel => panel.floor.visit < 9)
+        .map(panel => panel.number)
+  }
 }

@@ -1,0 +1,82 @@
+import ./dials { Dials }
+import ./helpers { cuts_of, finish }
+
+const calm = Dials { curliness: 10, rivalry: 0 }
+
+fn floor_of(visit: Int) -> Floor { finish(Session(visit, calm)).floor() }
+
+fn Chair.choose(edit self, floor: Floor, number: Int = 1) {
+  @watch(rerun_of(floor, :saved(number)) else panic("there's no recording"))
+}
+
+fn Chair.play_until(edit self, has_come: fn(Session) -> Bool) {
+  while not has_come(@session()) { @advance(0.25) }
+}
+
+fn Chair.play_snips(edit self, snips: Int) { @play_until(now => cuts_of(now).size == snips) }
+
+fn Chair.see_out(edit self) {
+  @play_until(now => now.salon.sitting.scene == :gone)
+  @call_next()
+}
+
+fn Chair.tiles_left(self) -> Int { @session().salon.sitting.head.haircut.tiles_left() }
+
+type Ending = watched_out | left_halfway | nudged_at_the_bow | switched
+
+test "the visit that waits goes on as if nobody had left, however the replay ends" {
+  var chair = Chair(Session(2, Dials {}))
+  chair.play_snips(3)
+  chair.choose(floor_of(1))
+  expect chair.session().dials == calm
+  chair.play_snips(8)
+  match each(Ending.watched_out, Ending.left_halfway, Ending.nudged_at_the_bow, Ending.switched) {
+    :watched_out => chair.see_out()
+    :left_halfway => chair.stop_watching()
+    :nudged_at_the_bow => {
+      chair.play_snips(17)
+      chair.make(:touch(:nudge(:left)))
+      chair.make(:turn(Dials { rivalry: 9 }))
+      expect chair.session().dials == calm and chair.session().salon.sitting.chin.tilt == 0.0
+      expect not chair.has_new_floor()
+      chair.see_out()
+    }
+    :switched => {
+      chair.choose(floor_of(3))
+      expect chair.tiles_left() == 764
+      chair.see_out()
+    }
+  }
+
+  expect (chair.role(), chair.tiles_left(), chair.session().dials) == (Role.visit, 665, Dials {})
+  chair.play_until(now => now.is_bald())
+  floor = chair.session().floor()
+  expect (floor.bands.size, floor.overreactions) == (28, 3)
+  expect floor == finish(Session(2, Dials {})).floor()
+}
+
+test "a floor that's chosen after the last snip is up next, and the latest choice wins" {
+  var chair = Chair(finish(Session(2, calm)))
+  chair.choose(floor_of(4), number: 4)
+  chair.choose(floor_of(1))
+  expect chair.role() == :visit and chair.up_next?.original == :saved(1)
+  chair.see_out()
+  expect (chair.role(), chair.tiles_left()) == (Role.replay, 732) and chair.up_next is none
+  chair.see_out()
+  expect (chair.role(), chair.tiles_left(), chair.session().dials) == (Role.visit, 764, calm)
+}
+
+test "a hand that lifts during a replay lets go of the waiting chin, and not the recorded one" {
+  var dragged = Session(1, calm)
+  dragged.make(:touch(:hold(0.1)))
+  floor = finish(dragged).floor()
+  var chair = Chair(Session(2, calm))
+  chair.make(:touch(:hold(0.2)))
+  chair.choose(floor)
+  chair.play_snips(2)
+  chair.make(:touch(:let_go))
+  expect not chair.visit.salon.sitting.chin.is_held
+  chair.play_until(now => now.is_bald())
+  expect chair.role() == :replay and chair.session().floor().bands == floor.bands
+  expect not chair.session().salon.sitting.chin.is_held
+}
