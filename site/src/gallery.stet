@@ -53,6 +53,9 @@ view Exhibit(panel: Panel, is_saved: Bool, on.watch) {
       <span>
         "{snips}, {overreactions} · {floor.dials?.words() else "mixed settings"}"
         if floor.is_meddled { " · meddled" }
+        if floor.retake is some(retake) {
+          " · retake of {retake.original} from snip {retake.first_snip}"
+        }
       </span>
       if not is_saved { <em>"not saved"</em> }
       if @can_be_watched {

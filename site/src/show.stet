@@ -98,7 +98,7 @@ fn advance(seconds: F64) {
   for noise in noises(@chair.session().salon.sitting, since) { sound.play(noise) }
 
   if not @keeper.is_finished() and @chair.has_new_floor() {
-    @keeper.finish(@chair.session().floor())
+    @keeper.finish(@chair.session().floor(), takeover: @chair.takeover())
     save_floors()
   }
 

@@ -12,7 +12,13 @@ pub view Tally() {
     sitter = sitter_at(salon.visit).title
     haircut = salon.sitting.head.haircut
     if show.rerun_number is some(number) {
-      <p role="status">"Watching floor {number} again"</p>
+      <p role="status">
+        if show.chair.role() == :replay {
+          "Watching floor {number} again"
+        } else {
+          "Retaking floor {number}"
+        }
+      </p>
     }
     <h2>{billing(salon.visit)}</h2>
     <p id="commentary">{commentary(salon.sitting, sitter)}</p>

@@ -2,18 +2,40 @@
 import ../rules/haircut { Band }
 import ./cue { Move }
 import ./frieze { Floor, count_on }
-import ./keeper { Mark }
+import ./keeper { Mark, Takeover }
 import ./session { Session }
 
-// A floor's haircut, done over.
-pub data Rerun { session: Session, original: Mark, original_bands: List<Band> }
+// A floor's haircut, done over. It's a replay until the viewer takes over, before `first_snip`.
+pub data Rerun {
+  session: Session,
+  original: Mark,
+  original_bands: List<Band>,
+  first_snip: Int? = none,
+}
 
 pub fn rerun_of(floor: Floor, original: Mark) -> Rerun? {
   session = Session.following(floor.visit, try floor.cues())
   Rerun { session, original, original_bands: floor.bands }
 }
 
-pub type Role = visit | replay
+fn Rerun.make(edit self, move: Move) {
+  if @first_snip is none {
+    if @session.is_bald() or @session.is_idle(move) or move == :touch(:let_go) { return }
+    @first_snip = @session.salon.sitting.head.haircut.bands.size + 1
+    @session.make(:touch(:let_go))
+  }
+
+  @session.make(move)
+}
+
+fn Rerun.advance(edit self, seconds: F64) {
+  @session.advance(seconds)
+
+  // The recording stops at the last snip, perhaps in the middle of a drag.
+  if @first_snip is none and @session.is_bald() { @session.make(:touch(:let_go)) }
+}
+
+pub type Role = visit | replay | retake
 
 pub type Chair {
   // This waits while there's a rerun.
@@ -25,7 +47,13 @@ pub type Chair {
 pub fn Chair.new(visit: Session) -> Chair { Chair { visit } }
 
 pub fn Chair.role(self) -> Role {
-  if @rerun is none { :visit } else { :replay }
+  rerun = @rerun else return :visit
+  if rerun.first_snip is none { :replay } else { :retake }
+}
+
+pub fn Chair.takeover(self) -> Takeover? {
+  rerun = try @rerun
+  Takeover { original: rerun.original, first_snip: try rerun.first_snip }
 }
 
 pub fn Chair.session(self) -> read Session {
@@ -36,25 +64,22 @@ pub fn Chair.session(self) -> read Session {
 pub fn Chair.has_new_floor(self) -> Bool { @role() != :replay and @session().is_bald() }
 
 pub fn Chair.watch(edit self, take rerun: Rerun) {
-  if @has_new_floor() { @up_next = rerun } else { @rerun = rerun }
+  if @role() == :retake or @has_new_floor() { @up_next = rerun } else { @rerun = rerun }
 }
 
-pub fn Chair.stop_watching(edit self) { @rerun = none }
+pub fn Chair.stop_watching(edit self) {
+  if @role() == :replay { @rerun = none }
+}
 
 pub fn Chair.make(edit self, move: Move) {
+  if edit @rerun is some(rerun) { rerun.make(move) }
+
   // As in a pause, a hand that was on the waiting visit's chin can still come off it.
   if @rerun is none or move == :touch(:let_go) { @visit.make(move) }
 }
 
 pub fn Chair.advance(edit self, seconds: F64) {
-  if edit @rerun is some(rerun) {
-    rerun.session.advance(seconds)
-
-    // The recording stops at the last snip, perhaps in the middle of a drag.
-    if rerun.session.is_bald() { rerun.session.make(:touch(:let_go)) }
-  } else {
-    @visit.advance(seconds)
-  }
+  if edit @rerun is some(rerun) { rerun.advance(seconds) } else { @visit.advance(seconds) }
 }
 
 // The sitter has gone.

@@ -1,5 +1,5 @@
 import ./dials { Dials }
-import ./helpers { cuts_of, finish }
+import ./helpers { Meddle, cuts_of, finish }
 
 const calm = Dials { curliness: 10, rivalry: 0 }
 
@@ -79,4 +79,77 @@ test "a hand that lifts during a replay lets go of the waiting chin, and not the
   chair.play_until(now => now.is_bald())
   expect chair.role() == :replay and chair.session().floor().bands == floor.bands
   expect not chair.session().salon.sitting.chin.is_held
+}
+
+test "a feud from the sixth snip, or from the first, is a retake" {
+  (snips, cuts) =
+    each((5, "62 74 70 66 63 64 70 71 75 50 11 26 27 3"), (0, "62 74 70 96 109 93 91 51 9 32 37 8"))
+
+  var chair = Chair(Session(2, Dials {}))
+  chair.choose(floor_of(1))
+  chair.play_snips(snips)
+  chair.make(:turn(calm))
+  expect chair.role() == :replay
+  chair.make(:turn(Dials { ..calm, rivalry: 10 }))
+  chair.stop_watching()
+  expect chair.takeover() == Takeover { original: :saved(1), first_snip: snips + 1 }
+  chair.play_until(now => now.is_bald())
+  expect chair.has_new_floor() and cuts_of(chair.session()).map(cut => "{cut}").join(" ") == cuts
+  chair.see_out()
+  expect (chair.role(), chair.tiles_left(), chair.session().dials) == (Role.visit, 781, Dials {})
+}
+
+test "taking over drops the rest of the recording, and lets go of its drag" {
+  var dragged = Session(1, calm)
+  for move in [Move.touch(:hold(0.1)), Move.turn(Dials {}), Move.touch(:nudge(:left))] {
+    dragged.advance(4.0)
+    dragged.make(move)
+  }
+
+  seconds = each(3.0, 5.0)
+  var chair = Chair(Session(2, calm))
+  chair.choose(finish(dragged).floor())
+  chair.advance(seconds)
+  expect chair.session().salon.sitting.chin.is_held == (seconds > 4.0)
+  chair.make(:turn(Dials { ..calm, rivalry: 1 }))
+  expect not chair.session().salon.sitting.chin.is_held
+  chair.play_until(now => now.is_bald())
+  expect chair.session().dials == Dials { ..calm, rivalry: 1 }
+  expect chair.session().floor().is_meddled == (seconds > 4.0)
+}
+
+// Each piece of meddling comes after this many fiftieths of a second.
+fn Chair.meddle(edit self, meddling: [(u8, Meddle)]) {
+  for (wait, meddle) in meddling {
+    @advance(F64(wait) / 50.0)
+    @make(meddle.move())
+  }
+
+  while not @session().is_bald() { @advance(5.0) }
+}
+
+test "a retake keeps the earlier strokes, leaves the visit alone, and can itself be watched" (
+  visit: u8,
+  first: List<(u8, Meddle)>,
+  second: List<(u8, Meddle)>,
+) {
+  set_time_limit(120s)
+  var salon = Chair(Session(visit, calm)), chair = Chair(Session(2, calm))
+  salon.meddle(first)
+  original = salon.session().floor()
+  chair.choose(original)
+  chair.meddle(second)
+  floor = chair.session().floor()
+  if chair.takeover() is some(takeover) {
+    kept = takeover.first_snip - 1
+    expect floor.bands[..kept] == original.bands[..kept] and floor.bands.size > kept
+  } else {
+    expect floor == original
+  }
+
+  expect chair.visit.cues.size == 1 and chair.visit.salon.sitting.clock == 0.0
+  chair.call_next()
+  chair.choose(floor)
+  chair.meddle([])
+  expect chair.session().floor() == floor
 }

@@ -8,6 +8,10 @@ import ./recording { Recording }
 // The salon never closes, so the frieze can't keep everything.
 pub const most_panels = 48
 
+// `original` is a panel's number, and `first_snip` the first after the viewer took over. The queue
+// had got as far as `last_visit`, whose own floor may come down before this one does.
+pub data Retake { original: Int, first_snip: Int, last_visit: Int }
+
 // `dials` is none if they were turned between one snip and another.
 pub data Floor {
   visit: Int,
@@ -15,6 +19,7 @@ pub data Floor {
   overreactions: Int,
   dials: Dials?,
   is_meddled: Bool = false,
+  retake: Retake? = none,
   recording: Recording? = none,
 }
 
@@ -43,11 +48,17 @@ fn Frieze.next_panel(self, floor: Floor) -> Panel {
   Panel { number: count_on(@newest_number()), floor }
 }
 
+// The visit of the newest floor that isn't a retake.
+pub fn Frieze.last_visit(self) -> Int {
+  newest = @panels.last() else return 0
+  newest.floor.retake?.last_visit else newest.floor.visit
+}
+
 pub fn Frieze.next_visit(self) -> Int {
   // Whatever was saved, there's a next sitter.
   claim never panics
 
-  count_on(@panels.last()?.floor.visit else 0)
+  count_on(@last_visit())
 }
 
 pub fn Frieze.add(edit self, floor: Floor) {

@@ -1,16 +1,22 @@
 // One tab's own floors, from the last snip until they're both saved and hung.
-import ./frieze { Addition, Floor, Frieze, most_panels }
-
-// The floor that's in the salon.
-type Underfoot = unfinished | unsaved(Floor) | saved(Addition)
+import ./frieze { Addition, Floor, Frieze, Retake, most_panels }
 
 // Which floor is meant. One of the tab's own may change its number until it's saved, so it goes by
 // how many the tab had finished before it.
 pub type Mark = saved(number: Int) | own(turn: Size)
 
+pub data Takeover { original: Mark, first_snip: Int }
+
+// `last_visit` is that of the newest floor up to this one that isn't a retake, if that's unsaved
+// too. A retake's numbers aren't known until it's saved.
+pub data Unsaved { floor: Floor, takeover: Takeover?, last_visit: Int? }
+
+// The floor that's in the salon.
+type Underfoot = unfinished | unsaved(Unsaved) | saved(Addition)
+
 pub type Keeper {
   // These have slid up, but couldn't be saved. The oldest is first.
-  pub readonly waiting: List<Floor> = [],
+  pub readonly waiting: List<Unsaved> = [],
   underfoot: Underfoot = :unfinished,
 
   // The last number that each of the tab's earlier floors had, as it was saved or came down.
@@ -23,32 +29,57 @@ pub fn Keeper.new() -> Keeper { Keeper {} }
 
 pub fn Keeper.is_finished(self) -> Bool { @underfoot is not :unfinished }
 
-pub fn Keeper.unsaved(self) -> List<Floor> {
+pub fn Keeper.unsaved(self) -> List<Unsaved> {
   if @underfoot is :unsaved(floor) { @waiting + [floor] } else { @waiting }
 }
 
-pub fn Keeper.finish(edit self, floor: Floor) {
+pub fn Keeper.finish(edit self, floor: Floor, takeover: Takeover? = none) {
   require not @is_finished()
-  claim @is_finished() and @unsaved() == (old self).unsaved() + [floor]
+  claim @is_finished()
+    and @unsaved().last() is some(newest)
+    and @unsaved() == (old self).unsaved() + [newest]
+    and newest.floor == floor
+    and newest.takeover == takeover
   claim @waiting == old @waiting
 
-  @underfoot = :unsaved(floor)
+  last_visit = if takeover is none { some(floor.visit) } else { @waiting.last()?.last_visit }
+  @underfoot = :unsaved(Unsaved { floor, takeover, last_visit })
+}
+
+// The floor as it would be saved now.
+fn Keeper.numbered(self, unsaved: Unsaved, saved: Frieze) -> Floor {
+  claim result == Floor { ..unsaved.floor, retake: result.retake }
+
+  takeover = unsaved.takeover else return unsaved.floor
+  retake = Retake {
+    original: @number_of(takeover.original, saved),
+    first_snip: takeover.first_snip,
+    last_visit: unsaved.last_visit else saved.last_visit(),
+  }
+
+  Floor { ..unsaved.floor, retake }
+}
+
+fn Keeper.all_numbered(self, floors: [Unsaved], saved: Frieze) -> List<Floor> {
+  floors.map(floor => @numbered(floor, saved))
 }
 
 // Moves every unsaved floor to the frieze.
 pub fn Keeper.hand_over(edit self, edit frieze: Frieze) {
   // Each goes up once, in the order that they were finished, and only 48 newer ones take one down.
-  claim frieze.extends(old frieze, (old self).unsaved())
+  claim frieze.extends(old frieze, (old self).all_numbered((old self).unsaved(), old frieze))
   claim @unsaved().is_empty() and @is_finished() == (old self).is_finished()
 
   // Saving changes nothing that the tab shows. So the floor in the salon isn't hung early, and no
   // old panel comes down for it.
   claim if (old frieze).panels.size <= 48 { @on_show(frieze) == (old self).on_show(old frieze) }
 
-  @settle_numbers(@unsaved().size, frieze)
-  frieze.add_all(@waiting)
+  floors = @all_numbered(@unsaved(), frieze)
+  @settle_numbers(floors.size, frieze)
+  frieze.add_all(floors[..@waiting.size])
   @waiting.clear()
-  if @underfoot is :unsaved(floor) {
+  if @underfoot is :unsaved(_) {
+    floor = floors[floors.size - 1]
     addition = frieze.addition(floor)
     frieze.add(floor)
     @underfoot = :saved(addition)
@@ -86,11 +117,13 @@ pub fn Keeper.number_of(self, mark: Mark, saved: Frieze) -> Int {
 // What this tab shows: the saved floors, apart from one that's still in the salon, and then those
 // that wait.
 pub fn Keeper.on_show(self, saved: Frieze) -> Frieze {
-  claim if not @is_finished() or @unsaved().size > 0 { result.extends(saved, @waiting) }
+  claim if not @is_finished() or @unsaved().size > 0 {
+    result.extends(saved, @all_numbered(@waiting, saved))
+  }
 
   if @underfoot is :saved(addition) { return saved.without(addition) }
   var frieze = saved
-  frieze.add_all(@waiting)
+  frieze.add_all(@all_numbered(@waiting, saved))
   frieze
 }
 

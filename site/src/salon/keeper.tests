@@ -60,7 +60,8 @@ fn expect_like_model(old_floors: Size, steps: [Step]) {
     for tab, keeper in keepers {
       (unsaved, in_salon) = (model.unsaved[tab], model.in_salon[tab])
       expect keeper.on_show(saved) == frieze_of(model.saved + unsaved, left_out: in_salon)
-      expect keeper.waiting == unsaved.filter(other => in_salon != other).map(floor_of)
+      expect keeper.waiting.map(entry => entry.floor)
+        == unsaved.filter(other => in_salon != other).map(floor_of)
     }
   }
 }
@@ -106,4 +107,58 @@ test "a mark follows its floor's number, also past the largest that there is" {
         .filter(panel => panel.floor.visit < 9)
         .map(panel => panel.number)
   }
+}
+
+// A tab finishes a visit, or retakes one of the floors that it shows.
+type Turn = visit | retake(age: u8)
+
+// The floors' overreactions serve as names.
+test "a retake names its original and leaves the queue alone, whichever saves fail" (
+  turns: List<(Tab, Turn, Bool)>,
+) {
+  var saved = Frieze {}, keepers = List.filled(3, Keeper()), originals = Map<Int, Int>()
+  for name, (tab, turn, has_room) in turns[..min(turns.size, 48)] {
+    floor = Floor { ..floor_of(100 + name), overreactions: name }
+    panels = keepers[tab].on_show(saved).panels.reversed()
+    if turn is :retake(choice) and not panels.is_empty() {
+      age = choice % panels.size
+      originals[name] = panels[age].floor.overreactions
+      original = keepers[tab].mark_of(panels[age].number, age)
+      keepers[tab].finish(floor, takeover: Takeover { original, first_snip: 1 })
+    } else {
+      keepers[tab].finish(floor)
+    }
+
+    if has_room { keepers[tab].hand_over(edit saved) }
+    keepers[tab].hang(saved)
+    for frieze in keepers.map(keeper => keeper.on_show(saved)) + [saved] {
+      for panel in frieze.panels {
+        named =
+          panel.floor.retake.map(retake => frieze.panels[retake.original - 1].floor.overreactions)
+        expect named == originals.get(panel.floor.overreactions)
+      }
+
+      newest = frieze.panels.last_where(panel => panel.floor.retake is none)
+      expect frieze.next_visit() == (newest?.floor.visit else 0) + 1
+    }
+  }
+}
+
+test "retakes that push their original off the frieze keep its number, and its place in the queue" {
+  has_room = each(false, true)
+  var keeper = Keeper(), saved = frieze_of([1, 2])
+  keeper.finish(floor_of(7))
+  original = Mark.own(0)
+  for _ in 0..48 {
+    if has_room { keeper.hand_over(edit saved) }
+    keeper.hang(saved)
+    keeper.finish(floor_of(1), takeover: Takeover { original, first_snip: 1 })
+  }
+
+  if has_room { keeper.hand_over(edit saved) }
+  keeper.hang(saved)
+  if not has_room { saved.add(floor_of(20)) }
+  keeper.hand_over(edit saved)
+  expect saved.panels.map(panel => panel.floor.retake?.original) == List.filled(48, some(3))
+  expect saved.next_visit() == 8
 }
