@@ -1,11 +1,17 @@
 // Taking over from a replay, in the page.
 import json
-import test_tabs { BrowserTab, css }
+import test_tabs { BrowserTab, TestColor, css, wait }
 import ./helpers {
-  await_text, button_of, calm_floor, cuts_until, dials_of, hurry_to_the_bow, open_salon,
-  open_salon_after, stored_floors, tally,
+  await_text, button_of, calm_floor, colors_at, cuts_until, dials_of, hurry_to_the_bow, is_cobalt,
+  is_ruby, look_at_frieze, open_salon, open_salon_after, stored_floors, tally,
 }
+import ./paint/mosaic { Bed, floor_bed }
+import ./rules/haircut { Band }
+import ./rules/zigzag { lay, length_of, reach_of }
+import ./salon/dials { Dials }
 import ./salon/frieze { Frieze }
+import ./salon/helpers as salon_helpers { finish }
+import ./salon/session { Session }
 
 with test_tabs
 
@@ -136,4 +142,62 @@ test "floors that aren't saved can be watched and retaken, and a retake follows 
     expect tab.count(css("figure button")) == 4 and tab.count(css("figcaption em")) == 0
     tab.reload()
   }
+}
+
+// The color in the middle of each stroke.
+fn look_at_strokes(tab: BrowserTab, bands: [Band], bed: Bed) -> List<TestColor> {
+  colors_at(tab, lay(bands).map(stroke => bed.point(stroke.spots()[stroke.tiles / 2])))
+}
+
+fn is_tile(color: TestColor) -> Bool { is_ruby(color) or is_cobalt(color) }
+
+test "a retake lies over a faint outline of all 17 strokes, even during a pause" {
+  set_time_limit(120s)
+  bands = calm_floor(1).bands
+  bed = floor_bed(1400.0, F64(length_of(bands)), F64(reach_of(bands)))
+  tab = open_salon_after([calm_floor(1)])
+  wait(250ms)
+  bare = look_at_strokes(tab, bands, bed)
+  tab.click("5×")
+  tab.click("Watch again")
+  _ = cuts_until(tab, 397)
+  tab.click("Pause")
+  wait(250ms)
+  expect look_at_strokes(tab, bands, bed)[5..] == bare[5..]
+
+  tab.type("Rivalry", "10")
+  wait(250ms)
+  colors = look_at_strokes(tab, bands, bed)
+  expect colors.size == 17 and colors[..3].all(is_tile)
+  for i in 5..17 {
+    (color, floor) = (colors[i], bare[i])
+    expect not is_tile(color)
+    expect if bands[i].cutter == :left { color.g < floor.g - 10 } else { color.r < floor.r - 10 }
+  }
+}
+
+test "a short retake shares the scale of a long original, and goes to the frieze without it" {
+  set_time_limit(240s)
+  original = finish(Session(6, Dials { curliness: 0, rivalry: 0 })).floor()
+  bed = floor_bed(1400.0, F64(length_of(original.bands)), F64(reach_of(original.bands)))
+  expect bed.width < 6.0
+  tab = open_salon_after([original])
+  wait(250ms)
+  bare = look_at_strokes(tab, original.bands, bed)
+  tab.click("Watch again")
+  hurry_to_the_bow(tab)
+  tab.click("1×")
+  wait(1s)
+
+  bands = stored_floors(tab)[1].bands
+  expect 2 * length_of(bands) < length_of(original.bands)
+  expect look_at_strokes(tab, bands, bed).all(is_tile)
+  expect look_at_strokes(tab, original.bands, bed).last() != bare.last()
+  await_text(tab, "Noor")
+  wait(250ms)
+  expect look_at_strokes(tab, original.bands, bed) == bare
+  hung = look_at_frieze(tab)
+  tab.reload()
+  wait(250ms)
+  expect look_at_frieze(tab) == hung
 }

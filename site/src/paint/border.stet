@@ -5,7 +5,7 @@ import ../rules/zigzag { Spot, is_between, length_of, reach_of, spots_of }
 import ../salon/frieze { Frieze }
 import ../salon/geometry { Point, floor_top, mix, room_height }
 import ./enamel { Stamps }
-import ./mosaic { Bed, floor_bed, paint_bands }
+import ./mosaic { Bed, floor_bed, paint_bands, shared_bed }
 import ./pen { Pen, brass, ivory, slab }
 
 part proofs/border
@@ -101,13 +101,13 @@ fn floor_frame(room_width: F64) -> Frame {
   Frame { x: -room_width / 2.0, y: floor_top, width: room_width, height: room_height - floor_top }
 }
 
-fn finished_bed(bands: [Band], room_width: F64) -> Bed {
-  floor_bed(room_width, F64(length_of(bands)), F64(reach_of(bands)))
+fn finished_bed(bands: [Band], original: [Band], room_width: F64) -> Bed {
+  shared_bed(room_width, F64(length_of(bands)), F64(reach_of(bands)), original)
 }
 
 // Where a finished floor and its mosaic are, when it has slid this share of the way to its slot.
-fn slid(bands: [Band], room_width: F64, to: Frame, share: F64) -> (Frame, Bed) {
-  bed = finished_bed(bands, room_width).toward(to.bed(bands), share)
+fn slid(bands: [Band], original: [Band], room_width: F64, to: Frame, share: F64) -> (Frame, Bed) {
+  bed = finished_bed(bands, original, room_width).toward(to.bed(bands), share)
   (floor_frame(room_width).toward(to, share), bed)
 }
 
@@ -115,11 +115,12 @@ pub fn paint_sliding_floor(
   pen: Pen,
   stamps: Stamps,
   bands: [Band],
+  original: [Band],
   room_width: F64,
   to: Frame,
   share: F64,
 ) {
-  (frame, bed) = slid(bands, room_width, to, share)
+  (frame, bed) = slid(bands, original, room_width, to, share)
   pen.global_alpha = min(1.0, 12.0 * share)
   slab(pen, "#00000040", frame.x, frame.y + 10.0 * (1.0 - share), frame.width, frame.height)
   slab(pen, ivory, frame.x, frame.y, frame.width, frame.height)
@@ -154,14 +155,24 @@ spec fn is_panel(frame: Frame) -> Bool {
 }
 
 // However long or wild the quarrel and however narrow the window, every tile is on the floor.
-pub proof fn floor_holds_every_tile(bands: [Band], room_width: F64, tile: Size) {
-  require is_floor(bands), is_room(room_width), tile < spots_of(bands).size
+// So is every tile of the outline, if it's a retake. Otherwise `original` is empty.
+pub proof fn floor_holds_every_tile(
+  bands: [Band],
+  original: [Band],
+  room_width: F64,
+  is_outline: Bool,
+  tile: Size,
+) {
+  spec shown = if is_outline { original } else { bands }
 
-  spec spot = spots_of(bands)[tile]
-  claim floor_frame(room_width).holds(finished_bed(bands, room_width), spot)
+  require is_floor(bands), is_floor(original), is_room(room_width), tile < spots_of(shown).size
 
-  measure(spot, length_of(bands), reach_of(bands))
-  floor_holds(spot, F64(length_of(bands)), F64(reach_of(bands)), room_width)
+  spec spot = spots_of(shown)[tile]
+  claim floor_frame(room_width).holds(finished_bed(bands, original, room_width), spot)
+
+  measure(spot, length_of(shown), reach_of(shown))
+  columns = max(F64(length_of(bands)), F64(length_of(original)))
+  floor_holds(spot, columns, max(F64(reach_of(bands)), F64(reach_of(original))), room_width)
 }
 
 // And so it is in its panel, on the wall or below the salon.

@@ -22,11 +22,11 @@ fn frieze_of(panels: Int) -> Frieze {
   frieze
 }
 
-fn watch_slide(bands: [Band], room_width: F64, panels: Int) {
+fn watch_slide(bands: [Band], room_width: F64, panels: Int, original: [Band] = []) {
   picture = Frame { x: -room_width / 2.0, y: 0.0, width: room_width, height: 820.0 }
   (spots, to) = (spots_of(bands), next_slot(frieze_of(panels), room_width))
   for step in 0..=20 {
-    (frame, bed) = slid(bands, room_width, to, F64(step) / 20.0)
+    (frame, bed) = slid(bands, original, room_width, to, F64(step) / 20.0)
     expect is_inside(frame, picture)
     expect spots.all(spot => {
       (at, width, height) = (bed.point(spot), bed.width, bed.height)
@@ -62,6 +62,7 @@ test "no tile slips off a sliding floor, whatever the cuts, the window and the w
   bands =
     cuts.map(((size, fury)) => Band { cutter: :left, tiles: List.filled(Int(size), :mint), fury })
   watch_slide(bands, F64(room_width), panels)
+  watch_slide(bands[..bands.size / 2], F64(room_width), panels, original: bands)
 }
 
 test "a floor slides to the slot after the last panel, once that has moved along" (

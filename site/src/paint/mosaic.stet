@@ -1,12 +1,13 @@
 // The zigzag in the floor, and the clippings that are on their way to it.
 import browser
 import ../rules/haircut { Band }
-import ../rules/zigzag { Spot, spots_of, usual_reach }
+import ../rules/zigzag { Spot, lay, length_of, reach_of, spots_of, usual_reach }
 import ../salon/clipping { Clipping, Flight }
 import ../salon/geometry { Point, floor_top, mix, ramp, tile_size }
 import ../salon/salon { Salon }
 import ./enamel { Stamps, stamp }
 import ./pen { Pen }
+import ./scissors { color_of }
 
 // The floor is seen at a slant, so its tiles look wider than they're deep.
 pub const column_width = 8.0
@@ -32,6 +33,11 @@ pub fn floor_bed(room_width: F64, columns: F64, reach: F64) -> Bed {
   Bed { start, width, height: row_height * F64(usual_reach) / reach }
 }
 
+// A haircut that's done over shares one scale with its original, at which both fit.
+pub fn shared_bed(room_width: F64, columns: F64, reach: F64, original: [Band]) -> Bed {
+  floor_bed(room_width, max(columns, F64(length_of(original))), max(reach, F64(reach_of(original))))
+}
+
 test "the floor's middle and its edges stay put, however it's squeezed" {
   expect floor_bed(1400.0, 30.0, 16.0).point(Spot { along: 0.0, row: 0 }).x == -616.0
   expect floor_bed(840.0, 200.0, 16.0).point(Spot { along: 199.0, row: 0 }).x == 398.0
@@ -46,6 +52,43 @@ pub fn paint_bands(pen: Pen, stamps: Stamps, bands: [Band], bed: Bed) {
   for i, spot in spots_of(bands) {
     stamp(pen, tiles[i], bed.point(spot), 0.0, bed.width, bed.height)
   }
+}
+
+// Goes round each stroke: along the starts of its rows, and back along their ends.
+pub fn paint_outline(pen: Pen, bands: [Band], bed: Bed, strength: F64) {
+  pen.save()
+  pen.line_width = 1.5
+  pen.line_join = :round
+  for i, stroke in lay(bands) {
+    var starts = List<Point>(), ends = List<Point>()
+    (spots, heading) = (stroke.spots(), if stroke.to < stroke.from { -1.0 } else { 1.0 })
+    for place, spot in spots {
+      at = bed.point(spot)
+      heights = [-heading, heading].map(edge => at.y + edge * bed.height / 2.0)
+      for y in heights {
+        if spots.get(place - 1)?.row != spot.row {
+          starts.push(Point { x: at.x - bed.width / 2.0, y })
+        }
+
+        if spots.get(place + 1)?.row != spot.row {
+          ends.push(Point { x: at.x + bed.width / 2.0, y })
+        }
+      }
+    }
+
+    pen.begin_path()
+    for corner in starts + ends.reversed() { pen.line_to(corner.x, corner.y) }
+
+    pen.close_path()
+    pen.fill_style = color_of(bands[i].cutter)
+    pen.stroke_style = color_of(bands[i].cutter)
+    pen.global_alpha = 0.14 * strength
+    pen.fill()
+    pen.global_alpha = 0.6 * strength
+    pen.stroke()
+  }
+
+  pen.restore()
 }
 
 pub fn paint_clippings(pen: Pen, stamps: Stamps, salon: Salon, bed: Bed) {

@@ -2,10 +2,10 @@
 import browser
 import ../salon/chair { Chair, Role }
 import ../salon/frieze { Frieze }
-import ../salon/geometry { room_height }
+import ../salon/geometry { ramp, room_height }
 import ./border
 import ./enamel { Stamps }
-import ./mosaic { floor_bed, paint_bands, paint_clippings }
+import ./mosaic { paint_bands, paint_clippings, paint_outline, shared_bed }
 import ./pen { Pen, pen_of, scratch_pen }
 import ./room { paint_room }
 import ./scissors { paint_cutters, paint_level, paint_offense }
@@ -78,7 +78,13 @@ fn Stage.paint(self, chair: Chair, frieze: Frieze, newer: Size) {
   paint_sitter(@pen, @stamps, salon)
   @pen.restore()
 
-  bed = floor_bed(width, salon.columns, salon.reach)
+  // A replay is at its original's scale from the start, so no tile jumps as the viewer takes over.
+  original = if chair.rerun is some(rerun) { rerun.original_bands[..] } else { [] }
+  bed = shared_bed(width, salon.columns, salon.reach, original)
+  if chair.role() == :retake {
+    paint_outline(@pen, original, bed, 1.0 - ramp(lift, 0.0, 0.1))
+  }
+
   if fade > 0.0 {
     @pen.global_alpha = 1.0 - fade
     paint_bands(@pen, @stamps, bands, bed)
@@ -92,7 +98,7 @@ fn Stage.paint(self, chair: Chair, frieze: Frieze, newer: Size) {
   paint_speech(@pen, salon, width)
   if lift > 0.0 {
     slot = border.next_slot(frieze, width, newer: newer)
-    border.paint_sliding_floor(@pen, @stamps, bands, width, slot, lift)
+    border.paint_sliding_floor(@pen, @stamps, bands, original, width, slot, lift)
   }
 }
 
