@@ -26,8 +26,9 @@ button:not(.primary):hover { background: #215c63 }
 
 .controls, .tally { width: min(100%, 33rem); margin-inline: auto; padding: 1rem }
 
-/* The room is 820 high, and the cutters need 450 on each side of its middle (geometry.stet). */
-.picture { position: relative; height: min(50cqw * 820 / 450, max(72svh, 20rem)) }
+/* The room is 820 high, and the cutters need 450 on each side of its middle (geometry.stet). The
+   header takes 6rem of a sideways phone's first screen. */
+.picture { position: relative; height: min(50cqw * 820 / 450, max(72svh, 20rem), 100svh - 6rem) }
 
 /* On a wide one, the picture fills the window and the words hang on its wall. */
 @media (min-width: 1100px) and (min-height: 600px) {
@@ -42,6 +43,9 @@ button:not(.primary):hover { background: #215c63 }
   .salon > header h1 { font-size: min(2.7vw, 5.4svh) }
   .salon > header p, .tally { font-size: clamp(0.8rem, min(1.1vw, 2.1svh), 1.25rem) }
   .tally { position: absolute; bottom: 33%; left: 2%; width: 15%; padding: 0 }
+
+  /* The tally is taller in a replay or a retake, and needs this part of the wall. */
+  .salon:has(.tally [role="status"]) > header p { display: none }
 
   .controls {
     position: absolute;

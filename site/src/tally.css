@@ -1,4 +1,4 @@
-h2 { font-size: 1.22em; color: var(--ivory) }
+h2 { margin-top: 0; font-size: 1.22em; color: var(--ivory) }
 p { margin: 0.15rem 0 0.6rem; color: var(--soft) }
 p[role="alert"] { margin: 0.6rem 0 0; color: var(--butter) }
 p[role="status"] { margin: 0 0 0.15rem; color: var(--butter); font-weight: 600 }
