@@ -97,8 +97,8 @@ fn advance(seconds: F64) {
   @chair.advance(seconds)
   for noise in noises(@chair.session().salon.sitting, since) { sound.play(noise) }
 
-  if not @keeper.is_finished() and @chair.has_new_floor() {
-    @keeper.finish(@chair.session().floor(), takeover: @chair.takeover())
+  if not @keeper.is_finished() and @chair.new_floor() is some(floor) {
+    @keeper.finish(floor, takeover: @chair.takeover())
     save_floors()
   }
 

@@ -172,7 +172,10 @@ pub proof fn floor_holds_every_tile(
 
   measure(spot, length_of(shown), reach_of(shown))
   columns = max(F64(length_of(bands)), F64(length_of(original)))
-  floor_holds(spot, columns, max(F64(reach_of(bands)), F64(reach_of(original))), room_width)
+  reach = max(F64(reach_of(bands)), F64(reach_of(original)))
+  other = if is_outline { bands } else { original }
+  widen(spot, F64(length_of(shown)), F64(reach_of(shown)), length_of(other), reach_of(other))
+  floor_holds(spot, columns, reach, room_width)
 }
 
 // And so it is in its panel, on the wall or below the salon.

@@ -18,6 +18,8 @@ pub Recording is StandIn {
 }
 
 pub fn Recording.new(cues: List<Cue>, visit: Int, bands: [Band]) -> Recording {
+  claim result.cues(visit, bands) is some(read) and identical(read, cues)
+
   packed = bytes.encode(cues)
   Recording { text: "{seal(packed, visit, bands)} {codec.base64(packed)}" }
 }

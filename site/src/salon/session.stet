@@ -1,5 +1,6 @@
 // A haircut, and the cues that it follows. The viewer's moves become cues too, so a live haircut
 // and its replay take the very same steps.
+import ../rules/haircut { Haircut }
 import ./cue { Cue, Move }
 import ./dials { Dials }
 import ./frieze { Floor }
@@ -31,11 +32,17 @@ pub fn Session.following(visit: Int, take cues: List<Cue>) -> Session {
   session
 }
 
-pub fn Session.is_bald(self) -> Bool { @salon.sitting.head.haircut.tiles_left() == 0 }
+pub fn Session.haircut(self) -> read Haircut { @salon.sitting.head.haircut }
+
+pub fn Session.is_bald(self) -> Bool {
+  claim result == @haircut().is_bald()
+
+  @haircut().tiles_left() == 0
+}
 
 pub fn Session.floor(self) -> Floor {
-  proved require @salon.sitting.head.haircut.is_bald()
-  claim result.bands == @salon.sitting.head.haircut.bands
+  proved require @is_bald()
+  claim result.bands == @haircut().bands
 
   var floor = @salon.sitting.floor(@salon.visit)
   floor.is_meddled = @cues.any(cue => cue.move.moves_chin())
@@ -53,7 +60,17 @@ pub fn Session.is_idle(self, move: Move) -> Bool {
 
 // Makes a move now, in place of any cues that were still to come.
 pub fn Session.make(edit self, move: Move) {
-  claim @salon.sitting.head.haircut == old @salon.sitting.head.haircut
+  claim @haircut() == (old self).haircut()
+
+  // The cues that have been played are kept, and so is the move if it can change the floor.
+  spec past = (old @cues)[..old @played]
+  claim if (old self).is_bald() or (old self).is_idle(move) {
+    identical(@cues, past)
+  } else {
+    identical(@cues, past + [Cue { step: @steps, move }])
+  }
+
+  claim @played == @cues.size
 
   @cues.truncate(@played)
   if @is_idle(move) { return }
@@ -67,7 +84,7 @@ pub fn Session.make(edit self, move: Move) {
 
 pub fn Session.advance(edit self, seconds: F64) {
   // Hair never grows back, however much time passes and whatever the cues.
-  claim @salon.sitting.head.haircut.goes_on_from(old @salon.sitting.head.haircut)
+  claim @haircut().goes_on_from((old self).haircut())
 
   @spare_seconds += seconds
   while @spare_seconds >= step_seconds {
