@@ -14,6 +14,11 @@ pub data Rerun {
 }
 
 pub fn rerun_of(floor: Floor, original: Mark) -> Rerun? {
+  claim (result is none) == (floor.cues() is none)
+  claim if result is some(rerun) {
+    rerun.session.salon.visit == floor.visit and identical(some(rerun.session.cues), floor.cues())
+  }
+
   session = Session.following(floor.visit, try floor.cues())
   Rerun { session, original, original_bands: floor.bands }
 }

@@ -1,7 +1,7 @@
 // The finished floors, which are kept between visits to the page.
 import json { Json }
 import ../rules/haircut { Band }
-import ./cue { Cue }
+import ./cue { Cue, are_in_order }
 import ./dials { Dials }
 import ./recording { Recording }
 
@@ -25,7 +25,10 @@ pub data Floor {
 
 Floor is Json
 
-pub fn Floor.cues(self) -> List<Cue>? { (try @recording).cues(@visit, @bands) }
+pub fn Floor.cues(self) -> List<Cue>? {
+  cues = try (try @recording).cues(@visit, @bands)
+  if are_in_order(cues) { cues } else { none }
+}
 
 // Panels have numbers of their own, since two tabs may finish the same visit.
 pub data Panel { key number: Int, floor: Floor }

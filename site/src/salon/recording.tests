@@ -69,3 +69,9 @@ test "a recording that's in viewers' browsers still lays its floor" {
   expect cuts_of(replay) == [83, 95, 70, 63, 85, 107, 79, 59, 35, 6, 23, 24, 3]
   expect replay.floor().bands == floor.bands
 }
+
+test "cues that are out of order are no recording" {
+  (floor, steps) = (meddled_floor(), each([0, 9, 8], [-1, 0, 0]))
+  cues = steps.map(step => Cue { step, move: :touch(:let_go) })
+  expect Floor { ..floor, recording: Recording(cues, floor.visit, floor.bands) }.cues() is none
+}

@@ -1,12 +1,15 @@
 // A haircut, and the cues that it follows. The viewer's moves become cues too, so a live haircut
 // and its replay take the very same steps.
 import ../rules/haircut { Haircut }
-import ./cue { Cue, Move }
+import ./chin { Touch }
+import ./cue { Cue, Move, are_in_order }
 import ./dials { Dials }
 import ./frieze { Floor }
 import ./recording { Recording }
 import ./salon { Salon }
-import ./sitting { step_seconds }
+import ./sitting { Sitting, step_seconds }
+
+part proofs/session
 
 pub type Session {
   pub readonly salon: Salon,
@@ -20,16 +23,38 @@ pub type Session {
   steps: Int = 0,
   spare_seconds: F64 = 0.0,
 }
-  claim @played <= @cues.size
+  // Each cue is played at its step, and none is missed.
+  claim @played <= @cues.size and @steps >= 0 and are_in_order(@cues)
+  claim every i, cue in @cues { (i < @played) == (cue.step <= @steps) }
+  // The haircut depends on the visit, the cues and the count of steps, and on nothing else.
+  claim is_state(@salon.sitting, @dials, state_after(@salon.visit, @cues[..@played], @steps))
+
+// So two haircuts with one visit and the same cues lay one floor, whatever their frames.
+pub proof fn a_replay_lays_the_same_floor(original: Session, replay: Session) {
+  require replay.salon.visit == original.salon.visit, identical(replay.cues, original.cues)
+  require original.salon.sitting.head.haircut.is_bald(), replay.salon.sitting.head.haircut.is_bald()
+  claim replay.salon.sitting.has_floor_of(original.salon.sitting)
+
+  (first, last) = if original.steps <= replay.steps {
+    (original, replay)
+  } else {
+    (replay, original)
+  }
+
+  floor_is_final(last.salon.visit, last.cues[..last.played], first.played, first.steps, last.steps)
+}
 
 pub fn Session.new(visit: Int, dials: Dials) -> Session {
   Session.following(visit, [Cue { step: 0, move: :turn(dials) }])
 }
 
 pub fn Session.following(visit: Int, take cues: List<Cue>) -> Session {
-  var session = Session { salon: Salon(visit), cues }
-  session.play_due_cues()
-  session
+  proved require are_in_order(cues)
+  claim result.salon.visit == visit and identical(result.cues, cues)
+
+  var salon = Salon(visit), dials = Dials {}
+  played = play_due(cues, 0, 0, edit salon, edit dials)
+  Session { salon, dials, cues, played }
 }
 
 pub fn Session.haircut(self) -> read Haircut { @salon.sitting.head.haircut }
@@ -42,7 +67,8 @@ pub fn Session.is_bald(self) -> Bool {
 
 pub fn Session.floor(self) -> Floor {
   proved require @is_bald()
-  claim result.bands == @haircut().bands
+  claim result.bands == @haircut().bands and result.visit == @salon.visit
+  claim result.cues() is some(cues) and identical(cues, @cues)
 
   var floor = @salon.sitting.floor(@salon.visit)
   floor.is_meddled = @cues.any(cue => cue.move.moves_chin())
@@ -79,12 +105,13 @@ pub fn Session.make(edit self, move: Move) {
     @played += 1
   }
 
-  @obey(move)
+  obey(move, edit @salon, edit @dials)
 }
 
 pub fn Session.advance(edit self, seconds: F64) {
   // Hair never grows back, however much time passes and whatever the cues.
   claim @haircut().goes_on_from((old self).haircut())
+  claim @salon.visit == old @salon.visit and identical(@cues, old @cues)
 
   @spare_seconds += seconds
   while @spare_seconds >= step_seconds {
@@ -96,21 +123,42 @@ pub fn Session.advance(edit self, seconds: F64) {
 }
 
 fn Session.step(edit self) {
+  claim @haircut().goes_on_from((old self).haircut())
+  claim @salon.visit == old @salon.visit and identical(@cues, old @cues)
+
   if not @is_bald() { @steps += 1 }
   @salon.advance(step_seconds, @dials)
-  @play_due_cues()
+  @played = play_due(@cues, @played, @steps, edit @salon, edit @dials)
 }
 
-fn Session.play_due_cues(edit self) {
-  while @played < @cues.size and @cues[@played].step <= @steps {
-    @obey(copy @cues[@played].move)
-    @played += 1
+// Plays this step's cues, and returns how many have then been played in all.
+fn play_due(cues: [Cue], played: Size, step: Int, edit salon: Salon, edit dials: Dials) -> Size {
+  proved require are_in_order(cues), played <= cues.size
+  proved require every i, cue in cues {
+    if i < played { cue.step <= step } else { cue.step >= step }
   }
+
+  proved require is_state(salon.sitting, dials, state_after(salon.visit, cues[..played], step))
+  claim result <= cues.size and every i, cue in cues { (i < result) == (cue.step <= step) }
+  claim is_state(salon.sitting, dials, state_after(salon.visit, cues[..result], step))
+  claim salon.visit == old salon.visit
+    and salon.sitting.head.haircut == old salon.sitting.head.haircut
+
+  var next = played
+  while next < cues.size and cues[next].step <= step {
+    invariant played <= next <= cues.size
+    invariant is_state(salon.sitting, dials, state_after(salon.visit, cues[..next], step))
+
+    obey(cues[next].move, edit salon, edit dials)
+    next += 1
+  }
+
+  next
 }
 
-fn Session.obey(edit self, move: Move) {
+fn obey(move: Move, edit salon: Salon, edit dials: Dials) {
   match move {
-    :touch(touch) => @salon.touch(touch)
-    :turn(dials) => @dials = dials
+    :touch(touch) => salon.touch(touch)
+    :turn(turned) => dials = turned
   }
 }

@@ -90,7 +90,7 @@ pub fn Sitting.floor(self, visit: Int) -> Floor {
 }
 
 // Nothing that goes into a floor's picture or its caption has changed.
-spec fn Sitting.has_floor_of(self, before: Sitting) -> Bool {
+pub spec fn Sitting.has_floor_of(self, before: Sitting) -> Bool {
   @head.haircut == before.head.haircut
     and @overreactions == before.overreactions
     and @dials_used == before.dials_used
