@@ -98,6 +98,9 @@ pub fn Chair.stop_watching(edit self) {
 
 pub fn Chair.make(edit self, move: Move) {
   claim if old @rerun is not none and move != :touch(:let_go) { identical(@visit, old @visit) }
+  claim if old @rerun is not none and not old @visit.salon.sitting.chin.is_held {
+    identical(@visit.salon, old @visit.salon) and @visit.dials == old @visit.dials
+  }
 
   // Taking over keeps every stroke so far, and the next is the retake's first.
   spec before = (old self).session()

@@ -48,8 +48,6 @@ pub fn Keeper.finish(edit self, floor: Floor, takeover: Takeover? = none) {
 
 // The floor as it would be saved now.
 fn Keeper.numbered(self, unsaved: Unsaved, saved: Frieze) -> Floor {
-  claim result == Floor { ..unsaved.floor, retake: result.retake }
-
   takeover = unsaved.takeover else return unsaved.floor
   retake = Retake {
     original: @number_of(takeover.original, saved),
@@ -61,6 +59,16 @@ fn Keeper.numbered(self, unsaved: Unsaved, saved: Frieze) -> Floor {
 }
 
 fn Keeper.all_numbered(self, floors: [Unsaved], saved: Frieze) -> List<Floor> {
+  // Each floor is as it was finished, except that a retake has gained its numbers.
+  claim result.size == floors.size and every i, floor in result {
+    floor
+      == if floors[i].takeover is none {
+        floors[i].floor
+      } else {
+        Floor { ..floors[i].floor, retake: floor.retake }
+      }
+  }
+
   floors.map(floor => @numbered(floor, saved))
 }
 
