@@ -28,7 +28,7 @@ button:not(.primary):hover { background: #215c63 }
 
 /* The room is 820 high, and the cutters need 450 on each side of its middle (geometry.stet). The
    header takes 6rem of a sideways phone's first screen. */
-.picture { position: relative; height: min(50cqw * 820 / 450, max(72svh, 20rem), 100svh - 6rem) }
+.picture { position: relative; height: min(50cqw * 820 / 450, max(72svh, 20rem), max(100svh - 6rem, 10rem)) }
 
 /* On a wide one, the picture fills the window and the words hang on its wall. */
 @media (min-width: 1100px) and (min-height: 600px) {
