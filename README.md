@@ -41,6 +41,16 @@ From 360 pixels wide upward, both pairs of scissors stay whole in the picture, a
 - **A recording is saved with its floor, and waits with it.** If there's room for the floors but not for every recording, the oldest recordings go first. A floor whose recording is missing or unreadable keeps its picture and caption, and has no button.
 - A reload forgets any replay, unfinished retake and waiting visit.
 
+Where the ticket was silent:
+
+- "Back to the salon" during a pause stays paused. A floor that's up next brings the picture into view when its turn comes, and plays even if it has come down by then.
+- A dial takes over during a pause too. The chin can't be moved then, so it doesn't.
+- A hand that was on the waiting visit's chin lets go of it when it lifts, as in a pause.
+- A recording ends at the last snip, so a replay's chin is left alone during the bow.
+- A replay has its original's final scale from the start, so that no tile jumps as you take over.
+- A recording that has been altered, or belongs to another floor, counts as unreadable.
+- If more than 48 floors wait in one tab, the oldest comes down and the rest are numbered afresh. A retake of that floor keeps the number that it had, which is then another floor's.
+
 ## Reading the floor
 
 - **An ordinary stroke** crosses the middle, and ends further out for a bigger cut: 2 rows for 9 tiles, 5 for 36 and 8 for 81. If it runs out of tiles before the middle, the next stroke goes on the same way.
@@ -71,10 +81,14 @@ From 360 pixels wide upward, both pairs of scissors stay whole in the picture, a
 | Each snip answers an unevenness that you can see, and is level. | The cutters judge every tile that hangs on the head, by the point half a tile below its middle. Hair is cut only as the blades close after an aim or a tug, and then there's a snip exactly if the sides' lowest points are 6 units or more apart, where a tile is 12.5. It cuts the lower side level with the other's lowest point, takes at least one tile, and leaves the other side alone. The head keeps still until the blades have crossed it. | That the blades ever close. Working out where the tiles hang, and that they're painted there. Before each snip of one haircut in every style, the locks' ends, a fifth of the other tiles, the space below each side and the line are read back, where nothing covers them. |
 | An overreaction flares, and other strokes narrow with their cuts. | A tug marks the next band as an overreaction, and no other. That stroke ends at least two rows further out than the one before, within the limit above. Unless it starts on the middle row, it ends on the far side exactly if it has the tiles to flare there. It gains the three to six rows that it aims for, unless it runs out of tiles or reaches row 16. Any other stroke ends past the middle by the square root of its tiles, rounded up, less one, unless it runs out of tiles. | When tempers lead to a tug, and that the marks are saved. |
 | No stroke lies flat. | A stroke has tiles in every row from its start to its end, and never more in one row than it has rows. | |
-| The scissors stay in the picture. | | That scissors of a stated size keep within a fixed part of the room, under random meddling, and that this part is in view and uncovered at 40 window sizes. That size is read back from the painted handles and blades as they hover, aim, tug, cut, stand and bow, wherever they're clear of the sitter and the floor. |
+| The scissors stay in the picture. | | That scissors of a stated size keep within a fixed part of the room, under random meddling, and that this part is in view and uncovered at 40 window sizes, and at 50 during a replay, along with the floor. That size is read back from the painted handles and blades as they hover, aim, tug, cut, stand and bow, wherever they're clear of the sitter and the floor. |
 | At baldness, the floor joins the frieze. | Nobody bows, and no floor is handed over, while there's a tile on the head. That floor has all the hair that the sitter came in with, and neither time nor a touch changes it after the last snip. Adding it keeps it as it is, and drops only the oldest panels beyond 48. No saved count can crash that, or the choice of the next sitter. | That it's saved once, in the frame of the last snip, also when two tabs save one just after the other. That the wall and the frieze are repainted when another tab changes a panel. |
 | A failed save loses no floor, and none passes for saved. | A finished floor joins its tab's unsaved ones, and sliding up keeps the newest 48 of those. The frieze that's made for saving is the newest 48 of the saved panels, with their numbers, followed by each unsaved floor once, in order. While floors wait, the tab's frieze is the newest 48 of the saved ones followed by those. | Reading and writing the browser's storage, that floors stay unsaved if it refuses, and the tries that follow. The new panels' numbers, the captions and the warning. Two real tabs, and three tabs' bookkeeping under random steps, are compared with plain models. |
 | A floor isn't hung until it has slid up. | Saving changes nothing in the tab's own frieze, if the saved one had at most 48 panels. | That this lasts while other tabs save, and that the floor slides to the slot where it stays. |
+| Left alone, a replay lays the floor that hangs in the frieze. | Two finished haircuts with the same visit and the same timed moves have the same floor, tile for tile, however their time was split into frames. Each move before the last snip is taken down, unless it does nothing. A floor's recording reads back as those moves, and a replay starts with them. | That the recording survives storage, and that the dials move. That a spoiled one is refused, which rests on a 32-bit checksum. One recording is kept in a test, which fails if a later version would lay another floor from it. |
+| Watching changes nothing. | A replay has no floor to give the frieze, and time never makes it a retake. Nothing that's done in a replay or a retake changes the visit that waits, except that a held chin can be let go. Only a visit's end calls the next sitter. A floor that's chosen during a retake, or after a visit's last snip, waits its turn. | That the page asks for just these steps, and that what's stored is unchanged. The fade, the buttons and the tally. |
+| A retake keeps the strokes from before you took over. | Moving the chin or changing a dial before the last snip takes over, and nothing else does. The haircut is as it was at that moment, its next snip is the one that's noted, and later snips change no stroke. At the scale that they end up sharing, every tile of both floors is in view. | That a recorded drag lets go, the outline's painting, and "meddled". The original's number and the next sitter after a reload, which are compared with a plain model of three tabs. |
+| The oldest recordings go first. | Dropping one takes the oldest, and changes nothing else in any panel. | That no more are dropped than must be, against Chromium's real limit. |
 | Different settings leave different patterns. | | For the first six sitters, at every notch of the other dial: Rivalry 0, 5 and 10 each swing at least two rows wider than the last, and Curliness 10 leaves fewer strokes than 0, and starts wider. |
 | Every sitter ends up bald. | | Every hairstyle, at nine settings, and under random meddling, even if it never stops or the chin is left held. A snip or a sneeze comes at least every six seconds. |
 | The sitter's expression changes slowly. | | From snip to snip, in every style, it goes from trust through alarm to resignation, in step with the hair that's lost. It also follows the blades, winces at a tug, and stays in range under random meddling. One sitter's painted mouth is read back at three points of a haircut. |
@@ -90,6 +104,6 @@ The tipping, the springing and the controls are tested too. Which noise comes wh
 
 ## The code
 
-It's all in site/src. rules/ has the judging, the cutting and the floor's layout. salon/ moves the head, the hair and the cutters, keeps track of the floors, and knows nothing of the browser. paint/ draws on the canvas. At the top, show.stet has the page's state and saves the frieze, sound.stet plays the noises, and the rest are views. The lemmas are in rules/proofs/ and paint/proofs/.
+It's all in site/src. rules/ has the judging, the cutting and the floor's layout. salon/ moves the head, the hair and the cutters, records and replays the haircuts, keeps track of the floors, and knows nothing of the browser. paint/ draws on the canvas. At the top, show.stet has the page's state and saves the frieze, sound.stet plays the noises, and the rest are views. The lemmas are in a proofs/ folder in rules/, salon/ and paint/.
 
 The page uses Stet's look, icons, shortcuts and tooltips. None of the other parts has a job here. The frieze is read through `storage.slot` but written with `Storage`, since a slot whose save has failed stops hearing other tabs.
