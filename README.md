@@ -12,7 +12,7 @@ It's a web page written in Stet, whose pages are experimental. It has been tried
 
 - **Curliness** sets how far cut ends spring. Straight hair leaves a long, fine zigzag, and bedsprings a few broad strokes.
 - **Rivalry** sets how soon a cutter overreacts, and how far that makes the zigzag flare. Big cuts fray tempers faster. Watch their eyebrows.
-- **Nudge the chin** by poking or dragging it, or with the buttons or the left and right arrow keys. A nudge wears off, so the worst moment is just before a snip.
+- **Nudge the chin** by poking or dragging it, or with the buttons or the left and right arrow keys. A poke, a button or a key moves it a quarter of the way from the middle to the stop, which is as far as a drag goes. That starts from wherever the chin is, so four quick nudges reach the stop and a fifth adds nothing. A nudge wears off, so the worst moment is just before a snip.
 - Pause (or P), the pace and the sound are beside those. If your device asks for reduced motion, the page starts paused.
 
 The top of the wall shows the newest floors, and the last 48 are hung full size below the salon. They're kept in this browser. A reload puts the dials as they first were.
@@ -24,12 +24,15 @@ The top of the wall shows the newest floors, and the last 48 are hung full size 
 - Waiting floors go with their tab if storage is still full then, or if the browser ends it without warning.
 - The frieze holds the newest 48, counting those that wait.
 - **If two tabs save within a few milliseconds of each other, one floor may be lost,** since a browser has no lock on this storage. So may any waiting floors that were saved along with it.
+- **A tab that's left open on an older version of the page may drop recordings and caption words when it saves.** Those words are "meddled" and "retake of". The pictures survive.
 
 From 360 pixels wide upward, both pairs of scissors stay whole in the picture, and no words or buttons cover them or the floor. On a sideways phone, the whole picture is on the first screen.
 
 ## Watching a floor again
 
 **Watch again,** under a floor in the frieze, brings the picture into view and presses Play. That haircut happens as it did, with every nudge, drag and turn of a dial at its moment. Pause, pace and sound stay yours. A replay adds nothing to the frieze, so its floor fades after the bow.
+
+Once a floor hangs in the frieze, the line under "The frieze" says how to retake one.
 
 - **The visit that you interrupted waits,** as if paused. It goes on with its own dials when the replay ends, or you press "Back to the salon". Choosing a floor during a replay switches to it, and the same visit still waits.
 - **Move the chin or turn a dial before the last snip, and it's a retake.** The rest of the recording is dropped, and a recorded drag lets go. After the last snip, a replay ignores both.
@@ -39,6 +42,7 @@ From 360 pixels wide upward, both pairs of scissors stay whole in the picture, a
 - **Up next.** During a retake, or from a visit's last snip to the end of its slide, the button presses Play and says "Up next" until that floor has slid up. The latest choice wins.
 - A caption says "meddled" if the chin was moved before the last snip, in a retake's replayed part too.
 - **A recording is saved with its floor, and waits with it.** If there's room for the floors but not for every recording, the oldest recordings go first. A floor whose recording is missing or unreadable keeps its picture and caption, and has no button.
+- **A floor from when nudges were stronger still replays as it was cut,** with those nudges at their old size. In a retake of it, yours are gentle. A tab on an older version has no button for a floor with a gentle nudge.
 - A reload forgets any replay, unfinished retake and waiting visit.
 
 Where the ticket was silent:
