@@ -20,7 +20,7 @@ var listener = Listener()
 fn hear_key(event: KeyEvent) {
   shortcut = @listener.press(event, commands) else return
   match shortcut {
-    :nudge(side) => show.touch(:nudge(side))
+    :nudge(side) => show.touch(:gentle_nudge(side))
     :pause => if not event.repeat { show.toggle_pause() }
   }
 }

@@ -47,7 +47,7 @@ view Nudges() {
       data-tip="Chin left"
       data-tip-keys="←"
       disabled={show.is_paused}
-      on.click={show.touch(:nudge(:left))}
+      on.click={show.touch(:gentle_nudge(:left))}
     >
       <Icon name={icons.arrow_left}/>"Nudge"
     </button>
@@ -57,7 +57,7 @@ view Nudges() {
       data-tip="Chin right"
       data-tip-keys="→"
       disabled={show.is_paused}
-      on.click={show.touch(:nudge(:right))}
+      on.click={show.touch(:gentle_nudge(:right))}
     >
       "Nudge"<Icon name={icons.arrow_right}/>
     </button>

@@ -52,7 +52,7 @@ view Chin() {
     @grip = none
     show.touch(:let_go)
     if may_poke and not held.has_moved {
-      show.touch(:nudge(if held.start < event.width / 2.0 { :right } else { :left }))
+      show.touch(:gentle_nudge(if held.start < event.width / 2.0 { :right } else { :left }))
     }
   }
 

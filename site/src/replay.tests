@@ -101,8 +101,8 @@ test "a meddled haircut is the same in another tab, at other paces and another f
   second = open_salon()
   second.set_frame_rate(5)
   expect second.has_text(css("figcaption"), "mixed settings · meddled")
-  for pace in ["1×", "2×"] {
-    second.click(pace)
+  for pace in [1, 2] {
+    second.click("{pace}×")
     second.click("Watch again")
     expect dials_of(second) == "3 4"
     expect cuts_until(second, cuts[5..].sum()) == cuts[..5]
@@ -110,7 +110,9 @@ test "a meddled haircut is the same in another tab, at other paces and another f
     wait(1s)
     second.click("Play")
     expect cuts_until(second, 0) == cuts[5..] and dials_of(second) == "9 8"
-    wait(1500ms)
+
+    // The last clippings take about two seconds to set, and the fade begins after four.
+    wait(3s / pace)
     expect look_at_floor(second, floor).map(color => (is_ruby(color), is_cobalt(color))) == tiles
     await_text(second, "Barnaby")
     expect second.stored(:local, "frieze") == stored

@@ -35,7 +35,7 @@ test "the visit that waits goes on as if nobody had left, however the replay end
     :left_halfway => chair.stop_watching()
     :nudged_at_the_bow => {
       chair.play_snips(17)
-      chair.make(:touch(:nudge(:left)))
+      chair.make(:touch(:gentle_nudge(:left)))
       chair.make(:turn(Dials { rivalry: 9 }))
       expect chair.session().dials == calm and chair.session().salon.sitting.chin.tilt == 0.0
       expect not chair.has_new_floor()
@@ -101,7 +101,7 @@ test "a feud from the sixth snip, or from the first, is a retake" {
 
 test "taking over drops the rest of the recording, and lets go of its drag" {
   var dragged = Session(1, calm)
-  for move in [Move.touch(:hold(0.1)), Move.turn(Dials {}), Move.touch(:nudge(:left))] {
+  for move in [Move.touch(:hold(0.1)), Move.turn(Dials {}), Move.touch(:gentle_nudge(:left))] {
     dragged.advance(4.0)
     dragged.make(move)
   }

@@ -7,13 +7,14 @@ import ./salon { Salon }
 import ./session { Session }
 import ./stance { Stance }
 
-// What a viewer can do. A hold's shift is in four-hundredths of the face's width.
-pub type Meddle = turn(Dials) | nudge(Side) | hold(i8) | let_go
+// What a viewer can do, or once could. A hold's shift is in four-hundredths of the face's width.
+pub type Meddle = turn(Dials) | nudge(Side) | shove(Side) | hold(i8) | let_go
 
 pub fn Meddle.touch(self) -> Touch? {
   match self {
     :turn(_) => none
-    :nudge(side) => Touch.nudge(side)
+    :nudge(side) => Touch.gentle_nudge(side)
+    :shove(side) => Touch.shove(side)
     :hold(shift) => Touch.hold(F64(shift) / 400.0)
     :let_go => Touch.let_go
   }

@@ -9,9 +9,9 @@ test "cues are read back to the last bit" (cues: List<Cue>, visit: Int, bands: L
   expect bytes.encode(read) == bytes.encode(cues)
 }
 
-fn meddled_floor() -> Floor {
+fn meddled_floor(push: Touch = :gentle_nudge(:left)) -> Floor {
   var session = Session(1, Dials { curliness: 10, rivalry: 0 })
-  for touch in [Touch.nudge(:left), Touch.hold(0.1 / 3.0), Touch.let_go] {
+  for touch in [push, Touch.hold(0.1 / 3.0), Touch.let_go] {
     session.advance(2.3)
     session.make(:touch(touch))
   }
@@ -55,18 +55,27 @@ test "a floor is meddled with only by a chin that's moved before the last snip" 
   session.make(:touch(:let_go))
   session.make(:turn(Dials { curliness: 9 }))
   session = finish(session)
-  session.make(:touch(:nudge(:left)))
+  session.make(:touch(:gentle_nudge(:left)))
   expect not session.floor().is_meddled and meddled_floor().is_meddled
 }
 
-// If this fails, saved recordings no longer lay their floors. Then change `seal`, so that they're
-// unreadable.
-test "a recording that's in viewers' browsers still lays its floor" {
+// If either of the next two fails, saved recordings no longer lay their floors. Keep the old way
+// for them, as `shove` does, or else change `seal`, so that they're unreadable.
+test "a recording from when nudges were stronger still lays its floor" {
   text = "1887754035 pQJfGEvdwTFDgiTQm9gACgDBUeDBHUDAOv4ZTALBUeDBfuTiERERERERoT8ZmQTBUeDAR04Z"
+    + "5gbBMUOCJNCb2AgJGeYG"
+  floor = Floor { ..meddled_floor(push: :shove(:left)), recording: Recording { text } }
+  replay = finish(Session.following(1, floor.cues() else panic("it can't be read")))
+  expect cuts_of(replay) == [83, 95, 70, 63, 85, 107, 79, 59, 35, 6, 23, 24, 3]
+  expect replay.floor().bands == floor.bands
+}
+
+test "a recording with a gentle nudge still lays its floor" {
+  text = "2296883590 pQJfGEvdwTFDgiTQm9gACgDBUeDB1d3AOv4ZTALBUeDBfuTiERERERERoT8ZmQTBUeDAR04Z"
     + "5gbBMUOCJNCb2AgJGeYG"
   floor = Floor { ..meddled_floor(), recording: Recording { text } }
   replay = finish(Session.following(1, floor.cues() else panic("it can't be read")))
-  expect cuts_of(replay) == [83, 95, 70, 63, 85, 107, 79, 59, 35, 6, 23, 24, 3]
+  expect cuts_of(replay) == [48, 57, 75, 70, 59, 60, 62, 72, 85, 55, 11, 31, 38, 9]
   expect replay.floor().bands == floor.bands
 }
 

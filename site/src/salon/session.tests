@@ -56,7 +56,7 @@ test "a drag all through a haircut is followed again, with frames shorter than a
 
 test "a move after the last snip is felt, but is no cue" {
   var session = finish(Session(1, Dials { curliness: 10 }))
-  session.make(:touch(:nudge(:left)))
+  session.make(:touch(:gentle_nudge(:left)))
   session.make(:turn(Dials {}))
   expect session.cues.size == 1
     and session.dials == Dials {}

@@ -67,21 +67,22 @@ test "the frame rate doesn't change the pattern" {
 }
 
 // The first cut is at 2.6 seconds.
-fn first_cut_if_nudged(toward: Side, at: F64, times: Int = 1) -> (Side, Int) {
+fn first_cut_if_nudged(toward: Side, at: F64, times: Int) -> (Side, Int) {
   var sitting = Sitting(:bell, 1)
   sitting.advance(at, Dials {})
-  for _ in 0..times { sitting.touch(:nudge(toward)) }
+  for _ in 0..times { sitting.touch(:gentle_nudge(toward)) }
 
   sitting.advance(2.7 - at, Dials {})
   (sitting.head.haircut.bands[0].cutter, sitting.cuts()[0])
 }
 
 test "a nudge does the most harm just before the blades close" {
-  expect first_cut_if_nudged(:right, 2.2).1 > first_cut_if_nudged(:right, 0.2).1 + 15
+  expect first_cut_if_nudged(:right, 2.2, times: 2).1
+    > first_cut_if_nudged(:right, 0.2, times: 2).1 + 15
 }
 
-test "if a shove makes the other side the lower one, it's the other cutter who snips" {
-  expect first_cut_if_nudged(:left, 2.2, times: 2).0 == :right
+test "if nudges make the other side the lower one, it's the other cutter who snips" {
+  expect first_cut_if_nudged(:left, 2.2, times: 4).0 == :right
 }
 
 test "no amount of meddling loses a tile, or stops the haircut from ending" (
@@ -92,7 +93,7 @@ test "no amount of meddling loses a tile, or stops the haircut from ending" (
   var sitting = Sitting(style, meddling.size)
   for (dials, side, shift) in meddling {
     sitting.touch(if shift % 2 == 0 { :hold(F64(shift) / 200.0) } else { :let_go })
-    sitting.touch(:nudge(side))
+    sitting.touch(:gentle_nudge(side))
     sitting.advance(0.9, dials)
   }
 
@@ -116,13 +117,13 @@ fn scene_after_jogging_a_truce(touch: Touch) -> Scene {
 }
 
 test "a jog ends a truce: with a snip if it tips the head, and with a sneeze if it doesn't" {
-  expect scene_after_jogging_a_truce(:nudge(:right)) == :aiming(:left)
+  expect scene_after_jogging_a_truce(:gentle_nudge(:right)) == :aiming(:left)
   expect scene_after_jogging_a_truce(:hold(0.0)) == :sneezing
 }
 
 // Either way, the chin is as far over as it goes, so these touches don't move it.
 test "the haircut ends under an arrow key that's held down, or a hand that trembles" {
-  touch = each(Touch.nudge(:left), Touch.hold(0.5))
+  touch = each(Touch.gentle_nudge(:left), Touch.hold(0.5))
   var sitting = Sitting(:bell, 1)
   while sitting.scene != :gone and sitting.clock < 300.0 {
     sitting.touch(touch)
@@ -251,13 +252,13 @@ test "at any Rivalry, bedsprings leave far fewer strokes than straight hair, and
 }
 
 // The third snip is nudged, with the other cutter one snip from losing its temper.
-test "an overreaction still flares if it answers a cut that a nudge made huge" {
+test "an overreaction still flares if it answers a cut that nudges made huge" {
   (visit, dials) = (each(1..=6), Dials { curliness: each(0, 3, 10), rivalry: 10 })
   var sitting = Sitting(style_at(visit), visit)
   loop {
     sitting.advance(0.05, dials)
     if sitting.scene is :aiming(side) and sitting.head.haircut.bands.size == 2 {
-      for _ in 0..2 { sitting.touch(:nudge(side.other())) }
+      for _ in 0..4 { sitting.touch(:gentle_nudge(side.other())) }
       sitting.tempers.on(side.other()) = 0.9
       break
     }
