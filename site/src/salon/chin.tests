@@ -57,6 +57,6 @@ test "a nudge starts from wherever a drag has the chin, and doesn't let go of it
   var chin = Chin()
   chin.feel(:hold(0.05))
   chin.feel(:gentle_nudge(:left))
-  chin.recover(1.0)
+  chin.recover(step_seconds)
   expect (chin.tilt - 0.02).abs() < 1e-12 and chin.is_held
 }
