@@ -17,6 +17,7 @@ pub view Gallery() {
     } else {
       <p>
         "One stroke to a snip, and the newest floor first. This browser keeps the last {most_panels}."
+        " Move the chin or a dial while you watch one again, and you retake it."
       </p>
     }
     <div class="panels">

@@ -27,6 +27,22 @@ test "at baldness the whole floor joins the frieze, and the next sitter appears"
   expect tab.is_visible("Barnaby, in the Mermaid")
 }
 
+test "the frieze tells of retakes once a floor has slid up, and that fits a phone" {
+  set_time_limit(120s)
+  hint = "Move the chin or a dial while you watch one again, and you retake it."
+  tab = open_salon()
+  tab.resize(360, 740)
+  expect not tab.has_text(css("body"), hint)
+  hurry_to_the_bow(tab)
+  expect not tab.has_text(css("body"), hint)
+
+  expect becomes_true(3s, () => tab.is_visible("Barnaby, in the Mermaid"))
+  expect tab.texts(css(".gallery > p"))
+    == ["One stroke to a snip, and the newest floor first. This browser keeps the last 48. {hint}"]
+  expect not tab.overflows_horizontally(css("html"))
+  expect not tab.overflows_horizontally(css(".gallery > p"))
+}
+
 test "a floor isn't credited to settings that were changed partway" {
   set_time_limit(120s)
   tab = open_salon()
