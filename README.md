@@ -83,13 +83,14 @@ Where the ticket was silent:
 | Every tile of a finished floor is in view. | The place and size that are worked out for each tile put all of it inside the picture's floor, and inside its panel. Each of the wall's slots is inside the picture. | That tiles stay on the floor as it slides, and that they're painted in those places. For the longest zigzag and for one that gained rows, each tile's color is read back in its panel, on the wall and, unless a cutter is in front of it, on a phone's floor. |
 | Hair never grows back mid-cut. | However time passes or the chin is touched during a visit, every lock stays as it was, or gets shorter from the tip. The tiles that hang on the head are those locks', color for color. | That the remaining tiles don't jump at the cut, and that the page keeps a sitter until the visit is over. |
 | Each snip answers an unevenness that you can see, and is level. | The cutters judge every tile that hangs on the head, by the point half a tile below its middle. Hair is cut only as the blades close after an aim or a tug, and then there's a snip exactly if the sides' lowest points are 6 units or more apart, where a tile is 12.5. It cuts the lower side level with the other's lowest point, takes at least one tile, and leaves the other side alone. The head keeps still until the blades have crossed it. | That the blades ever close. Working out where the tiles hang, and that they're painted there. Before each snip of one haircut in every style, the locks' ends, a fifth of the other tiles, the space below each side and the line are read back, where nothing covers them. |
+| A nudge moves the chin by the same amount either way, and nothing takes it past the stop. | A nudge moves it a quarter of the way from the middle to the stop, from wherever it is, or to the stop if that's nearer. No touch, and no wearing off, leaves it past the stop. | That the keys, the buttons and a poke each give one nudge, and that a drag reaches the stop. How a nudge wears off, that it breaks a truce, and the snips that follow. |
 | An overreaction flares, and other strokes narrow with their cuts. | A tug marks the next band as an overreaction, and no other. That stroke ends at least two rows further out than the one before, within the limit above. Unless it starts on the middle row, it ends on the far side exactly if it has the tiles to flare there. It gains the three to six rows that it aims for, unless it runs out of tiles or reaches row 16. Any other stroke ends past the middle by the square root of its tiles, rounded up, less one, unless it runs out of tiles. | When tempers lead to a tug, and that the marks are saved. |
 | No stroke lies flat. | A stroke has tiles in every row from its start to its end, and never more in one row than it has rows. | |
 | The scissors stay in the picture. | | That scissors of a stated size keep within a fixed part of the room, under random meddling, and that this part is in view and uncovered at 40 window sizes, and at 50 during a replay, along with the floor. That size is read back from the painted handles and blades as they hover, aim, tug, cut, stand and bow, wherever they're clear of the sitter and the floor. |
 | At baldness, the floor joins the frieze. | Nobody bows, and no floor is handed over, while there's a tile on the head. That floor has all the hair that the sitter came in with, and neither time nor a touch changes it after the last snip. Adding it keeps it as it is, and drops only the oldest panels beyond 48. No saved count can crash that, or the choice of the next sitter. | That it's saved once, in the frame of the last snip, also when two tabs save one just after the other. That the wall and the frieze are repainted when another tab changes a panel. |
 | A failed save loses no floor, and none passes for saved. | A finished floor joins its tab's unsaved ones, and sliding up keeps the newest 48 of those. The frieze that's made for saving is the newest 48 of the saved panels, with their numbers, followed by each unsaved floor once, in order. While floors wait, the tab's frieze is the newest 48 of the saved ones followed by those. | Reading and writing the browser's storage, that floors stay unsaved if it refuses, and the tries that follow. The new panels' numbers, the captions and the warning. Two real tabs, and three tabs' bookkeeping under random steps, are compared with plain models. |
 | A floor isn't hung until it has slid up. | Saving changes nothing in the tab's own frieze, if the saved one had at most 48 panels. | That this lasts while other tabs save, and that the floor slides to the slot where it stays. |
-| Left alone, a replay lays the floor that hangs in the frieze. | Two finished haircuts with the same visit and the same timed moves have the same floor, tile for tile, however their time was split into frames. Each move before the last snip is taken down, unless it does nothing. A floor's recording reads back as those moves, and a replay starts with them. | That the recording survives storage, and that the dials move. That a spoiled one is refused, which rests on a 32-bit checksum. One recording is kept in a test, which fails if a later version would lay another floor from it. |
+| Left alone, a replay lays the floor that hangs in the frieze. | Two finished haircuts with the same visit and the same timed moves have the same floor, tile for tile, however their time was split into frames. Each move before the last snip is taken down, unless it does nothing. A floor's recording reads back as those moves, and a replay starts with them. | That the recording survives storage, and that the dials move. That a spoiled one is refused, which rests on a 32-bit checksum. Recordings with the old nudge and the new are kept in tests, which fail if a later version would lay other floors from them. |
 | Watching changes nothing. | A replay has no floor to give the frieze, and time never makes it a retake. Nothing that's done in a replay or a retake changes the visit that waits, except that a held chin can be let go. Only a visit's end calls the next sitter. A floor that's chosen during a retake, or after a visit's last snip, waits its turn. | That the page asks for just these steps, and that what's stored is unchanged. The fade, the buttons and the tally. |
 | A retake keeps the strokes from before you took over. | Moving the chin or changing a dial before the last snip takes over, and nothing else does. The haircut is as it was at that moment, its next snip is the one that's noted, and later snips change no stroke. At the scale that they end up sharing, every tile of both floors is in view. | That a recorded drag lets go, the outline's painting, and "meddled". The original's number and the next sitter after a reload, which are compared with a plain model of three tabs. |
 | The oldest recordings go first. | Dropping one takes the oldest, and changes nothing else in any panel. | That no more are dropped than must be, against Chromium's real limit. |
@@ -101,6 +102,7 @@ Where the proofs stop:
 
 - They're about the values that the painter is given, and never about the canvas. That's checked by reading pixels in Chromium, and by eye.
 - Places are floats, so the proofs of overlap and fit have ranges: floors of up to 100,000 columns and rows, and pictures from 100 to 100,000 units wide. It's only tested that a real floor has under 2,000 of either, and that a picture is at least 900 wide.
+- The proof about the stop allows a chin whose place isn't a number. Only a drag across a face with no width could give it one.
 - They say what may happen to the hair, and would all hold of a salon where time stood still. That it moves on is only tested.
 - They cover calls that return. Indexes and sums that the compiler can't prove safe are checked at run time, as are the ranges of a saved frieze's furies and dials when it's read.
 
