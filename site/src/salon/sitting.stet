@@ -113,6 +113,8 @@ pub fn Sitting.advance(edit self, seconds: F64, dials: Dials) {
 
   @spare_seconds += seconds
   while @spare_seconds >= step_seconds {
+    invariant @head.haircut.goes_on_from(old @head.haircut)
+
     @spare_seconds -= step_seconds
     @step(dials)
   }
@@ -120,6 +122,7 @@ pub fn Sitting.advance(edit self, seconds: F64, dials: Dials) {
 
 fn Sitting.step(edit self, dials: Dials) {
   spec snips = old @head.haircut.bands.size
+  claim @head.haircut.goes_on_from(old @head.haircut)
 
   // A tug leaves a fury, at the Rivalry of that moment, which marks the next band and no other.
   claim if @scene is :tugging(_) and (old @scene) is not :tugging(_) {
