@@ -76,32 +76,35 @@ Where the ticket was silent:
 
 ## The rules, and how they're checked
 
+A *visit* is one sitter's turn in the chair. A *band* is the tiles of one snip, a *stroke* is the shape that they make in the floor, and a *spot* is one tile's place there. A *panel* is a floor that hangs in the frieze. A *tug* is the pull on the hair before an overreaction.
+
 | Rule | Proved | Only tested |
 |-|-|-|
-| Every tile that leaves the head lands in the floor. | Color for color, the head and the floor's bands always add up to the original hair. Each snip adds one band in its cutter's name, which is the cut tiles in order: lock by lock, from the cut to the tip. The clippings are always the bands' tiles, one for one, and each is bound for the spot that the frieze gives it. | That a clipping gets to its spot without a jump, and that all have set, and the floor has stopped squeezing, before it slides away. |
+| Every tile that leaves the head lands in the floor. | Color for color, the head and the floor's bands always add up to the original hair. Each snip adds one band in its cutter's name, made of just the tiles that it cut, in order. Each of those tiles falls as one clipping, bound for the spot that it will have in the frieze. | That a clipping gets to its spot without a jump, and that all have set, and the floor has stopped squeezing, before it slides away. |
 | Each tile has a spot to itself, and keeps it. | A floor has one spot for each tile, and no two overlap by more than a millionth of a tile. Later snips change no band and move no spot, though the picture may squeeze them all together. | |
 | Every tile of a finished floor is in view. | The place and size that are worked out for each tile put all of it inside the picture's floor, and inside its panel. Each of the wall's slots is inside the picture. | That tiles stay on the floor as it slides, and that they're painted in those places. For the longest zigzag and for one that gained rows, each tile's color is read back in its panel, on the wall and, unless a cutter is in front of it, on a phone's floor. |
-| Hair never grows back mid-cut. | However time passes or the chin is touched during a visit, every lock stays as it was, or gets shorter from the tip. The tiles that hang on the head are those locks', color for color. | That the remaining tiles don't jump at the cut, and that the page keeps a sitter until the visit is over. |
-| Each snip answers an unevenness that you can see, and is level. | The cutters judge every tile that hangs on the head, by the point half a tile below its middle. Hair is cut only as the blades close after an aim or a tug, and then there's a snip exactly if the sides' lowest points are 6 units or more apart, where a tile is 12.5. It cuts the lower side level with the other's lowest point, takes at least one tile, and leaves the other side alone. The head keeps still until the blades have crossed it. | That the blades ever close. Working out where the tiles hang, and that they're painted there. Before each snip of one haircut in every style, the locks' ends, a fifth of the other tiles, the space below each side and the line are read back, where nothing covers them. |
-| A nudge moves the chin by the same amount either way, and nothing takes it past the stop. | A nudge moves it a quarter of the way from the middle to the stop, from wherever it is, or to the stop if that's nearer. No touch, and no wearing off, leaves it past the stop. | That the keys, the buttons and a poke each give one nudge, and that a drag reaches the stop. How a nudge wears off, that it breaks a truce, and the snips that follow. |
-| An overreaction flares, and other strokes narrow with their cuts. | A tug marks the next band as an overreaction, and no other. That stroke ends at least two rows further out than the one before, within the limit above. Unless it starts on the middle row, it ends on the far side exactly if it has the tiles to flare there. It gains the three to six rows that it aims for, unless it runs out of tiles or reaches row 16. Any other stroke ends past the middle by the square root of its tiles, rounded up, less one, unless it runs out of tiles. | When tempers lead to a tug, and that the marks are saved. |
+| Hair never grows back mid-cut. | However time passes or the chin is touched during a visit, every lock stays as it was, or gets shorter from the tip. The painter is given just the tiles that are left, in their own colors. | That the remaining tiles don't jump at the cut, and that the page keeps a sitter until the visit is over. |
+| Each snip answers an unevenness that you can see, and is level. | Hair is cut only as the blades close. They cut if one side's lowest tile hangs about half a tile or more below the other's, and never otherwise. The snip cuts the lower side level with the other's lowest point, takes at least one tile, and leaves the other side alone. The head keeps still until the blades have crossed it. | That the blades ever close. Working out where the tiles hang, and that they're painted there. Before each snip of one haircut in every style, the locks' ends, a fifth of the other tiles, the space below each side and the line are read back, where nothing covers them. |
+| A nudge moves the chin by the same amount either way, and nothing takes it past the stop. | A nudge changes your push on the chin by a quarter of the way from the middle to the stop, or takes it to the stop if that's nearer. Your push never goes past the stop. | That a key, a button or a poke arrives as one nudge, that a drag reaches the stop, and that the head follows your push. The hair's weight, a tug or a sneeze tips the head too, so the chin that you see can go further than the stop. How a nudge wears off, that it breaks a truce, and the snips that follow. |
+| An overreaction flares, and other strokes narrow with their cuts. | The snip after a tug is an overreaction, and no other is. With three tiles or more, its stroke ends at least two rows further out than the one before. It gains the three to six rows that it aims for, unless it runs out of tiles or reaches row 16. If it starts on one side, it crosses to the other only when it has the tiles to flare there, and then always does. Any other stroke ends past the middle by about the square root of its tiles, unless it runs out of them. | When tempers lead to a tug, and that the marks are saved. |
 | No stroke lies flat. | A stroke has tiles in every row from its start to its end, and never more in one row than it has rows. | |
 | The scissors stay in the picture. | | That scissors of a stated size keep within a fixed part of the room, under random meddling, and that this part is in view and uncovered at 40 window sizes, and at 50 during a replay, along with the floor. That size is read back from the painted handles and blades as they hover, aim, tug, cut, stand and bow, wherever they're clear of the sitter and the floor. |
-| At baldness, the floor joins the frieze. | Nobody bows, and no floor is handed over, while there's a tile on the head. That floor has all the hair that the sitter came in with, and neither time nor a touch changes it after the last snip. Adding it keeps it as it is, and drops only the oldest panels beyond 48. No saved count can crash that, or the choice of the next sitter. | That it's saved once, in the frame of the last snip, also when two tabs save one just after the other. That the wall and the frieze are repainted when another tab changes a panel. |
-| A failed save loses no floor, and none passes for saved. | A finished floor joins its tab's unsaved ones, and sliding up keeps the newest 48 of those. The frieze that's made for saving is the newest 48 of the saved panels, with their numbers, followed by each unsaved floor once, in order. While floors wait, the tab's frieze is the newest 48 of the saved ones followed by those. | Reading and writing the browser's storage, that floors stay unsaved if it refuses, and the tries that follow. The new panels' numbers, the captions and the warning. Two real tabs, and three tabs' bookkeeping under random steps, are compared with plain models. |
-| A floor isn't hung until it has slid up. | Saving changes nothing in the tab's own frieze, if the saved one had at most 48 panels. | That this lasts while other tabs save, and that the floor slides to the slot where it stays. |
-| Left alone, a replay lays the floor that hangs in the frieze. | Two finished haircuts with the same visit and the same timed moves have the same floor, tile for tile, however their time was split into frames. Each move before the last snip is taken down, unless it does nothing. A floor's recording reads back as those moves, and a replay starts with them. | That the recording survives storage, and that the dials move. That a spoiled one is refused, which rests on a 32-bit checksum. Recordings with the old nudge and the new are kept in tests, which fail if a later version would lay other floors from them. |
-| Watching changes nothing. | A replay has no floor to give the frieze, and time never makes it a retake. Nothing that's done in a replay or a retake changes the visit that waits, except that a held chin can be let go. Only a visit's end calls the next sitter. A floor that's chosen during a retake, or after a visit's last snip, waits its turn. | That the page asks for just these steps, and that what's stored is unchanged. The fade, the buttons and the tally. |
-| A retake keeps the strokes from before you took over. | Moving the chin or changing a dial before the last snip takes over, and nothing else does. The haircut is as it was at that moment, its next snip is the one that's noted, and later snips change no stroke. At the scale that they end up sharing, every tile of both floors is in view. | That a recorded drag lets go, the outline's painting, and "meddled". The original's number and the next sitter after a reload, which are compared with a plain model of three tabs. |
-| The oldest recordings go first. | Dropping one takes the oldest, and changes nothing else in any panel. | That no more are dropped than must be, against Chromium's real limit. |
+| At baldness, the floor joins the frieze. | Nobody bows, and no floor is handed over, while there's a tile on the head. That floor has all the hair that the sitter came in with, and neither time nor a touch changes it after the last snip. Adding it keeps it as it is, and drops only the oldest panels beyond 48. No saved floor number or visit number, however large, can crash that or the choice of the next sitter. | That it's saved once, in the frame of the last snip, also when two tabs save one just after the other. That the wall and the frieze are repainted when another tab changes a panel. |
+| A failed save loses no floor while its tab is open, and none passes for saved. | A tab keeps its newest 48 unsaved floors, and shows them after the saved ones. A save adds each of them once, in order. The floors already saved keep their numbers, and only the oldest beyond 48 come down. | Reading and writing the browser's storage, that floors stay unsaved if it refuses, and the tries that follow. The new panels' numbers, the captions and the warning. Two real tabs, and three tabs' bookkeeping under random steps, are compared with plain models. |
+| A floor isn't hung until it has slid up. | Saving a floor neither hangs it in its own tab nor takes an old panel down there, unless storage somehow held more than 48. | That this holds when recordings are dropped for room, that it lasts while other tabs save, and that the floor slides to the slot where it stays. |
+| Left alone, a replay lays the floor that hangs in the frieze. | Two finished haircuts with the same visit and the same timed moves have the same floor, tile for tile, however their time was split into frames. Each move before the last snip is recorded, unless it does nothing. The recording reads back as those moves, and a replay starts with them. | That a replay keeps those moves to its end, that the recording survives storage, and that the dials move. That a spoiled recording is refused, which rests on a 32-bit checksum. Recordings with the old nudge and the new are kept in tests, which fail if a later version would lay other floors from them. |
+| Watching changes nothing. | A replay adds no floor to the frieze, and left alone it never becomes a retake. Time, nudges, drags and dials in a replay or a retake leave the waiting visit as it is, and so does their ending. A floor that's chosen during a retake, or after a visit's last snip, waits its turn. | That lifting a hand that was on the waiting visit's chin does no more than let go. That the page calls the next sitter only at a visit's end, and that what's stored is unchanged. The fade, the buttons and the tally. |
+| A retake keeps the strokes from before you took over. | Moving the chin or changing a dial before the last snip takes over, and no other move does. The hair and the strokes are as they were at that moment, and later snips change no stroke. The next snip is noted as the retake's first. At the scale that they end up sharing, every tile of both floors is in view. | That the rest of the recording is dropped, that a recorded drag lets go, the outline's painting, and "meddled". The original's number and the next sitter after a reload, which are compared with a plain model of three tabs. |
+| The oldest recordings go first. | Dropping one takes the oldest, and changes nothing else in any panel. | That the dropping stops as soon as the frieze fits, against Chromium's real limit. A new recording that's too big to fit at all goes last, so it costs all the others. |
 | Different settings leave different patterns. | | For the first six sitters, at every notch of the other dial: Rivalry 0, 5 and 10 each swing at least two rows wider than the last, and Curliness 10 leaves fewer strokes than 0, and starts wider. |
 | Every sitter ends up bald. | | Every hairstyle, at nine settings, and under random meddling, even if it never stops or the chin is left held. A snip or a sneeze comes at least every six seconds. |
 | The sitter's expression changes slowly. | | From snip to snip, in every style, it goes from trust through alarm to resignation, in step with the hair that's lost. It also follows the blades, winces at a tug, and stays in range under random meddling. One sitter's painted mouth is read back at three points of a haircut. |
 
 Where the proofs stop:
 
+- They begin once a touch counts as a nudge or a drag. Telling a poke, a drag and a scroll apart isn't proved. On a phone, a scroll that starts on the face can count as a drag, and so meddle or start a retake (see REVIEWS.md).
 - They're about the values that the painter is given, and never about the canvas. That's checked by reading pixels in Chromium, and by eye.
-- Places are floats, so the proofs of overlap and fit have ranges: floors of up to 100,000 columns and rows, and pictures from 100 to 100,000 units wide. It's only tested that a real floor has under 2,000 of either, and that a picture is at least 900 wide.
+- The proofs of overlap and fit cover floors of up to 100,000 columns and rows, and pictures from 100 to 100,000 units wide. It's only tested that a real floor has under 2,000 of either, and that a picture is at least 900 wide.
 - The proof about the stop allows a chin whose place isn't a number. Only a drag across a face with no width could give it one.
 - They say what may happen to the hair, and would all hold of a salon where time stood still. That it moves on is only tested.
 - They cover calls that return. Indexes and sums that the compiler can't prove safe are checked at run time, as are the ranges of a saved frieze's furies and dials when it's read.
