@@ -126,6 +126,38 @@ pub fn open_salon_after(floors: [Floor]) -> BrowserTab {
   tab
 }
 
+// A touch screen of 390 by 844.
+pub fn open_phone_after(floors: [Floor]) -> BrowserTab {
+  var frieze = Frieze {}
+  frieze.add_all(floors)
+  tab = open_blank_tab()
+  tab.add_touch_screen()
+  tab.resize(390, 844)
+  tab.set_frame_rate(4)
+  tab.store(:local, "frieze", json.encode(frieze))
+  tab.visit("/")
+  tab
+}
+
+pub fn full_frieze() -> List<Floor> { List.filled_by(48, i => calm_floor(i + 1)) }
+
+// The point of the window that's this share of the way across an element, and halfway down it.
+pub fn point_in(tab: BrowserTab, target: Str, share: F64) -> Point {
+  box = tab.bounding_box(target)
+  Point { x: box.x + share * box.width, y: box.y + box.height / 2.0 }
+}
+
+// Puts a finger on a point of the window, and then makes each move, across and down.
+pub fn slide_finger(tab: BrowserTab, from: Point, moves: [(Int, Int)]) {
+  var at = from, page = tab.bounding_box(css("main"))
+  tab.finger_down(css("main"), at.x - page.x, at.y - page.y)
+  for (across, down) in moves {
+    at = Point { x: at.x + F64(across), y: at.y + F64(down) }
+    page = tab.bounding_box(css("main"))
+    tab.finger_move(css("main"), at.x - page.x, at.y - page.y)
+  }
+}
+
 pub fn stored_floors(tab: BrowserTab) -> List<Floor> {
   text = tab.stored(:local, "frieze") else return []
   json.decode<Frieze>(text).panels.map(panel => panel.floor)
