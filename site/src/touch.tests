@@ -4,6 +4,11 @@ import ./helpers {
   await_text, button_of, cuts_until, dials_of, full_frieze, open_phone_after, point_in,
   slide_finger, stored_floors,
 }
+import ./rules/haircut { Band }
+import ./salon/cue { Move }
+import ./salon/dials { Dials }
+import ./salon/helpers as salon_helpers { finish }
+import ./salon/session { Session }
 
 with test_tabs
 
@@ -62,4 +67,49 @@ test "those swipes leave a replay a replay, and a full frieze as it is" {
   expect cuts_until(tab, 0).size == 17 and tab.is_visible("Back to the salon")
   await_text(tab, "Noor")
   expect tab.stored(:local, "frieze") == stored and tab.count(css("figure")) == 48
+}
+
+test "a tap on the left of the face lays the same floor, whichever way the finger slips" {
+  set_time_limit(240s)
+  tab = odette_two_seconds_in()
+  Swipe { target: face, share: 0.25, moves: [each((0, 0), (-5, 0), (-9, 0), (0, -9))] }.make(tab)
+  expect finish_odette(tab) == (30, [50, 42, 28], true)
+  expect stored_floors(tab)[0].bands == odette_after(:touch(:gentle_nudge(:right)))
+}
+
+fn odette_after(move: Move) -> List<Band> {
+  var session = Session(1, Dials {})
+  session.advance(2.0)
+  session.make(move)
+  finish(session).floor().bands
+}
+
+// At Curliness 3, the knob is about a third of the way along.
+const turns: List<Swipe> = [
+  Swipe { target: "Curliness", share: 0.98, moves: [] },
+  Swipe { target: "Curliness", share: 0.32, moves: [(120, 0)] },
+]
+
+const chin_drag = Swipe { target: face, share: 0.5, moves: [(100, -20)] }
+
+test "a finger still drags the chin, and taps or drags a dial" {
+  set_time_limit(120s)
+  tab = odette_two_seconds_in()
+  chin_drag.make(tab)
+  expect finish_odette(tab) == (27, [77, 69, 29], true)
+  for turn in turns {
+    tab.type("Curliness", "3")
+    turn.make(tab)
+    expect dials_of(tab) == "10 4" and tab.is_visible("bedsprings")
+  }
+}
+
+test "each of those starts a retake" {
+  set_time_limit(120s)
+  tab = open_phone_after([finish(Session(1, Dials {})).floor()])
+  tab.click("Watch again")
+  wait(2s)
+  tab.scroll_by(css("main"), 0.0, -1000.0)
+  each(chin_drag, turns[0], turns[1]).make(tab)
+  expect tab.is_visible("Retaking floor 1")
 }
