@@ -7,6 +7,8 @@ import ./helpers {
 import ./rules/haircut { Band }
 import ./salon/cue { Move }
 import ./salon/dials { Dials }
+import ./salon/frieze { Floor }
+import ./salon/geometry { Point }
 import ./salon/helpers as salon_helpers { finish }
 import ./salon/session { Session }
 
@@ -112,4 +114,97 @@ test "each of those starts a retake" {
   tab.scroll_by(css("main"), 0.0, -1000.0)
   each(chin_drag, turns[0], turns[1]).make(tab)
   expect tab.is_visible("Retaking floor 1")
+}
+
+// Short ones and long, up and down, as far as the diagonal, and some that then veer or come back.
+const upright_paths: List<List<(Int, Int)>> = [
+  [(0, -11)],
+  [(8, 8)],
+  [(-9, -10)],
+  [(-40, 40)],
+  [(39, -40)],
+  [(9, 0), (-9, -40)],
+  [(0, 12), (60, 0)],
+  [(0, -12), (0, 12)],
+]
+
+test "a finger that sets off up or down starts no retake, wherever it lands and however it goes on" {
+  set_time_limit(240s)
+  tab = open_phone_after([finish(Session(1, Dials {})).floor()])
+  tab.click("Watch again")
+  wait(2s)
+  tab.scroll_by(css("main"), 0.0, -1000.0)
+  for box in tab.bounding_boxes(css("#stage, .chin, .chin span, label span, input")) {
+    for share in [0.15, 0.8] {
+      for path in upright_paths {
+        slide_finger(tab, Point { x: box.x + share * box.width, y: box.y + box.height / 2.0 }, path)
+        tab.finger_up()
+        expect tab.is_visible("Watching floor 1 again") and dials_of(tab) == "3 4"
+        tab.scroll_by(css("main"), 0.0, -1000.0)
+      }
+    }
+  }
+}
+
+// How far each finger goes, across and down. A tap is within 10 pixels, and a drag is beyond that
+// and more sideways than upright.
+const slips: List<(Int, Int)> = [(10, 0), (-10, 0), (0, 10), (-6, -8), (8, 6), (0, 0)]
+const drags: List<(Int, Int)> = [(11, 0), (-11, 0), (9, -8), (-31, 30)]
+
+fn place_of_knob(tab: BrowserTab, dial: Str, steps: fn()) -> Text {
+  tab.type(dial, "0")
+  steps()
+  tab.attribute(dial, "aria-valuetext") else panic("a dial says where it is")
+}
+
+test "a finger sets a dial as a click would: where it landed if it slips, or where a drag ends" {
+  set_time_limit(240s)
+  tab = open_phone_after([])
+  dial = each("Curliness", "Rivalry")
+  for i, (across, down) in slips + drags {
+    from = point_in(tab, dial, 0.25 + 0.07 * F64(i))
+    x = from.x - tab.bounding_box(dial).x + if i < slips.size { 0.0 } else { F64(across) }
+    clicked = place_of_knob(tab, dial, () => {
+      tab.point_at(dial, x, 5.0)
+      tab.pointer_down()
+      tab.pointer_up()
+    })
+
+    touched = place_of_knob(tab, dial, () => {
+      slide_finger(tab, from, [(across, down)])
+      tab.finger_up()
+    })
+
+    expect touched == clicked and clicked.starts_with("{tab.value(dial)},")
+  }
+}
+
+// What a floor's recording has of the chin, with how many pixels each drag had gone when it let go.
+fn touches_in(floor: Floor, face_width: F64) -> List<Text> {
+  var touches = List<Text>(), pixels = 0.0
+  for cue in floor.cues() else panic("the floor has no recording") {
+    match cue.move {
+      :touch(:gentle_nudge(side)) => touches.push("nudge {side.name}")
+      :touch(:hold(shift)) => pixels = shift * face_width
+      :touch(:let_go) => touches.push("drag {pixels.to_fixed(0)}")
+      else => {}
+    }
+  }
+
+  touches
+}
+
+test "a finger on the face is a poke if it slips, and a drag from where it landed if it goes on" {
+  set_time_limit(240s)
+  tab = odette_two_seconds_in()
+  var expected = List<Text>()
+
+  // These land so near the middle that some slip across it.
+  for (share, away) in [(0.46, "right"), (0.54, "left")] {
+    for move in slips + drags { Swipe { target: face, share, moves: [move] }.make(tab) }
+    expected += slips.map(_ => "nudge {away}") + drags.map(((across, _)) => "drag {across}")
+  }
+
+  _ = finish_odette(tab)
+  expect touches_in(stored_floors(tab)[0], tab.bounding_box(face).width) == expected
 }
