@@ -13,6 +13,8 @@ It's a web page written in Stet, whose pages are experimental. It has been tried
 - **Curliness** sets how far cut ends spring. Straight hair leaves a long, fine zigzag, and bedsprings a few broad strokes.
 - **Rivalry** sets how soon a cutter overreacts, and how far that makes the zigzag flare. Big cuts fray tempers faster. Watch their eyebrows.
 - **Nudge the chin** by poking or dragging it, or with the buttons or the left and right arrow keys. A poke, a button or a key moves it a quarter of the way from the middle to the stop, which is as far as a drag goes. That starts from wherever the chin is, so four quick nudges reach the stop and a fifth adds nothing. A nudge wears off, so the worst moment is just before a snip.
+- **A finger on the face or a dial** does nothing until it lifts, or is more than 10 pixels from where it landed. If it lifts first, it's a tap where it landed. If it has gone further sideways than up or down, it's a drag from there. Otherwise it's a scroll, and leaves the chin, the dials and the recording alone. A pen counts as a finger.
+- **A finger that sets off sideways and then veers may count as a drag,** even if the page then scrolls. And a browser that starts to scroll within the 10 pixels takes the finger away, so that it does nothing.
 - Pause (or P), the pace and the sound are beside those. If your device asks for reduced motion, the page starts paused.
 
 The top of the wall shows the newest floors, and the last 48 are hung full size below the salon. They're kept in this browser. A reload puts the dials as they first were.
@@ -69,7 +71,7 @@ Where the ticket was silent:
 - An overreaction is still a level cut. The cutter hauls its own side down first, and so takes too much. The next snip after a tug is the overreaction, even if a nudge delays it or hands it to the other cutter.
 - An unevenness counts as visible if it's about half a tile or more. With the line and the glow, that's enough to see on a phone too. With less, the cutters agree, until the sitter sneezes. A touch of the chin makes them look again, and if it's still level, the sneeze comes at once.
 - A lock parts at its first tile below the line, so a curl that dips under the line falls whole.
-- The first finger on the chin keeps it until it lifts, and any others do nothing.
+- The first finger on the chin or a dial keeps it until it lifts, and any others do nothing.
 - The cutters needn't take turns. Whoever's side is lower as the blades close makes the cut, even twice running.
 - An unwinding curl isn't hair that grows back, as no tile is added. So Curliness acts at once, though turning it down lowers the hem.
 - A temper that's already lost plays out, also at Rivalry 0.
@@ -86,6 +88,7 @@ A *visit* is one sitter's turn in the chair. A *band* is the tiles of one snip, 
 | Hair never grows back mid-cut. | However time passes or the chin is touched during a visit, every lock stays as it was, or gets shorter from the tip. The painter is given just the tiles that are left, in their own colors. | That the remaining tiles don't jump at the cut, and that the page keeps a sitter until the visit is over. |
 | Each snip answers an unevenness that you can see, and is level. | Hair is cut only as the blades close. They cut if one side's lowest tile hangs about half a tile or more below the other's, and never otherwise. The snip cuts the lower side level with the other's lowest point, takes at least one tile, and leaves the other side alone. The head keeps still until the blades have crossed it. | That the blades ever close. Working out where the tiles hang, and that they're painted there. Before each snip of one haircut in every style, the locks' ends, a fifth of the other tiles, the space below each side and the line are read back, where nothing covers them. |
 | A nudge moves the chin by the same amount either way, and nothing takes it past the stop. | A nudge changes your push on the chin by a quarter of the way from the middle to the stop, or takes it to the stop if that's nearer. Your push never goes past the stop. | That a key, a button or a poke arrives as one nudge, that a drag reaches the stop, and that the head follows your push. The hair's weight, a tug or a sneeze tips the head too, so the chin that you see can go further than the stop. How a nudge wears off, that it breaks a truce, and the snips that follow. |
+| Scrolling changes nothing, and a tap that slips is a tap. | No finger starts a drag while it has gone as far up or down as sideways. Once it counts as a scroll, no move of it drags. | The 10 pixels, that a scroll doesn't end in a tap, and that the face and the dials go by this rule. Fingers on each side of the 10 pixels and of the diagonal are tried in Chromium, and a dial is compared with a click on it. No pen has been tried. |
 | An overreaction flares, and other strokes narrow with their cuts. | The snip after a tug is an overreaction, and no other is. With three tiles or more, its stroke ends at least two rows further out than the one before. It gains the three to six rows that it aims for, unless it runs out of tiles or reaches row 16. If it starts on one side, it crosses to the other only when it has the tiles to flare there, and then always does. Any other stroke ends past the middle by about the square root of its tiles, unless it runs out of them. | When tempers lead to a tug, and that the marks are saved. |
 | No stroke lies flat. | A stroke has tiles in every row from its start to its end, and never more in one row than it has rows. | |
 | The scissors stay in the picture. | | That scissors of a stated size keep within a fixed part of the room, under random meddling, and that this part is in view and uncovered at 40 window sizes, and at 50 during a replay, along with the floor. That size is read back from the painted handles and blades as they hover, aim, tug, cut, stand and bow, wherever they're clear of the sitter and the floor. |
@@ -102,7 +105,7 @@ A *visit* is one sitter's turn in the chair. A *band* is the tiles of one snip, 
 
 Where the proofs stop:
 
-- They begin once a touch counts as a nudge or a drag. Telling a poke, a drag and a scroll apart isn't proved. On a phone, a scroll that starts on the face can count as a drag, and so meddle or start a retake (see REVIEWS.md).
+- Those about the haircut begin once a touch counts as a nudge, a drag or a turn of a dial.
 - They're about the values that the painter is given, and never about the canvas. That's checked by reading pixels in Chromium, and by eye.
 - The proofs of overlap and fit cover floors of up to 100,000 columns and rows, and pictures from 100 to 100,000 units wide. It's only tested that a real floor has under 2,000 of either, and that a picture is at least 900 wide.
 - The proof about the stop allows a chin whose place isn't a number. Only a drag across a face with no width could give it one.
@@ -113,6 +116,6 @@ The tipping, the springing and the controls are tested too. Which noise comes wh
 
 ## The code
 
-It's all in site/src. rules/ has the judging, the cutting and the floor's layout. salon/ moves the head, the hair and the cutters, records and replays the haircuts, keeps track of the floors, and knows nothing of the browser. paint/ draws on the canvas. At the top, show.stet has the page's state and saves the frieze, sound.stet plays the noises, and the rest are views. The lemmas are in a proofs/ folder in rules/, salon/ and paint/.
+It's all in site/src. rules/ has the judging, the cutting and the floor's layout. salon/ moves the head, the hair and the cutters, records and replays the haircuts, keeps track of the floors, and knows nothing of the browser. paint/ draws on the canvas. At the top, show.stet has the page's state and saves the frieze, sound.stet plays the noises, hand.stet tells taps, drags and scrolls apart, and the rest are views. The lemmas are in a proofs/ folder in rules/, salon/ and paint/.
 
-The page uses Stet's look, icons, shortcuts and tooltips. None of the other parts has a job here. The frieze is read through `storage.slot` but written with `Storage`, since a slot whose save has failed stops hearing other tabs.
+The page uses Stet's look, icons, shortcuts and tooltips. It leaves extra/gestures, which takes every finger from the browser, and so can't tell a scroll from a drag. None of the other parts has a job here. The frieze is read through `storage.slot` but written with `Storage`, since a slot whose save has failed stops hearing other tabs.

@@ -1,5 +1,6 @@
 // The canvas that shows the salon.
 import browser
+import ./hand { Hand }
 import ./paint/stage { Stage }
 import ./salon/sitters { sitter_at }
 import ./show
@@ -25,34 +26,19 @@ pub view Picture() {
   </div>
 }
 
-data Grip { pointer: Int, start: F64, has_moved: Bool = false }
-
 // This lies over the face. A drag holds the chin, and a tap pushes it away from the finger.
 view Chin() {
-  var grip: Grip? = none
-
-  // The first pointer keeps the chin. It may press again, if a menu swallowed its release.
-  fn press(event: PointerEvent) {
-    if event.button != 0 { return }
-    if @grip is some(held) and held.pointer != event.id { return }
-    @grip = Grip { pointer: event.id, start: event.x }
-  }
+  var hand = Hand {}
 
   fn drag(event: PointerEvent) {
-    held = @grip else return
-    shift = (event.x - held.start) / event.width
-    if held.pointer != event.id or not (held.has_moved or shift.abs() > 0.04) { return }
-    @grip = Grip { ..held, has_moved: true }
-    show.touch(:hold(shift))
+    if @hand.move(event) is some(grip) { show.touch(:hold(grip.shift(event))) }
   }
 
   fn release(event: PointerEvent, may_poke: Bool) {
-    held = @grip else return
-    if held.pointer != event.id { return }
-    @grip = none
+    grip = @hand.lift(event) else return
     show.touch(:let_go)
-    if may_poke and not held.has_moved {
-      show.touch(:gentle_nudge(if held.start < event.width / 2.0 { :right } else { :left }))
+    if grip.gesture == :tap and may_poke {
+      show.touch(:gentle_nudge(if grip.start < event.width / 2.0 { :right } else { :left }))
     }
   }
 
@@ -60,7 +46,7 @@ view Chin() {
     class="chin"
     class.still={show.is_paused}
     aria-hidden="true"
-    on.pointerdown={press(event)}
+    on.pointerdown={@hand.press(event)}
     on.pointermove={drag(event)}
     on.pointerup={release(event, true)}
     on.pointercancel={release(event, false)}

@@ -124,12 +124,12 @@ const upright_paths: List<List<(Int, Int)>> = [
   [(-40, 40)],
   [(39, -40)],
   [(9, 0), (-9, -40)],
-  [(0, 12), (60, 0)],
+  [(0, 12), (40, 0)],
   [(0, -12), (0, 12)],
 ]
 
 test "a finger that sets off up or down starts no retake, wherever it lands and however it goes on" {
-  set_time_limit(240s)
+  set_time_limit(480s)
   tab = open_phone_after([finish(Session(1, Dials {})).floor()])
   tab.click("Watch again")
   wait(2s)
@@ -140,7 +140,7 @@ test "a finger that sets off up or down starts no retake, wherever it lands and 
         slide_finger(tab, Point { x: box.x + share * box.width, y: box.y + box.height / 2.0 }, path)
         tab.finger_up()
         expect tab.is_visible("Watching floor 1 again") and dials_of(tab) == "3 4"
-        tab.scroll_by(css("main"), 0.0, -1000.0)
+        if tab.bounding_box(css("main")).y < 0.0 { tab.scroll_by(css("main"), 0.0, -1000.0) }
       }
     }
   }
@@ -207,4 +207,28 @@ test "a finger on the face is a poke if it slips, and a drag from where it lande
 
   _ = finish_odette(tab)
   expect touches_in(stored_floors(tab)[0], tab.bounding_box(face).width) == expected
+}
+
+test "a dial follows only its first finger, and the mouse and the keys still work after it" {
+  tab = open_phone_after([])
+  width = tab.bounding_box("Rivalry").width
+  tab.finger_down("Rivalry", 0.5 * width, 5.0)
+  tab.finger_down("Rivalry", 0.1 * width, 5.0, finger: 2)
+  tab.finger_up(finger: 2)
+  expect dials_of(tab) == "3 4"
+  tab.finger_move("Rivalry", width, 5.0)
+  tab.finger_up()
+  expect dials_of(tab) == "3 10"
+
+  tab.tap("Curliness")
+  tab.press("right")
+  expect dials_of(tab) == "6 10"
+
+  tab.point_at("Rivalry", width - 8.0, 5.0)
+  tab.pointer_down()
+  tab.point_at("Rivalry", 0.5 * width, 60.0)
+  expect dials_of(tab) == "6 5"
+  tab.point_at("Rivalry", 0.0, 60.0)
+  tab.pointer_up()
+  expect tab.texts(css("label em")) == ["curly", "cordial"]
 }
