@@ -1,9 +1,10 @@
 // A second press, straight after one on "Watch again".
 import test_tabs { BrowserTab, css, wait }
 import ./helpers {
-  await_text, button_of, cuts_until, dials_of, full_frieze, open_phone_after, open_salon_after,
-  point_in, slide_finger,
+  await_text, button_of, calm_floor, cuts_until, dials_of, full_frieze, open_phone_after,
+  open_salon_after, point_in, slide_finger,
 }
+import ./salon/frieze { Floor }
 import ./salon/geometry { Point }
 
 with test_tabs
@@ -30,9 +31,9 @@ fn bring_button(tab: BrowserTab, number: Int, down: F64) -> Point {
   at
 }
 
-fn open_full_frieze(width: Int, height: Int) -> BrowserTab {
-  if width == 390 { return open_phone_after(full_frieze()) }
-  tab = open_salon_after(full_frieze())
+fn open_window(width: Int, height: Int, floors: [Floor]) -> BrowserTab {
+  if width == 390 { return open_phone_after(floors) }
+  tab = open_salon_after(floors)
   tab.resize(width, height)
   tab
 }
@@ -46,7 +47,7 @@ test "a double click or tap on Watch again replays the floor, and a full frieze 
     (390, 844, 410.0, Pointer.finger, 450ms),
   )
 
-  tab = open_full_frieze(width, height)
+  tab = open_window(width, height, full_frieze())
   stored = tab.stored(:local, "frieze")
   at = bring_button(tab, 40, down)
   pointer.press(tab, at)
@@ -65,7 +66,7 @@ test "a double click or tap on Watch again replays the floor, and a full frieze 
 
 test "a click a whole second later is a poke, and an arrow key nudges straight away" {
   set_time_limit(240s)
-  tab = open_full_frieze(1440, 900)
+  tab = open_window(1440, 900, full_frieze())
   at = bring_button(tab, 40, 350.0)
   Pointer.mouse.press(tab, at)
   if each(false, true) {
@@ -76,4 +77,56 @@ test "a click a whole second later is a poke, and an arrow key nudges straight a
   }
 
   expect tab.is_visible("Retaking floor 40")
+}
+
+// At 1440 wide, floor 10's button is in line with the face, and floor 9's with the controls.
+test "a second press changes nothing on the page, whatever has come under it" {
+  set_time_limit(480s)
+  (width, height, number, pointer) = each(
+    (1440, 900, 10, Pointer.mouse),
+    (1440, 900, 9, Pointer.mouse),
+    (1440, 900, 9, Pointer.finger),
+    (390, 844, 9, Pointer.finger),
+  )
+
+  tab = open_window(width, height, List.filled(16, calm_floor(1)))
+  for down in 90..height - 60 by 25 {
+    at = bring_button(tab, number, F64(down))
+    pointer.press(tab, at)
+    after_one = tab.screen()
+    pointer.press(tab, Point { x: at.x + 3.0, y: at.y - 2.0 })
+    expect tab.screen() == after_one and tab.is_focused(css("#stage"))
+    expect tab.is_visible("Watching floor {number} again")
+    wait(510ms)
+  }
+}
+
+test "a second press is ignored for just half a second and 30 pixels, at any pace" {
+  set_time_limit(240s)
+  (pace, gap, across, down, is_ignored) = each(
+    ("5×", 495ms, 18.0, -23.0, true),
+    ("1×", 505ms, 0.0, 0.0, false),
+    ("1×", 100ms, 22.0, 22.0, false),
+  )
+
+  tab = open_window(1440, 900, List.filled(16, calm_floor(1)))
+  tab.click(pace)
+  at = bring_button(tab, 10, 350.0)
+  Pointer.mouse.press(tab, at)
+  wait(gap)
+  Pointer.mouse.press(tab, Point { x: at.x + across, y: at.y + down })
+  expect tab.is_visible(if is_ignored { "Watching floor 10 again" } else { "Retaking floor 10" })
+}
+
+test "keys work straight after a double click, and a click works straight after a key" {
+  tab = open_window(1440, 900, List.filled(16, calm_floor(1)))
+  at = bring_button(tab, 10, 350.0)
+  for _ in 0..2 { Pointer.mouse.press(tab, at) }
+  tab.press_in("Back to the salon", "enter")
+  expect tab.is_visible("Barnaby, in the Mermaid")
+
+  wait(1s)
+  tab.press_in(button_of(10), "enter")
+  Pointer.mouse.press(tab, at)
+  expect tab.is_visible("Retaking floor 10")
 }
