@@ -36,6 +36,7 @@ From 360 pixels wide upward, both pairs of scissors stay whole in the picture, a
 
 Once a floor hangs in the frieze, the line under "The frieze" says how to retake one.
 
+- **A double click does what one click does.** A click or tap that begins within half a second and 30 pixels of one on the button does nothing, whatever is under it by then. That's real time from the end of the first, at any pace, and pixels of the screen, at any zoom. Keys, and presses that are later or further away, work as usual.
 - **The visit that you interrupted waits,** as if paused. It goes on with its own dials when the replay ends, or you press "Back to the salon". Choosing a floor during a replay switches to it, and the same visit still waits.
 - **Move the chin or turn a dial before the last snip, and it's a retake.** The rest of the recording is dropped, and a recorded drag lets go. After the last snip, a replay ignores both.
 - A retake is a real haircut, over a faint outline of the original at the same scale. There's no way back from it, and the waiting visit goes on once its floor has slid up.
@@ -97,6 +98,7 @@ A *visit* is one sitter's turn in the chair. A *band* is the tiles of one snip, 
 | A floor isn't hung until it has slid up. | Saving a floor neither hangs it in its own tab nor takes an old panel down there, unless storage somehow held more than 48. | That this holds when recordings are dropped for room, that it lasts while other tabs save, and that the floor slides to the slot where it stays. |
 | Left alone, a replay lays the floor that hangs in the frieze. | Two finished haircuts with the same visit and the same timed moves have the same floor, tile for tile, however their time was split into frames. Each move before the last snip is recorded, unless it does nothing. The recording reads back as those moves, and a replay starts with them. | That a replay keeps those moves to its end, that the recording survives storage, and that the dials move. That a spoiled recording is refused, which rests on a 32-bit checksum. Recordings with the old nudge and the new are kept in tests, which fail if a later version would lay other floors from them. |
 | Watching changes nothing. | A replay adds no floor to the frieze, and left alone it never becomes a retake. Time, nudges, drags and dials in a replay or a retake leave the waiting visit as it is, and so does their ending. A floor that's chosen during a retake, or after a visit's last snip, waits its turn. | That lifting a hand that was on the waiting visit's chin does no more than let go. That the page calls the next sitter only at a visit's end, and that what's stored is unchanged. The fade, the buttons and the tally. |
+| A double click on "Watch again" does what one click does. | | That a second press by mouse or finger changes nothing that the page shows, with the button at every 25 pixels down the window. Presses on each side of the half second and the 30 pixels, and keys. |
 | A retake keeps the strokes from before you took over. | Moving the chin or changing a dial before the last snip takes over, and no other move does. The hair and the strokes are as they were at that moment, and later snips change no stroke. The next snip is noted as the retake's first. At the scale that they end up sharing, every tile of both floors is in view. | That the rest of the recording is dropped, that a recorded drag lets go, the outline's painting, and "meddled". The original's number and the next sitter after a reload, which are compared with a plain model of three tabs. |
 | The oldest recordings go first. | Dropping one takes the oldest, and changes nothing else in any panel. | That the dropping stops as soon as the frieze fits, against Chromium's real limit. A new recording that's too big to fit at all goes last, so it costs all the others. |
 | Different settings leave different patterns. | | For the first six sitters, at every notch of the other dial: Rivalry 0, 5 and 10 each swing at least two rows wider than the last, and Curliness 10 leaves fewer strokes than 0, and starts wider. |
@@ -116,6 +118,6 @@ The tipping, the springing and the controls are tested too. Which noise comes wh
 
 ## The code
 
-It's all in site/src. rules/ has the judging, the cutting and the floor's layout. salon/ moves the head, the hair and the cutters, records and replays the haircuts, keeps track of the floors, and knows nothing of the browser. paint/ draws on the canvas. At the top, show.stet has the page's state and saves the frieze, sound.stet plays the noises, hand.stet tells taps, drags and scrolls apart, and the rest are views. The lemmas are in a proofs/ folder in rules/, salon/ and paint/.
+It's all in site/src. rules/ has the judging, the cutting and the floor's layout. salon/ moves the head, the hair and the cutters, records and replays the haircuts, keeps track of the floors, and knows nothing of the browser. paint/ draws on the canvas. At the top, show.stet has the page's state and saves the frieze, sound.stet plays the noises, hand.stet tells taps, drags and scrolls apart, double_click.stet drops the second press after "Watch again", and the rest are views. The lemmas are in a proofs/ folder in rules/, salon/ and paint/.
 
 The page uses Stet's look, icons, shortcuts and tooltips. It leaves extra/gestures, which takes every finger from the browser, and so can't tell a scroll from a drag. None of the other parts has a job here. The frieze is read through `storage.slot` but written with `Storage`, since a slot whose save has failed stops hearing other tabs.

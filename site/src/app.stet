@@ -1,6 +1,7 @@
 import widgets/shortcuts { Command, Listener }
 import widgets/tooltips { Tooltips }
 import ./controls { Controls }
+import ./double_click
 import ./gallery { Gallery }
 import ./picture { Picture }
 import ./rules/sides { Side }
@@ -26,7 +27,12 @@ fn hear_key(event: KeyEvent) {
 }
 
 view Page() {
-  <main class="dark" on.keydown={hear_key(event)}>
+  <main
+    class="dark"
+    on.keydown={hear_key(event)}
+    on.pointerdown={double_click.hear_press(event)}
+    on.mount={double_click.guard_the_page()}
+  >
     <div class="salon">
       <header>
         <h1>"Just Evening It Up"</h1>

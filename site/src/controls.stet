@@ -1,5 +1,6 @@
 import browser
 import icons { Icon }
+import ./double_click
 import ./hand { Hand, is_finger }
 import ./salon/dials { Notch, curliness_word, rivalry_word }
 import ./show
@@ -42,7 +43,7 @@ view Dial(label: Str, notch: Notch, word: Str, on.turn: Notch) {
 
     // Or the browser would follow a tap with a press of the mouse.
     event.prevent_default()
-    @hand.press(event)
+    if not double_click.is_second_half(event) { @hand.press(event) }
   }
 
   fn drag(event: PointerEvent) {

@@ -1,5 +1,6 @@
 // The whole frieze, close up, under the salon.
 import browser
+import ./double_click
 import ./paint/border { Frame, paint_panel }
 import ./paint/enamel { Stamps }
 import ./paint/pen { pen_of }
@@ -35,6 +36,11 @@ pub view Gallery() {
 view Exhibit(panel: Panel, is_saved: Bool, on.watch) {
   live can_be_watched = panel.floor.cues() is not none
 
+  fn watch(click: PointerEvent) {
+    double_click.ignore_second_half(click)
+    on.watch()
+  }
+
   <figure>
     floor = panel.floor
     snips = floor.bands.size.with_noun("snip", "snips")
@@ -60,7 +66,7 @@ view Exhibit(panel: Panel, is_saved: Bool, on.watch) {
       </span>
       if not is_saved { <em>"not saved"</em> }
       if @can_be_watched {
-        <button aria-describedby="floor-{panel.number}" on.click={on.watch()}>
+        <button aria-describedby="floor-{panel.number}" on.click={watch(event)}>
           if show.next_number == panel.number { "Up next" } else { "Watch again" }
         </button>
       }

@@ -1,5 +1,6 @@
 // The canvas that shows the salon.
 import browser
+import ./double_click
 import ./hand { Hand }
 import ./paint/stage { Stage }
 import ./salon/sitters { sitter_at }
@@ -46,7 +47,7 @@ view Chin() {
     class="chin"
     class.still={show.is_paused}
     aria-hidden="true"
-    on.pointerdown={@hand.press(event)}
+    on.pointerdown={if not double_click.is_second_half(event) { @hand.press(event) }}
     on.pointermove={drag(event)}
     on.pointerup={release(event, true)}
     on.pointercancel={release(event, false)}

@@ -76,6 +76,7 @@ test "a retake doesn't move the queue, even if retakes are all that's left of th
   tab.click("5×")
   tab.click(button_of(3))
   tab.press("right")
+  wait(750ms)
   tab.click(button_of(3))
   await_text(tab, "Watching floor 3 again")
   expect not tab.is_visible(button_of(3)) and captions(tab)[0].ends_with("retake of 3 from snip 1")
