@@ -72,3 +72,37 @@ await withChromium(accelerated, async chromium => {
 
   assert.deepEqual(restarted, undisturbed)
 })
+
+// This runs in the page. It wipes one of the canvases that the last frame used, if it's told which.
+async function lookAfterWiping(place) {
+  const used = new Set(document.querySelectorAll("canvas"))
+  const draw = CanvasRenderingContext2D.prototype.drawImage
+  CanvasRenderingContext2D.prototype.drawImage = function (source, ...rest) {
+    used.add(source)
+    draw.call(this, source, ...rest)
+  }
+
+  await play(0.25)
+  CanvasRenderingContext2D.prototype.drawImage = draw
+  const canvas = [...used][place]
+  canvas?.dispatchEvent(new Event("contextlost"))
+  canvas?.getContext("2d").reset()
+  canvas?.dispatchEvent(new Event("contextrestored"))
+  await play(0.5)
+  return { seen: look(), count: used.size }
+}
+
+// The browser may take just some canvases, and gives them back in any order. So each is wiped alone,
+// including any that's only painted once and kept.
+await withChromium([], async chromium => {
+  const open = () => chromium.open({ width: 400, height: 500, frieze, prepare })
+  const [wiped, undisturbed] = [await open(), await open()]
+  for (const tab of [wiped, undisturbed]) await tab.run(() => play(8))
+  for (let place = 0, count = 1; place < count; place++) {
+    const expected = await undisturbed.run(lookAfterWiping, -1)
+    const { seen } = await wiped.run(lookAfterWiping, place)
+    assert.deepEqual(seen, expected.seen, `the page looks different after canvas ${place} is wiped`)
+    count = expected.count
+    assert(count > 5)
+  }
+})
