@@ -5,7 +5,7 @@ Two rival pairs of scissors, Ruby and Cobalt, keep correcting each other's side 
 It's a web page written in Stet, whose pages are experimental. It has been tried only in Chromium.
 
     stet run --watch    # serves the page, and needs Node 22.15 or later
-    stet test           # the page tests need Chromium
+    stet test --scripts # the page tests and the scripts need Chromium
     stet prove
 
 ## Using it
@@ -27,6 +27,8 @@ The top of the wall shows the newest floors, and the last 48 are hung full size 
 - The frieze holds the newest 48, counting those that wait.
 - **If two tabs save within a few milliseconds of each other, one floor may be lost,** since a browser has no lock on this storage. So may any waiting floors that were saved along with it.
 - **A tab that's left open on an older version of the page may drop recordings and caption words when it saves.** Those words are "meddled" and "retake of". The pictures survive.
+
+If the browser's graphics restart, the salon, the wall and every panel are painted again as soon as the canvases are given back, also during a pause. The haircut goes on as it would have.
 
 From 360 pixels wide upward, both pairs of scissors stay whole in the picture, and no words or buttons cover them or the floor. On a sideways phone, the whole picture is on the first screen.
 
@@ -100,6 +102,7 @@ A *visit* is one sitter's turn in the chair. A *band* is the tiles of one snip, 
 | Watching changes nothing. | A replay adds no floor to the frieze, and left alone it never becomes a retake. Time, nudges, drags and dials in a replay or a retake leave the waiting visit as it is, and so does their ending. A floor that's chosen during a retake, or after a visit's last snip, waits its turn. | That lifting a hand that was on the waiting visit's chin does no more than let go. That the page calls the next sitter only at a visit's end, and that what's stored is unchanged. The fade, the buttons and the tally. |
 | A double click on "Watch again" does what one click does. | | That a second press by mouse or finger changes nothing that the page shows, with the button at every 25 pixels down the window. Presses on each side of the half second and the 30 pixels, and keys. |
 | A retake keeps the strokes from before you took over. | Moving the chin or changing a dial before the last snip takes over, and no other move does. The hair and the strokes are as they were at that moment, and later snips change no stroke. The next snip is noted as the retake's first. At the scale that they end up sharing, every tile of both floors is in view. | That the rest of the recording is dropped, that a recorded drag lets go, the outline's painting, and "meddled". The original's number and the next sitter after a reload, which are compared with a plain model of three tabs. |
+| A restart of the graphics changes nothing that you see afterwards. | | Chromium's graphics process is restarted in a haircut and in a pause, and each canvas is wiped alone. Every pixel is then compared with an undisturbed tab's. The second that's allowed is counted in frames, and no real graphics card has been tried. |
 | The oldest recordings go first. | Dropping one takes the oldest, and changes nothing else in any panel. | That the dropping stops as soon as the frieze fits, against Chromium's real limit. A new recording that's too big to fit at all goes last, so it costs all the others. |
 | Different settings leave different patterns. | | For the first six sitters, at every notch of the other dial: Rivalry 0, 5 and 10 each swing at least two rows wider than the last, and Curliness 10 leaves fewer strokes than 0, and starts wider. |
 | Every sitter ends up bald. | | Every hairstyle, at nine settings, and under random meddling, even if it never stops or the chin is left held. A snip or a sneeze comes at least every six seconds. |
@@ -118,6 +121,6 @@ The tipping, the springing and the controls are tested too. Which noise comes wh
 
 ## The code
 
-It's all in site/src. rules/ has the judging, the cutting and the floor's layout. salon/ moves the head, the hair and the cutters, records and replays the haircuts, keeps track of the floors, and knows nothing of the browser. paint/ draws on the canvas. At the top, show.stet has the page's state and saves the frieze, sound.stet plays the noises, hand.stet tells taps, drags and scrolls apart, double_click.stet drops the second press after "Watch again", and the rest are views. The lemmas are in a proofs/ folder in rules/, salon/ and paint/.
+It's all in site/src. rules/ has the judging, the cutting and the floor's layout. salon/ moves the head, the hair and the cutters, records and replays the haircuts, keeps track of the floors, and knows nothing of the browser. paint/ draws on the canvas. At the top, show.stet has the page's state and saves the frieze, sound.stet plays the noises, hand.stet tells taps, drags and scrolls apart, double_click.stet drops the second press after "Watch again", and the rest are views. The lemmas are in a proofs/ folder in rules/, salon/ and paint/. The scripts in test/ drive Chromium themselves, for what a page test has no step for.
 
 The page uses Stet's look, icons, shortcuts and tooltips. It leaves extra/gestures, which takes every finger from the browser, and so can't tell a scroll from a drag. None of the other parts has a job here. The frieze is read through `storage.slot` but written with `Storage`, since a slot whose save has failed stops hearing other tabs.

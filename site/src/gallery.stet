@@ -4,6 +4,7 @@ import ./double_click
 import ./paint/border { Frame, paint_panel }
 import ./paint/enamel { Stamps }
 import ./paint/pen { pen_of }
+import ./rules/haircut { Band }
 import ./salon/frieze { Panel, most_panels }
 import ./salon/sitters { billing }
 import ./show
@@ -33,6 +34,12 @@ pub view Gallery() {
   </section>
 }
 
+// When the browser's graphics restart, it gives the canvas back blank.
+fn keep_painted(canvas: HTMLCanvasElement, bands: [Band]) {
+  paint_panel(pen_of(canvas), Stamps(), bands, frame)
+  canvas.on_contextrestored(_ => paint_panel(pen_of(canvas), Stamps(), bands, frame))
+}
+
 view Exhibit(panel: Panel, is_saved: Bool, on.watch) {
   live can_be_watched = panel.floor.cues() is not none
 
@@ -53,7 +60,7 @@ view Exhibit(panel: Panel, is_saved: Bool, on.watch) {
       height={frame.height}
       role="img"
       aria-label="A zigzag of {floor.bands.sum(band => band.tiles.size)} tiles"
-      on.mount={paint_panel(pen_of(element), Stamps(), floor.bands, frame)}
+      on.mount={keep_painted(element, floor.bands)}
     ></canvas>
     <figcaption>
       <strong id="floor-{panel.number}">"{panel.number}. {billing(floor.visit)}"</strong>

@@ -6,11 +6,19 @@ import ./paint/stage { Stage }
 import ./salon/sitters { sitter_at }
 import ./show
 
+var is_wiped = false
+
+// When the browser's graphics restart, it gives each canvas back blank, and the stage starts
+// afresh.
 fn keep_painting(canvas: HTMLCanvasElement) {
-  var stage = Stage(canvas)
   loop {
-    stage.refresh(show.chair, show.frieze, show.newer_panels)
-    _ = await Window.next_frame()
+    var stage = Stage(canvas)
+    @is_wiped = false
+    for used in stage.canvases() { used.on_contextrestored(_ => @is_wiped = true, once: true) }
+    while not @is_wiped {
+      stage.refresh(show.chair, show.frieze, show.newer_panels)
+      _ = await Window.next_frame()
+    }
   }
 }
 

@@ -37,6 +37,8 @@ pub fn Stamps.in_floor(self, enamel: Enamel, cutter: Side) -> HTMLCanvasElement 
   @set.on(cutter)[Int(enamel)]
 }
 
+pub fn Stamps.canvases(self) -> List<HTMLCanvasElement> { @fresh + @set.left + @set.right }
+
 fn glaze(color: Str) -> HTMLCanvasElement {
   pen = scratch_pen(stamp_pixels, stamp_pixels)
   slab(pen, color, 1.5, 1.5, 37.0, 37.0, radius: 8.0)

@@ -21,7 +21,8 @@ fn columns_across(width: F64, tile_width: F64) -> Int {
 }
 
 fn paint_wall(pen: Pen, width: F64) {
-  slab(pen, "#0b3338", -width / 2.0, 0.0, width, floor_top)
+  // This goes on behind the floor, or the last frame would show through where the two meet.
+  slab(pen, "#0b3338", -width / 2.0, 0.0, width, room_height)
   columns = columns_across(width, 76.0)
   for row in 0..16 {
     for column in -columns..columns {

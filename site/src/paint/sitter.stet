@@ -50,6 +50,7 @@ fn paint_lock(pen: Pen, stamps: Stamps, lock: [Tile]) {
   pen.stroke_style = "#34303f"
   pen.line_width = tile_size
   pen.line_cap = :round
+  pen.line_join = :round
   pen.stroke()
   for tile in lock {
     stamp(pen, stamps.on_head(tile.enamel), tile.at, tile.angle, tile.width, tile_size + 0.5)

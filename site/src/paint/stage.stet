@@ -35,6 +35,11 @@ pub fn Stage.new(canvas: HTMLCanvasElement) -> Stage {
   }
 }
 
+// A stage is no good once the browser has wiped any of these.
+pub fn Stage.canvases(self) -> List<HTMLCanvasElement> {
+  @stamps.canvases() + [@pen.canvas, @room.canvas, @panels.canvas]
+}
+
 // This does nothing if the picture is as it was, so a paused page costs next to nothing.
 // `newer` counts the frieze's panels that come after the salon's floor.
 pub fn Stage.refresh(edit self, chair: Chair, frieze: Frieze, newer: Size) {
