@@ -40,24 +40,72 @@ function findOverlaps() {
   return faults
 }
 
-const frieze = await friezeBefore("Winifred")
+// This runs in the page.
+function sizesOfWords() {
+  return ["h1", ".tally h2", ".tally dt", ".caption", ".controls button", "figcaption"]
+    .map(selector => parseFloat(getComputedStyle(document.querySelector(selector)).fontSize))
+}
+
+// This runs in the page. The tally is tallest when a floor can't be saved.
+async function failToSave() {
+  Storage.prototype.setItem = () => { throw new DOMException("full", "QuotaExceededError") }
+  await press("5×")
+  await playUntil("Winifred")
+  await playUntil("Snip")
+}
+
+// This runs in the page. These notches have the longest names.
+function turnDials() {
+  for (const [i, dial] of document.querySelectorAll("input").entries()) {
+    dial.value = 10 * i
+    dial.dispatchEvent(new Event("input", { bubbles: true }))
+  }
+}
+
+const smallWindows = [[1366, 657], [1280, 720], [1536, 730], [360, 740]]
+
+// Those, some common ones, and the smallest that would hold size 16's layout at this size.
+function windowsFor(fontSize) {
+  const [wide, tall] = [1100, 600].map(pixels => Math.ceil(pixels * fontSize / 16))
+  const widths = new Set([360, 390, 600, 844, 1100, wide - 1, wide, 1920, 2560])
+  const heights = new Set([360, 600, tall - 1, tall, 1080, 1400])
+  return [...smallWindows, ...[...widths].flatMap(width => [...heights].map(height => [width, height]))]
+}
+
+const frieze = await friezeBefore("Barnaby")
 
 await withChromium([], async chromium => {
-  const faults = []
-  async function look(tab, when, windows) {
-    for (const [width, height] of windows) {
-      await tab.resize(width, height)
-      for (const fault of await tab.run(findOverlaps)) faults.push(`${when}, ${width} by ${height}: ${fault}`)
-    }
-  }
-
-  const windows = [[1366, 657], [1280, 720], [1536, 730], [360, 740]]
-  for (const fontSize of [20, 24]) {
+  const faults = [], usualSizes = []
+  for (const fontSize of [16, 18, 20, 24]) {
     const tab = await chromium.open({ width: 360, height: 740, fontSize, frieze })
+    async function look(when) {
+      for (const [width, height] of windowsFor(fontSize)) {
+        await tab.resize(width, height)
+        for (const fault of await tab.run(findOverlaps)) {
+          faults.push(`size ${fontSize}, ${width} by ${height}, ${when}: ${fault}`)
+        }
+      }
+
+      await tab.resize(360, 740)
+    }
+
     await tab.run(() => playUntil("Snip 2:"))
-    await look(tab, `size ${fontSize}, in a visit`, windows)
-    await tab.run(async () => { await press("Watch again"); await playUntil("Snip 2:") })
-    await look(tab, `size ${fontSize}, in a replay`, windows)
+    await look("in a visit")
+    await tab.run(failToSave)
+    await tab.run(turnDials)
+    await look("with a warning")
+    await tab.run(async () => { await press("Watch again"); await playUntil("Snip") })
+    await look("in a replay")
+
+    for (const [i, [width, height]] of smallWindows.entries()) {
+      await tab.resize(width, height)
+      const sizes = await tab.run(sizesOfWords)
+      usualSizes[i] ??= sizes
+      if (fontSize >= 20 && sizes.some((size, j) => size <= usualSizes[i][j])) {
+        faults.push(`size ${fontSize}, ${width} by ${height}: ${usualSizes[i]} grew only to ${sizes}`)
+      }
+    }
+
     await tab.close()
   }
 
