@@ -30,8 +30,13 @@ button:not(.primary):hover { background: #215c63 }
    header takes 6rem of a sideways phone's first screen. */
 .picture { position: relative; height: min(50cqw * 820 / 450, max(72svh, 20rem), max(100svh - 6rem, 10rem)) }
 
-/* On a wide one, the picture fills the window and the words hang on its wall. */
+/* A large font keeps them there on a laptop too, where the title mustn't be smaller than on the wall. */
 @media (min-width: 1100px) and (min-height: 600px) {
+  .salon > header h1 { font-size: 2.1rem }
+}
+
+/* With room for the font, the picture fills the window and the words hang on its wall. */
+@media (min-width: 1100px) and (min-height: 600px) and (min-width: 68.75em) and (min-height: 37.5em) {
   .salon { --controls-width: clamp(12.5rem, 16cqw, 17rem) }
 
   .picture {
