@@ -95,7 +95,7 @@ A *visit* is one sitter's turn in the chair. A *band* is the tiles of one snip, 
 | An overreaction flares, and other strokes narrow with their cuts. | The snip after a tug is an overreaction, and no other is. With three tiles or more, its stroke ends at least two rows further out than the one before. It gains the three to six rows that it aims for, unless it runs out of tiles or reaches row 16. If it starts on one side, it crosses to the other only when it has the tiles to flare there, and then always does. Any other stroke ends past the middle by about the square root of its tiles, unless it runs out of them. | When tempers lead to a tug, and that the marks are saved. |
 | No stroke lies flat. | A stroke has tiles in every row from its start to its end, and never more in one row than it has rows. | |
 | The scissors stay in the picture. | | That scissors of a stated size keep within a fixed part of the room, under random meddling, and that this part is in view and uncovered at 40 window sizes, and at 50 during a replay, along with the floor. That size is read back from the painted handles and blades as they hover, aim, tug, cut, stand and bow, wherever they're clear of the sitter and the floor. |
-| Words cover nothing, at any font size up to 24. | | At sizes 16, 18, 20 and 24, in about 50 windows each, every word and button is compared with the floor, the cutters' part of the room and all the others. That's in a visit, with the warning and in a replay. That the words grow is tested in four windows. |
+| Words cover nothing, at any font size up to 24. | | At sizes 16, 18, 20 and 24, in about 50 windows each, every word and button is compared with the floor, the cutters' part of the room and all the others. That's in a visit, with the warning and in a replay, and at sizes 16 and 24 on a touch screen too. That the words grow is tested in four windows. |
 | At baldness, the floor joins the frieze. | Nobody bows, and no floor is handed over, while there's a tile on the head. That floor has all the hair that the sitter came in with, and neither time nor a touch changes it after the last snip. Adding it keeps it as it is, and drops only the oldest panels beyond 48. No saved floor number or visit number, however large, can crash that or the choice of the next sitter. | That it's saved once, in the frame of the last snip, also when two tabs save one just after the other. That the wall and the frieze are repainted when another tab changes a panel. |
 | A failed save loses no floor while its tab is open, and none passes for saved. | A tab keeps its newest 48 unsaved floors, and shows them after the saved ones. A save adds each of them once, in order. The floors already saved keep their numbers, and only the oldest beyond 48 come down. | Reading and writing the browser's storage, that floors stay unsaved if it refuses, and the tries that follow. The new panels' numbers, the captions and the warning. Two real tabs, and three tabs' bookkeeping under random steps, are compared with plain models. |
 | A floor isn't hung until it has slid up. | Saving a floor neither hangs it in its own tab nor takes an old panel down there, unless storage somehow held more than 48. | That this holds when recordings are dropped for room, that it lasts while other tabs save, and that the floor slides to the slot where it stays. |

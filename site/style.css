@@ -62,4 +62,9 @@ button:not(.primary):hover { background: #215c63 }
     border-radius: 0.8rem;
     background: #08252aee;
   }
+
+  /* A touch screen's buttons make the controls 23rem tall, and the floor begins 72% of the way down. */
+  @media (pointer: coarse) {
+    .controls { top: min(12.5%, 72% - 23.2rem) }
+  }
 }

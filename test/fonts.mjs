@@ -76,13 +76,15 @@ const frieze = await friezeBefore("Barnaby")
 
 await withChromium([], async chromium => {
   const faults = [], usualSizes = []
-  for (const fontSize of [16, 18, 20, 24]) {
-    const tab = await chromium.open({ width: 360, height: 740, fontSize, frieze })
+
+  // A touch screen has taller buttons.
+  for (const [fontSize, touch] of [[16], [18], [20], [24], [16, true], [24, true]]) {
+    const tab = await chromium.open({ width: 360, height: 740, fontSize, touch, frieze })
     async function look(when) {
       for (const [width, height] of windowsFor(fontSize)) {
         await tab.resize(width, height)
         for (const fault of await tab.run(findOverlaps)) {
-          faults.push(`size ${fontSize}, ${width} by ${height}, ${when}: ${fault}`)
+          faults.push(`size ${fontSize}${touch ? " by touch" : ""}, ${width} by ${height}, ${when}: ${fault}`)
         }
       }
 

@@ -56,7 +56,7 @@ export async function until(what, isTrue) {
 }
 
 // `run` calls a function in the page. `prepare` is one that runs there before the page's own script.
-async function openTab(send, address, { width, height, fontSize = 16, frieze, prepare = () => {} }) {
+async function openTab(send, address, { width, height, fontSize = 16, touch = false, frieze, prepare = () => {} }) {
   const { browserContextId } = await send("Target.createBrowserContext")
   const { targetId } = await send("Target.createTarget", { url: "about:blank", browserContextId })
   const { sessionId } = await send("Target.attachToTarget", { targetId, flatten: true })
@@ -75,6 +75,7 @@ async function openTab(send, address, { width, height, fontSize = 16, frieze, pr
 
   await tell("Page.enable")
   await tell("Page.setFontSizes", { fontSizes: { standard: fontSize } })
+  await tell("Emulation.setTouchEmulationEnabled", { enabled: touch })
   const store = frieze ? `localStorage.setItem("frieze", ${JSON.stringify(frieze)})` : ""
   await tell("Page.addScriptToEvaluateOnNewDocument", { source: `(${addHelpers})(); (${prepare})(); ${store}` })
   await tab.resize(width, height)
