@@ -11,8 +11,8 @@ It's a web page written in Stet, whose pages are experimental. It has been tried
 ## Using it
 
 - **Curliness** sets how far cut ends spring. Straight hair leaves a long, fine zigzag, and bedsprings a few broad strokes.
-- **Rivalry** sets how soon a cutter overreacts, and how far that makes the zigzag flare. Big cuts fray tempers faster. Watch their eyebrows.
-- **Nudge the chin** by poking or dragging it, or with the buttons or the left and right arrow keys. A poke, a button or a key moves it a quarter of the way from the middle to the stop, which is as far as a drag goes. That starts from wherever the chin is, so four quick nudges reach the stop and a fifth adds nothing. A nudge wears off, so the worst moment is just before a snip.
+- **Rivalry** sets how soon a cutter overreacts, and how far that makes the zigzag flare. Big cuts fray tempers faster. Watch their eyebrows. Its lowest notches may cut alike in very curly hair.
+- **Nudge the chin** by poking or dragging it, or with the buttons or the left and right arrow keys. A poke, a button or a key moves it a quarter of the way from the middle to the stop, which is as far as a drag goes. That starts from wherever the chin is, so four quick nudges reach the stop and a fifth adds nothing. A nudge wears off, so the worst moment is just before a snip. A poke pushes the chin away from it, and a click on the "nudge" hint is a poke on that side.
 - **A finger on the face or a dial** does nothing until it lifts, or is more than 10 pixels from where it landed. If it lifts first, it's a tap where it landed. If it has gone further sideways than up or down, it's a drag from there. Otherwise it's a scroll, and leaves the chin, the dials and the recording alone. A pen counts as a finger.
 - **A finger that sets off sideways and then veers may count as a drag,** even if the page then scrolls. And a browser that starts to scroll within the 10 pixels takes the finger away, so that it does nothing.
 - Pause (or P), the pace and the sound are beside those. If your device asks for reduced motion, the page starts paused.
@@ -25,7 +25,8 @@ The top of the wall shows the newest floors, and the last 48 are hung full size 
 - The tab tries again to save them, all together, each time it finishes another floor, and as it's closed or reloaded. They go after the floors already saved, in the order that they were finished. So a waiting floor's number may change, but a saved floor keeps its number.
 - Waiting floors go with their tab if storage is still full then, or if the browser ends it without warning.
 - The frieze holds the newest 48, counting those that wait.
-- **If two tabs save within a few milliseconds of each other, one floor may be lost,** since a browser has no lock on this storage. So may any waiting floors that were saved along with it.
+- An unreadable frieze shows as empty.
+- **If two tabs save within about a tenth of a second of each other, one floor may be lost,** since a browser has no lock on this storage. So may any waiting floors that were saved along with it.
 - **A tab that's left open on an older version of the page may drop recordings and caption words when it saves.** Those words are "meddled" and "retake of". The pictures survive.
 
 If the browser's graphics restart, the salon, the wall and every panel are painted again as soon as the canvases are given back, also during a pause. The haircut goes on as it would have.
@@ -46,7 +47,7 @@ Once a floor hangs in the frieze, the line under "The frieze" says how to retake
 - Retakes don't move the queue. A reload seats whoever follows the newest floor that isn't a retake, even if retakes have pushed it off the frieze.
 - **Up next.** During a retake, or from a visit's last snip to the end of its slide, the button presses Play and says "Up next" until that floor has slid up. The latest choice wins.
 - A caption says "meddled" if the chin was moved before the last snip, in a retake's replayed part too.
-- **A recording is saved with its floor, and waits with it.** If there's room for the floors but not for every recording, the oldest recordings go first. A floor whose recording is missing or unreadable keeps its picture and caption, and has no button.
+- **A recording is saved with its floor, and waits with it.** If there's room for the floors but not for every recording, the oldest recordings go first. So a recording that's too big to fit costs the older ones. A floor whose recording is missing or unreadable keeps its picture and caption, and has no button.
 - **A floor from when nudges were stronger still replays as it was cut,** with those nudges at their old size. In a retake of it, yours are gentle. A tab on an older version has no button for a floor with a gentle nudge.
 - A reload forgets any replay, unfinished retake and waiting visit.
 

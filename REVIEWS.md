@@ -1,5 +1,7 @@
 # Reviews
 
+The bugs below have since been fixed, and README.md has the owner's answers to the questions.
+
 ## 2027-01-08, of 04c238c
 
 I drove the built page in Chromium by keys, mouse and emulated touch. No real phone or other browser was tried.
