@@ -92,7 +92,7 @@ A *visit* is one sitter's turn in the chair. A *band* is the tiles of one snip, 
 | Hair never grows back mid-cut. | However time passes or the chin is touched during a visit, every lock stays as it was, or gets shorter from the tip. The painter is given just the tiles that are left, in their own colors. | That the remaining tiles don't jump at the cut, and that the page keeps a sitter until the visit is over. |
 | Each snip answers an unevenness that you can see, and is level. | Hair is cut only as the blades close. They cut if one side's lowest tile hangs about half a tile or more below the other's, and never otherwise. The snip cuts the lower side level with the other's lowest point, takes at least one tile, and leaves the other side alone. The head keeps still until the blades have crossed it. | That the blades ever close. Working out where the tiles hang, and that they're painted there. Before each snip of one haircut in every style, the locks' ends, a fifth of the other tiles, the space below each side and the line are read back, where nothing covers them. |
 | A nudge moves the chin by the same amount either way, and nothing takes it past the stop. | A nudge changes your push on the chin by a quarter of the way from the middle to the stop, or takes it to the stop if that's nearer. Your push never goes past the stop. | That a key, a button or a poke arrives as one nudge, that a drag reaches the stop, and that the head follows your push. The hair's weight, a tug or a sneeze tips the head too, so the chin that you see can go further than the stop. How a nudge wears off, that it breaks a truce, and the snips that follow. |
-| Scrolling changes nothing, and a tap that slips is a tap. | No finger starts a drag while it has gone as far up or down as sideways. Once it counts as a scroll, no move of it drags. | The 10 pixels, that a scroll doesn't end in a tap, and that the face and the dials go by this rule. Fingers on each side of the 10 pixels and of the diagonal are tried in Chromium, and a dial is compared with a click on it. No pen has been tried. |
+| Scrolling changes nothing, and a tap that slips is a tap. | No finger starts a drag while it has gone as far up or down as sideways. Once it counts as a scroll, no move of it drags. | The 10 pixels, that a finger ever taps or drags, that a scroll doesn't end in a tap, and that the face and the dials go by this rule. Fingers on each side of the 10 pixels and of the diagonal are tried in Chromium, and a dial is compared with a click on it. No pen has been tried. |
 | An overreaction flares, and other strokes narrow with their cuts. | The snip after a tug is an overreaction, and no other is. With three tiles or more, its stroke ends at least two rows further out than the one before. It gains the three to six rows that it aims for, unless it runs out of tiles or reaches row 16. If it starts on one side, it crosses to the other only when it has the tiles to flare there, and then always does. Any other stroke ends past the middle by about the square root of its tiles, unless it runs out of them. | When tempers lead to a tug, and that the marks are saved. |
 | No stroke lies flat. | A stroke has tiles in every row from its start to its end, and never more in one row than it has rows. | |
 | The scissors stay in the picture. | | That scissors of a stated size keep within a fixed part of the room, under random meddling, and that this part is in view and uncovered at 40 window sizes, and at 50 during a replay, along with the floor. That size is read back from the painted handles and blades as they hover, aim, tug, cut, stand and bow, wherever they're clear of the sitter and the floor. |
