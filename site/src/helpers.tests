@@ -171,6 +171,14 @@ pub fn await_text(tab: BrowserTab, text: Str) {
   expect becomes_true(200s, () => tab.has_text(css(".tally"), text))
 }
 
+// Plays her first visit out at five times the pace, and returns the floor that was stored.
+pub fn finish_odette(tab: BrowserTab) -> Floor {
+  tab.click("5×")
+  await_text(tab, "Barnaby")
+  tab.click("Pause")
+  stored_floors(tab)[0]
+}
+
 // The tiles that each snip takes, from now until this many are left. Snips are more than a frame
 // apart, even at five times the pace.
 pub fn cuts_until(tab: BrowserTab, left: Int) -> List<Int> {

@@ -1,12 +1,14 @@
 // The floors that nudges lay, in the page.
 import test_tabs { BrowserTab, css, wait }
-import ./helpers { await_text, button_of, cuts_until, open_salon, open_salon_after, stored_floors }
+import ./helpers {
+  await_text, button_of, cuts_until, finish_odette, open_salon, open_salon_after, stored_floors,
+}
 import ./rules/haircut { Band }
 import ./rules/sides { Side }
 import ./salon/chin { Touch }
 import ./salon/dials { Dials }
 import ./salon/frieze { Floor }
-import ./salon/helpers as salon_helpers { finish }
+import ./salon/helpers as salon_helpers { nudges, odette_after }
 import ./salon/recording { Recording }
 import ./salon/session { Session }
 
@@ -16,21 +18,6 @@ fn two_seconds_in() -> BrowserTab {
   tab = open_salon()
   wait(2s)
   tab
-}
-
-fn finish_odette(tab: BrowserTab) -> List<Band> {
-  tab.click("5×")
-  await_text(tab, "Barnaby")
-  tab.click("Pause")
-  stored_floors(tab)[0].bands
-}
-
-fn bands_after(side: Side, nudges: Int) -> List<Band> {
-  var session = Session(1, Dials {})
-  session.advance(2.0)
-  for _ in 0..nudges { session.make(:touch(:gentle_nudge(side))) }
-
-  finish(session).floor().bands
 }
 
 type Way = key | button | poke
@@ -53,7 +40,7 @@ test "a key, a button and a poke all lay the same floor, either way" {
     }
   }
 
-  expect finish_odette(tab) == bands_after(side, 1)
+  expect finish_odette(tab).bands == odette_after(nudges(side, 1)).floor().bands
   caption = tab.texts(css("figcaption span"))[0]
   expect caption.starts_with("{snips} snips") and caption.ends_with(" · meddled")
 }
@@ -70,7 +57,7 @@ test "five presses go as far as a drag does, and no further than four" {
     for _ in 0..5 { tab.press("right") }
   }
 
-  expect finish_odette(tab) == bands_after(:right, 4)
+  expect finish_odette(tab).bands == odette_after(nudges(:right, 4)).floor().bands
   expect tab.has_text(css("figcaption"), "27 snips")
 }
 
@@ -83,21 +70,10 @@ const old_cuts = [
   21, 3,
 ]
 
-// Odette's floor, after each touch has waited its seconds.
-fn floor_after(touches: [(F64, Touch)]) -> Floor {
-  var session = Session(1, Dials {})
-  for (seconds, touch) in touches {
-    session.advance(seconds)
-    session.make(:touch(touch))
-  }
-
-  finish(session).floor()
-}
-
 test "an old floor replays with its stronger nudges, and a retake of it has both kinds" {
   set_time_limit(240s)
   (right, left) = (Touch.shove(:right), Touch.shove(:left))
-  floor = floor_after([(2.0, right), (2.0, left), (0.0, left), (9.0, right)])
+  floor = odette_after([(2.0, right), (4.0, left), (4.0, left), (13.0, right)]).floor()
   tab = open_salon_after([Floor { ..floor, recording: Recording { text: old_recording } }])
   tab.click("5×")
   tab.click("Watch again")
@@ -110,7 +86,7 @@ test "an old floor replays with its stronger nudges, and a retake of it has both
   tab.press("left")
   tab.click("5×")
   await_text(tab, "Barnaby")
-  retake = floor_after([(2.0, right), (1.5, :gentle_nudge(:left))]).bands
+  retake = odette_after([(2.0, right), (3.5, :gentle_nudge(:left))]).floor().bands
   expect stored_floors(tab)[1].bands == retake and retake[0].tiles.size == 63
 
   tab.reload()

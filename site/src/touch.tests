@@ -1,15 +1,15 @@
 // Scrolls, taps and drags, by a finger on the face or a dial.
 import test_tabs { BrowserTab, css, wait }
 import ./helpers {
-  await_text, button_of, cuts_until, dials_of, full_frieze, open_phone_after, point_in,
-  slide_finger, stored_floors,
+  await_text, button_of, cuts_until, dials_of, finish_odette, full_frieze, open_phone_after,
+  point_in, slide_finger, stored_floors,
 }
 import ./rules/haircut { Band }
 import ./salon/cue { Move }
 import ./salon/dials { Dials }
 import ./salon/frieze { Floor }
 import ./salon/geometry { Point }
-import ./salon/helpers as salon_helpers { finish }
+import ./salon/helpers as salon_helpers { nudges, odette_after }
 import ./salon/session { Session }
 
 with test_tabs
@@ -37,11 +37,9 @@ fn odette_two_seconds_in() -> BrowserTab {
   tab
 }
 
-// How many snips she ends with, her first three cuts, and whether her caption says "meddled".
-fn finish_odette(tab: BrowserTab) -> (Int, List<Int>, Bool) {
-  tab.click("5×")
-  await_text(tab, "Barnaby")
-  cuts = stored_floors(tab)[0].bands.map(band => Int(band.tiles.size))
+// How many snips Odette ends with, her first three cuts, and whether her caption says "meddled".
+fn outcome(tab: BrowserTab) -> (Int, List<Int>, Bool) {
+  cuts = finish_odette(tab).bands.map(band => Int(band.tiles.size))
   (cuts.size, cuts[..3], tab.has_text(css("figcaption"), "meddled"))
 }
 
@@ -50,7 +48,7 @@ test "a swipe up from the face or a dial scrolls the page, and leaves Odette's h
   tab = odette_two_seconds_in()
   scrolls[each(0..4)].make(tab)
   expect tab.bounding_box(css("main")).y < -50.0 and dials_of(tab) == "3 4"
-  expect finish_odette(tab) == (32, [40, 28, 20], false)
+  expect outcome(tab) == (32, [40, 28, 20], false)
 }
 
 test "those swipes leave a replay a replay, and a full frieze as it is" {
@@ -75,15 +73,8 @@ test "a tap on the left of the face lays the same floor, whichever way the finge
   set_time_limit(240s)
   tab = odette_two_seconds_in()
   Swipe { target: face, share: 0.25, moves: [each((0, 0), (-5, 0), (-9, 0), (0, -9))] }.make(tab)
-  expect finish_odette(tab) == (30, [50, 42, 28], true)
-  expect stored_floors(tab)[0].bands == odette_after(:touch(:gentle_nudge(:right)))
-}
-
-fn odette_after(move: Move) -> List<Band> {
-  var session = Session(1, Dials {})
-  session.advance(2.0)
-  session.make(move)
-  finish(session).floor().bands
+  expect outcome(tab) == (30, [50, 42, 28], true)
+  expect stored_floors(tab)[0].bands == odette_after(nudges(:right, 1)).floor().bands
 }
 
 // At Curliness 3, the knob is about a third of the way along.
@@ -98,7 +89,7 @@ test "a finger still drags the chin, and taps or drags a dial" {
   set_time_limit(120s)
   tab = odette_two_seconds_in()
   chin_drag.make(tab)
-  expect finish_odette(tab) == (27, [77, 69, 29], true)
+  expect outcome(tab) == (27, [77, 69, 29], true)
   for turn in turns {
     tab.type("Curliness", "3")
     turn.make(tab)
@@ -108,7 +99,7 @@ test "a finger still drags the chin, and taps or drags a dial" {
 
 test "each of those starts a retake" {
   set_time_limit(120s)
-  tab = open_phone_after([finish(Session(1, Dials {})).floor()])
+  tab = open_phone_after([odette_after([]).floor()])
   tab.click("Watch again")
   wait(2s)
   tab.scroll_by(css("main"), 0.0, -1000.0)
@@ -130,7 +121,7 @@ const upright_paths: List<List<(Int, Int)>> = [
 
 test "a finger that sets off up or down starts no retake, wherever it lands and however it goes on" {
   set_time_limit(480s)
-  tab = open_phone_after([finish(Session(1, Dials {})).floor()])
+  tab = open_phone_after([odette_after([]).floor()])
   tab.click("Watch again")
   wait(2s)
   tab.scroll_by(css("main"), 0.0, -1000.0)
@@ -205,8 +196,7 @@ test "a finger on the face is a poke if it slips, and a drag from where it lande
     expected += slips.map(_ => "nudge {away}") + drags.map(((across, _)) => "drag {across}")
   }
 
-  _ = finish_odette(tab)
-  expect touches_in(stored_floors(tab)[0], tab.bounding_box(face).width) == expected
+  expect touches_in(finish_odette(tab), tab.bounding_box(face).width) == expected
 }
 
 test "a dial follows only its first finger, and the mouse and the keys still work after it" {

@@ -1,21 +1,6 @@
-import ./dials { Dials }
-import ./helpers { cuts_of, finish }
-import ./session { Session }
+import ./helpers { cuts_of, nudges, odette_after }
 
-fn nudges(toward: Side, times: Int) -> List<Touch> { List.filled(times, :gentle_nudge(toward)) }
-
-// Odette's haircut, with these touches all at one moment.
-fn odette_after(touches: [Touch], at: F64 = 2.0) -> Session {
-  var session = Session(1, Dials { curliness: 3, rivalry: 4 })
-  session.advance(at)
-  for touch in touches { session.make(:touch(touch)) }
-
-  finish(session)
-}
-
-fn first_cut_after(touches: [Touch], at: F64 = 2.0) -> Int {
-  cuts_of(odette_after(touches, at: at))[0]
-}
+fn first_cut_after(touches: [(F64, Touch)]) -> Int { cuts_of(odette_after(touches))[0] }
 
 test "one nudge teases the cutters a little, either way" {
   (side, snips, first_six) =
@@ -32,7 +17,7 @@ test "each further nudge changes the first snip, up to the fourth" {
 }
 
 test "four nudges, five, and a drag to the stop all lay one floor" {
-  dragged = odette_after([:hold(1.0), :let_go]).floor().bands
+  dragged = odette_after([(2.0, :hold(1.0)), (2.0, :let_go)]).floor().bands
   expect dragged.size == 27
   for times in [4, 5] {
     expect odette_after(nudges(:right, times)).floor().bands == dragged
@@ -50,7 +35,7 @@ test "a nudge each way leaves the floor as it would have been, but is meddling" 
 }
 
 test "a nudge wears off" {
-  expect [1.0, 2.25].map(at => first_cut_after(nudges(:right, 1), at: at)) == [42, 53]
+  expect [1.0, 2.25].map(at => first_cut_after(nudges(:right, 1, at: at))) == [42, 53]
 }
 
 test "a nudge starts from wherever a drag has the chin, and doesn't let go of it" {

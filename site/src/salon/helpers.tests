@@ -32,6 +32,23 @@ pub fn finish(take session: Session, frame: F64 = 0.25) -> Session {
   session
 }
 
+// Odette's first haircut, with each of these touches made so many seconds after she starts to roll
+// in.
+pub fn odette_after(touches: [(F64, Touch)]) -> Session {
+  var session = Session(1, Dials {}), now = 0.0
+  for (seconds, touch) in touches {
+    session.advance(seconds - now)
+    session.make(:touch(touch))
+    now = seconds
+  }
+
+  finish(session)
+}
+
+pub fn nudges(toward: Side, times: Int, at: F64 = 2.0) -> List<(F64, Touch)> {
+  List.filled(times, (at, Touch.gentle_nudge(toward)))
+}
+
 pub fn cuts_of(session: Session) -> List<Int> {
   session.salon.sitting.head.haircut.bands.map(band => Int(band.tiles.size))
 }
