@@ -1,13 +1,15 @@
 // A second press, straight after one on "Watch again".
 import test_tabs { BrowserTab, css, wait }
 import ./helpers {
-  await_text, button_of, calm_floor, cuts_until, dials_of, full_frieze, open_phone_after,
-  open_salon_after, point_in, slide_finger,
+  Screen, await_text, button_of, cuts_until, dials_of, full_frieze, open_salon, phone, point_in,
+  slide_finger,
 }
-import ./salon/frieze { Floor }
 import ./salon/geometry { Point }
+import ./salon/helpers as salon_helpers { calm_floor }
 
 with test_tabs
+
+const desktop = Screen { width: 1440, height: 900 }
 
 type Pointer = mouse | finger
 
@@ -31,23 +33,16 @@ fn bring_button(tab: BrowserTab, number: Int, down: F64) -> Point {
   at
 }
 
-fn open_window(width: Int, height: Int, floors: [Floor]) -> BrowserTab {
-  if width == 390 { return open_phone_after(floors) }
-  tab = open_salon_after(floors)
-  tab.resize(width, height)
-  tab
-}
-
 test "a double click or tap on Watch again replays the floor, and a full frieze stays as it is" {
   set_time_limit(480s)
-  (width, height, down, pointer, gap) = each(
-    (1440, 900, 350.0, Pointer.mouse, 150ms),
-    (1440, 900, 350.0, Pointer.mouse, 450ms),
-    (1920, 1080, 250.0, Pointer.mouse, 150ms),
-    (390, 844, 410.0, Pointer.finger, 450ms),
+  (screen, down, pointer, gap) = each(
+    (desktop, 350.0, Pointer.mouse, 150ms),
+    (desktop, 350.0, Pointer.mouse, 450ms),
+    (Screen { width: 1920, height: 1080 }, 250.0, Pointer.mouse, 150ms),
+    (phone, 410.0, Pointer.finger, 450ms),
   )
 
-  tab = open_window(width, height, full_frieze())
+  tab = open_salon(after: full_frieze(), on: screen)
   stored = tab.stored(:local, "frieze")
   at = bring_button(tab, 40, down)
   pointer.press(tab, at)
@@ -66,7 +61,7 @@ test "a double click or tap on Watch again replays the floor, and a full frieze 
 
 test "a click a whole second later is a poke, and an arrow key nudges straight away" {
   set_time_limit(240s)
-  tab = open_window(1440, 900, full_frieze())
+  tab = open_salon(after: full_frieze(), on: desktop)
   at = bring_button(tab, 40, 350.0)
   Pointer.mouse.press(tab, at)
   if each(false, true) {
@@ -82,15 +77,15 @@ test "a click a whole second later is a poke, and an arrow key nudges straight a
 // At 1440 wide, floor 10's button is in line with the face, and floor 9's with the controls.
 test "a second press changes nothing on the page, whatever has come under it" {
   set_time_limit(480s)
-  (width, height, number, pointer) = each(
-    (1440, 900, 10, Pointer.mouse),
-    (1440, 900, 9, Pointer.mouse),
-    (1440, 900, 9, Pointer.finger),
-    (390, 844, 9, Pointer.finger),
+  (screen, number, pointer) = each(
+    (desktop, 10, Pointer.mouse),
+    (desktop, 9, Pointer.mouse),
+    (desktop, 9, Pointer.finger),
+    (phone, 9, Pointer.finger),
   )
 
-  tab = open_window(width, height, List.filled(16, calm_floor(1)))
-  for down in 90..height - 60 by 25 {
+  tab = open_salon(after: List.filled(16, calm_floor(1)), on: screen)
+  for down in 90..screen.height - 60 by 25 {
     at = bring_button(tab, number, F64(down))
     pointer.press(tab, at)
     after_one = tab.screen()
@@ -109,7 +104,7 @@ test "a second press is ignored for just half a second and 30 pixels, at any pac
     ("1×", 100ms, 22.0, 22.0, false),
   )
 
-  tab = open_window(1440, 900, List.filled(16, calm_floor(1)))
+  tab = open_salon(after: List.filled(16, calm_floor(1)), on: desktop)
   tab.click(pace)
   at = bring_button(tab, 10, 350.0)
   Pointer.mouse.press(tab, at)
@@ -119,7 +114,7 @@ test "a second press is ignored for just half a second and 30 pixels, at any pac
 }
 
 test "keys work straight after a double click, and a click works straight after a key" {
-  tab = open_window(1440, 900, List.filled(16, calm_floor(1)))
+  tab = open_salon(after: List.filled(16, calm_floor(1)), on: desktop)
   at = bring_button(tab, 10, 350.0)
   for _ in 0..2 { Pointer.mouse.press(tab, at) }
   tab.press_in("Back to the salon", "enter")

@@ -1,11 +1,11 @@
-import json
 import test_tabs { BrowserTab, becomes_true, css, wait }
 import ./helpers {
-  hurry_to_the_bow, is_cobalt, is_ruby, look_at_frieze, open_salon, open_salon_at, pixel, tally,
+  hurry_to_the_bow, is_cobalt, is_ruby, look_at_frieze, open_salon, pixel, store_frieze, tally,
 }
 import ./rules/haircut { Band, Enamel }
 import ./salon/dials { Dials }
 import ./salon/frieze { Floor, Frieze, Panel }
+import ./salon/helpers as salon_helpers { frieze_of, plain_floor }
 
 with test_tabs
 
@@ -95,10 +95,8 @@ test "if another tab's floor replaces this one's, its picture does too" {
   hurry_to_the_bow(tab)
   expect becomes_true(3s, () => tab.is_visible("1. Odette, in the Grand Bell"))
 
-  var theirs = Frieze {}
   band = Band { cutter: :right, tiles: List.filled(250, :pink) }
-  theirs.add(Floor { visit: 3, bands: [band], overreactions: 0, dials: none })
-  tab.store(:local, "frieze", json.encode(theirs))
+  store_frieze(tab, frieze_of([plain_floor(3, bands: [band])]))
   expect tab.texts(css("figcaption strong")) == ["1. Winifred, in the High Court"]
   expect looks_the_same_after_a_reload(tab)
 }
@@ -110,11 +108,11 @@ test "whichever panel changes in storage, and however, the page shows the frieze
   var frieze = Frieze {}
   for visit in 1..=3 {
     band = Band { cutter: :left, tiles: List.filled(250, Enamel.all[visit - 1]) }
-    frieze.add(Floor { visit, bands: [band], overreactions: 0, dials: none })
+    frieze.add(plain_floor(visit, bands: [band]))
   }
 
   tab = open_salon()
-  tab.store(:local, "frieze", json.encode(frieze))
+  store_frieze(tab, frieze)
   wait(250ms)
   tab.click("Pause")
   place = each(0..3)
@@ -124,7 +122,7 @@ test "whichever panel changes in storage, and however, the page shows the frieze
     :reshaped => frieze.panels[place].floor.bands[0].tiles.truncate(2)
   }
 
-  tab.store(:local, "frieze", json.encode(frieze))
+  store_frieze(tab, frieze)
   expect looks_the_same_after_a_reload(tab)
 }
 
@@ -133,9 +131,9 @@ test "saved floors are listed newest first, each with its own bands" {
   ruby = Band { cutter: :left, tiles: List.filled(40, :pink) }
   cobalt = Band { cutter: :right, tiles: [:mint] }
   frieze.add(Floor { visit: 2, bands: [ruby, cobalt], overreactions: 1, dials: Dials {} })
-  frieze.add(Floor { visit: 3, bands: [cobalt], overreactions: 0, dials: none })
+  frieze.add(plain_floor(3, bands: [cobalt]))
   tab = open_salon()
-  tab.store(:local, "frieze", json.encode(frieze))
+  store_frieze(tab, frieze)
   expect tab.texts(css("figcaption > *")) == [
     "2. Winifred, in the High Court",
     "1 snip, 0 overreactions · mixed settings",
@@ -157,11 +155,11 @@ test "a wall with room for five panels shows the newest five" {
   var frieze = Frieze {}
   for visit in 1..=6 {
     band = Band { cutter: if visit == 6 { :right } else { :left }, tiles: List.filled(250, :pink) }
-    frieze.add(Floor { visit, bands: [band], overreactions: 0, dials: none })
+    frieze.add(plain_floor(visit, bands: [band]))
   }
 
   tab = open_salon()
-  tab.store(:local, "frieze", json.encode(frieze))
+  store_frieze(tab, frieze)
   wait(500ms)
   expect is_ruby(tab.color_at(css("#stage"), 980.0, 31.0))
   expect is_cobalt(tab.color_at(css("#stage"), 1260.0, 31.0))
@@ -177,10 +175,10 @@ test "a frieze that can't be read is started afresh" {
 
 test "the salon goes on from a saved frieze whose counts are as high as they go" {
   set_time_limit(120s)
-  floor = Floor { visit: Int.max_value() - each(0, 1), bands: [], overreactions: 0, dials: none }
+  floor = plain_floor(Int.max_value() - each(0, 1))
   frieze = Frieze { panels: [Panel { number: Int.max_value(), floor }] }
   tab = open_salon()
-  tab.store(:local, "frieze", json.encode(frieze))
+  store_frieze(tab, frieze)
   tab.reload()
   hurry_to_the_bow(tab)
   expect becomes_true(3s, () => tab.is_visible("Just a trim, please."))
@@ -223,7 +221,7 @@ fn has_barnabys_flares(tab: BrowserTab, canvas: Str, x: F64, y: F64, height: F64
 
 test "a feud has the same flares on the wall and in the frieze, also after a reload" {
   set_time_limit(120s)
-  tab = open_salon_at(2)
+  tab = open_salon(after: [plain_floor(1)])
   tab.type("Curliness", "10")
   tab.type("Rivalry", "10")
   tab.click("5×")

@@ -4,28 +4,31 @@ import ./rules/sides { Side }
 import ./salon/dials { Dials }
 import ./salon/frieze { Floor, Frieze }
 import ./salon/geometry { Point }
-import ./salon/helpers { finish }
+import ./salon/helpers { calm_floor, frieze_of, plain_floor }
 import ./salon/salon { Salon }
-import ./salon/session { Session }
 import ./salon/stance { height_of_line, snip_in_view }
 
+pub data Screen { width: Int, height: Int, is_touch: Bool = false }
+
 // In a window of this size, a pixel is one of the room's units, and x = 700 is its middle.
-pub fn open_salon() -> BrowserTab {
+const laptop = Screen { width: 1400, height: 820 }
+
+pub const phone = Screen { width: 390, height: 844, is_touch: true }
+
+// The page goes on from the last of these floors. With none, it has whatever other tabs have saved.
+pub fn open_salon(after: [Floor] = [], on: Screen = laptop) -> BrowserTab {
   tab = open_blank_tab()
-  tab.resize(1400, 820)
+  if on.is_touch { tab.add_touch_screen() }
+  tab.resize(on.width, on.height)
   tab.set_frame_rate(4)
+  if not after.is_empty() { store_frieze(tab, frieze_of(after)) }
   tab.visit("/")
   tab
 }
 
-// The page goes on from the last visit in its frieze.
-pub fn open_salon_at(visit: Int) -> BrowserTab {
-  var frieze = Frieze {}
-  frieze.add(Floor { visit: visit - 1, bands: [], overreactions: 0, dials: none })
-  tab = open_salon()
+// An open page hears of this as it would of another tab's save.
+pub fn store_frieze(tab: BrowserTab, frieze: Frieze) {
   tab.store(:local, "frieze", json.encode(frieze))
-  tab.reload()
-  tab
 }
 
 pub fn pixel(tab: BrowserTab, x: F64, y: F64) -> (Int, Int, Int) {
@@ -67,7 +70,7 @@ pub fn is_cobalt(color: TestColor) -> Bool { color.b > color.r + 70 }
 pub data Twin { tab: BrowserTab, salon: Salon, dials: Dials, pace: Int = 1 }
 
 pub fn Twin.new(visit: Int, dials: Dials) -> Twin {
-  tab = open_salon_at(visit)
+  tab = open_salon(after: [plain_floor(visit - 1)])
   tab.type("Curliness", "{dials.curliness}")
   tab.type("Rivalry", "{dials.rivalry}")
   Twin { tab, salon: Salon(visit), dials }
@@ -111,32 +114,6 @@ pub fn is_under_bubble(salon: Salon, at: Point) -> Bool {
 pub fn is_under_line(salon: Salon, at: Point) -> Bool {
   snip = snip_in_view(salon.sitting) else return false
   (at.y - height_of_line(snip)).abs() < if at.x.abs() < 290.0 { 4.0 } else { 7.0 }
-}
-
-pub const calm = Dials { curliness: 10, rivalry: 0 }
-
-pub fn calm_floor(visit: Int) -> Floor { finish(Session(visit, calm)).floor() }
-
-pub fn open_salon_after(floors: [Floor]) -> BrowserTab {
-  var frieze = Frieze {}
-  frieze.add_all(floors)
-  tab = open_salon()
-  tab.store(:local, "frieze", json.encode(frieze))
-  tab.reload()
-  tab
-}
-
-// A touch screen of 390 by 844.
-pub fn open_phone_after(floors: [Floor]) -> BrowserTab {
-  var frieze = Frieze {}
-  frieze.add_all(floors)
-  tab = open_blank_tab()
-  tab.add_touch_screen()
-  tab.resize(390, 844)
-  tab.set_frame_rate(4)
-  tab.store(:local, "frieze", json.encode(frieze))
-  tab.visit("/")
-  tab
 }
 
 pub fn full_frieze() -> List<Floor> { List.filled_by(48, i => calm_floor(i + 1)) }

@@ -1,8 +1,6 @@
 // The floors that nudges lay, in the page.
 import test_tabs { BrowserTab, css, wait }
-import ./helpers {
-  await_text, button_of, cuts_until, finish_odette, open_salon, open_salon_after, stored_floors,
-}
+import ./helpers { await_text, button_of, cuts_until, finish_odette, open_salon, stored_floors }
 import ./rules/haircut { Band }
 import ./rules/sides { Side }
 import ./salon/chin { Touch }
@@ -74,7 +72,7 @@ test "an old floor replays with its stronger nudges, and a retake of it has both
   set_time_limit(240s)
   (right, left) = (Touch.shove(:right), Touch.shove(:left))
   floor = odette_after([(2.0, right), (4.0, left), (4.0, left), (13.0, right)]).floor()
-  tab = open_salon_after([Floor { ..floor, recording: Recording { text: old_recording } }])
+  tab = open_salon(after: [Floor { ..floor, recording: Recording { text: old_recording } }])
   tab.click("5×")
   tab.click("Watch again")
   expect cuts_until(tab, 0) == old_cuts

@@ -1,9 +1,9 @@
 import test_tabs { BoundingBox, BrowserTab, css, wait }
 import ./helpers {
-  await_text, button_of, calm_floor, hurry_to_the_bow, is_cobalt, is_ruby, open_salon,
-  open_salon_after, open_salon_at, pixel, tally,
+  await_text, button_of, hurry_to_the_bow, is_cobalt, is_ruby, open_salon, pixel, tally,
 }
 import ./salon/geometry { clear_half_width, floor_top, room_height }
+import ./salon/helpers as salon_helpers { calm_floor, plain_floor }
 
 with test_tabs
 
@@ -127,7 +127,7 @@ fn handles_at(tab: BrowserTab, inset: F64) -> (Bool, Bool) {
 test "on a phone, the handles are in the picture just after Imani's second snip" {
   set_time_limit(120s)
   (width, height) = each((360, 740), (390, 800))
-  tab = open_salon_at(4)
+  tab = open_salon(after: [plain_floor(3)])
   tab.resize(width, height)
   tab.type("Curliness", each("3", "10"))
   wait(5250ms)
@@ -171,7 +171,7 @@ test "a sideways phone's first screen has the whole picture" {
 test "by keyboard, Watch again brings the whole picture into view, and there's a way back" {
   set_time_limit(120s)
   (width, height) = each((844, 390), (360, 740), (1400, 820))
-  tab = open_salon_after(List.filled(8, calm_floor(1)))
+  tab = open_salon(after: List.filled(8, calm_floor(1)))
   tab.resize(width, height)
   tab.focus(button_of(2))
   tab.press("tab")
@@ -190,7 +190,7 @@ test "by keyboard, Watch again brings the whole picture into view, and there's a
 
 test "from 360 wide upward, a replay's words and buttons cover no scissors, floor or other words" {
   set_time_limit(240s)
-  tab = open_salon_after([calm_floor(3)])
+  tab = open_salon(after: [calm_floor(3)])
   tab.set_storage_full(true)
   hurry_to_the_bow(tab)
   tab.click("Watch again")

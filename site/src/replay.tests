@@ -2,14 +2,14 @@
 import json
 import test_tabs { BrowserTab, TestColor, becomes_true, css, role, wait }
 import ./helpers {
-  await_text, button_of, calm_floor, colors_at, cuts_until, dials_of, hurry_to_the_bow, is_cobalt,
-  is_ruby, look_at_frieze, open_salon, open_salon_after, pixel, stored_floors, tally,
+  await_text, button_of, colors_at, cuts_until, dials_of, hurry_to_the_bow, is_cobalt, is_ruby,
+  look_at_frieze, open_salon, pixel, stored_floors, tally,
 }
 import ./paint/mosaic { floor_bed }
 import ./rules/zigzag { length_of, reach_of, spots_of }
 import ./salon/dials { Dials }
 import ./salon/frieze { Floor, Frieze }
-import ./salon/helpers as salon_helpers { finish }
+import ./salon/helpers as salon_helpers { calm_floor, finish }
 import ./salon/recording { Recording }
 import ./salon/session { Session }
 
@@ -122,7 +122,7 @@ test "a meddled haircut is the same in another tab, at other paces and another f
 test "a replay's floor fades where it lies, and the wall stays as it is" {
   set_time_limit(120s)
   floor = calm_floor(1)
-  tab = open_salon_after(List.filled(5, floor))
+  tab = open_salon(after: List.filled(5, floor))
   wait(250ms)
   wall = look_at_frieze(tab)[..35]
   tab.click("5×")
@@ -144,7 +144,7 @@ test "a replay's floor fades where it lies, and the wall stays as it is" {
 
 test "a floor that's chosen at the bow is up next, until the visit's floor has slid up" {
   set_time_limit(120s)
-  tab = open_salon_after([calm_floor(1)])
+  tab = open_salon(after: [calm_floor(1)])
   hurry_to_the_bow(tab)
   tab.click("Pause")
   tab.click("Watch again")
@@ -158,7 +158,7 @@ test "a floor that's chosen at the bow is up next, until the visit's floor has s
 }
 
 test "going back during a pause shows the waiting visit, still paused" {
-  tab = open_salon_after([calm_floor(1)])
+  tab = open_salon(after: [calm_floor(1)])
   wait(2s)
   barnaby = pixel(tab, 725.0, 310.0)
   tab.click("Watch again")

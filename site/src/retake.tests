@@ -2,15 +2,15 @@
 import json
 import test_tabs { BrowserTab, TestColor, css, wait }
 import ./helpers {
-  await_text, button_of, calm_floor, colors_at, cuts_until, dials_of, hurry_to_the_bow, is_cobalt,
-  is_ruby, look_at_frieze, open_salon, open_salon_after, stored_floors, tally,
+  await_text, button_of, colors_at, cuts_until, dials_of, hurry_to_the_bow, is_cobalt, is_ruby,
+  look_at_frieze, open_salon, store_frieze, stored_floors, tally,
 }
 import ./paint/mosaic { Bed, floor_bed }
 import ./rules/haircut { Band }
 import ./rules/zigzag { lay, length_of, reach_of }
 import ./salon/dials { Dials }
 import ./salon/frieze { Frieze }
-import ./salon/helpers as salon_helpers { finish }
+import ./salon/helpers as salon_helpers { calm_floor, finish }
 import ./salon/session { Session }
 
 with test_tabs
@@ -33,7 +33,7 @@ fn take_over_from_odette(tab: BrowserTab) {
 
 test "a dial that's turned in a replay makes a new floor, which can be watched and retaken" {
   set_time_limit(240s)
-  tab = open_salon_after([calm_floor(1)])
+  tab = open_salon(after: [calm_floor(1)])
   take_over_from_odette(tab)
   tab.click("Play")
   expect cuts_until(tab, 0) == feud_cuts[5..]
@@ -56,7 +56,7 @@ test "a dial that's turned in a replay makes a new floor, which can be watched a
 
 test "a retake doesn't move the queue, even if retakes are all that's left of the frieze" {
   set_time_limit(240s)
-  tab = open_salon_after([calm_floor(1), calm_floor(2)])
+  tab = open_salon(after: [calm_floor(1), calm_floor(2)])
   tab.type("Rivalry", "0")
   tab.click("5×")
   tab.click(button_of(1))
@@ -72,7 +72,7 @@ test "a retake doesn't move the queue, even if retakes are all that's left of th
   // Of 48 more retakes, the last is made here. The one that it retakes comes down for it.
   var frieze = json.decode<Frieze>(tab.stored(:local, "frieze") else "")
   frieze.add_all(List.filled(47, stored_floors(tab)[2]))
-  tab.store(:local, "frieze", json.encode(frieze))
+  store_frieze(tab, frieze)
   tab.click("5×")
   tab.click(button_of(3))
   tab.press("right")
@@ -86,7 +86,7 @@ test "a retake doesn't move the queue, even if retakes are all that's left of th
 
 test "a floor that's chosen during a retake is up next, and the latest choice wins" {
   set_time_limit(240s)
-  tab = open_salon_after([calm_floor(1)])
+  tab = open_salon(after: [calm_floor(1)])
   hurry_to_the_bow(tab)
   tab.click("Watch again")
   await_text(tab, "Watching floor 1 again")
@@ -156,7 +156,7 @@ test "a retake lies over a faint outline of all 17 strokes, even during a pause"
   set_time_limit(120s)
   bands = calm_floor(1).bands
   bed = floor_bed(1400.0, F64(length_of(bands)), F64(reach_of(bands)))
-  tab = open_salon_after([calm_floor(1)])
+  tab = open_salon(after: [calm_floor(1)])
   wait(250ms)
   bare = look_at_strokes(tab, bands, bed)
   tab.click("5×")
@@ -182,7 +182,7 @@ test "a short retake shares the scale of a long original, and goes to the frieze
   original = finish(Session(6, Dials { curliness: 0, rivalry: 0 })).floor()
   bed = floor_bed(1400.0, F64(length_of(original.bands)), F64(reach_of(original.bands)))
   expect bed.width < 6.0
-  tab = open_salon_after([original])
+  tab = open_salon(after: [original])
   wait(250ms)
   bare = look_at_strokes(tab, original.bands, bed)
   tab.click("Watch again")

@@ -1,11 +1,12 @@
 import test_tabs { BrowserTab, TestColor, becomes_true, css, role, wait }
 import ./helpers {
   Twin, button_of, hurry_to_the_bow, is_cobalt, is_ruby, look_at_frieze, open_salon, pixel,
-  stored_floors, tally,
+  store_frieze, stored_floors, tally,
 }
 import ./rules/haircut { Band, Enamel }
 import ./rules/sides { Side }
 import ./salon/frieze { Floor }
+import ./salon/helpers as salon_helpers { frieze_of, plain_floor }
 import ./salon/salon { Salon }
 import ./salon/sitters { billing }
 
@@ -114,17 +115,13 @@ fn numbers(tab: BrowserTab) -> List<Int> {
   titles(tab).map(title => title.cut('.').0.to_int() else panic("a title has no number"))
 }
 
-fn open_with_floors(count: Int) -> BrowserTab {
-  var old_floors = Frieze {}
-  for visit in 1..=count {
+// The floors of this many visits, each unlike its neighbors.
+fn varied_floors(count: Size) -> List<Floor> {
+  List.filled_by(count, i => {
+    visit = i + 1
     band = Band { cutter: Side.all[visit % 2], tiles: List.filled(250, Enamel.all[visit % 3]) }
-    old_floors.add(Floor { visit, bands: [band], overreactions: 0, dials: none })
-  }
-
-  tab = open_salon()
-  tab.store(:local, "frieze", json.encode(old_floors))
-  tab.reload()
-  tab
+    plain_floor(visit, bands: [band])
+  })
 }
 
 fn await_next_sitter(tab: BrowserTab) {
@@ -133,7 +130,7 @@ fn await_next_sitter(tab: BrowserTab) {
 
 test "a full frieze keeps its oldest panel until the new floor has slid up" {
   set_time_limit(120s)
-  tab = open_with_floors(48)
+  tab = open_salon(after: varied_floors(48))
   (captions, floors) = (tab.texts(css("figcaption")), stored_floors(tab))
   wait(250ms)
   wall = List.filled_by(5, slot => pixel(tab, 140.0 + 280.0 * F64(slot), 31.0))
@@ -181,8 +178,8 @@ fn wall_slots(tab: BrowserTab) -> List<Text> {
 
 fn add_floors(tab: BrowserTab, count: Size, bands: List<Band>) {
   var theirs = json.decode<Frieze>(tab.stored(:local, "frieze") else `{}`)
-  theirs.add_all(List.filled(count, Floor { visit: 3, bands, overreactions: 0, dials: none }))
-  tab.store(:local, "frieze", json.encode(theirs))
+  theirs.add_all(List.filled(count, plain_floor(3, bands: bands)))
+  store_frieze(tab, theirs)
 }
 
 test "a floor slides to the slot where it stays, if other tabs have saved since its last snip" {
@@ -271,7 +268,7 @@ const every_turn = "aaBbabAbABbaBAAB"
 test "whichever tab finishes, and whenever storage is full, each floor is saved or says it isn't" {
   set_time_limit(360s)
   count = each(0, 40)
-  tabs = [paused(open_with_floors(count)), paused(open_salon())]
+  tabs = [paused(open_salon(after: varied_floors(count))), paused(open_salon())]
   var kept = List.filled_by(count, i => Int(i) + 1)
   var waiting = [List<Int>(), List<Int>()], in_chair = [count + 1, count + 1]
   for letter in every_turn.chars {
@@ -331,9 +328,7 @@ test "floors that wait are saved as the viewer leaves, if there's room by then" 
 test "a save keeps a floor that the tab never heard of" {
   set_time_limit(120s)
   tab = paused(open_salon())
-  var theirs = Frieze {}
-  theirs.add(Floor { visit: 3, bands: [], overreactions: 0, dials: none })
-  tab.store(:local, "frieze", json.encode(theirs), is_heard: false)
+  tab.store(:local, "frieze", json.encode(frieze_of([plain_floor(3)])), is_heard: false)
   play_a_visit(tab)
   expect titles(tab) == ["2. {odette}", "1. {winifred}"] and stored_floors(tab).size == 2
 }
@@ -349,7 +344,7 @@ test "a frieze that can't be read is set aside by the next save" {
 
 test "floors don't pass for saved once what's stored is erased or spoiled" {
   set_time_limit(120s)
-  tab = paused(open_with_floors(2))
+  tab = paused(open_salon(after: varied_floors(2)))
   tab.store(:local, "frieze", "a bad hair day")
   expect unsaved_titles(tab) == ["2. Barnaby", "1. Odette"]
   play_a_visit(tab)

@@ -1,7 +1,7 @@
 // Scrolls, taps and drags, by a finger on the face or a dial.
 import test_tabs { BrowserTab, css, wait }
 import ./helpers {
-  await_text, button_of, cuts_until, dials_of, finish_odette, full_frieze, open_phone_after,
+  await_text, button_of, cuts_until, dials_of, finish_odette, full_frieze, open_salon, phone,
   point_in, slide_finger, stored_floors,
 }
 import ./rules/haircut { Band }
@@ -32,7 +32,7 @@ const scrolls: List<Swipe> = [
 ]
 
 fn odette_two_seconds_in() -> BrowserTab {
-  tab = open_phone_after([])
+  tab = open_salon(on: phone)
   wait(2s)
   tab
 }
@@ -53,7 +53,7 @@ test "a swipe up from the face or a dial scrolls the page, and leaves Odette's h
 
 test "those swipes leave a replay a replay, and a full frieze as it is" {
   set_time_limit(240s)
-  tab = open_phone_after(full_frieze())
+  tab = open_salon(after: full_frieze(), on: phone)
   stored = tab.stored(:local, "frieze")
   tab.click(button_of(1))
   wait(2s)
@@ -99,7 +99,7 @@ test "a finger still drags the chin, and taps or drags a dial" {
 
 test "each of those starts a retake" {
   set_time_limit(120s)
-  tab = open_phone_after([odette_after([]).floor()])
+  tab = open_salon(after: [odette_after([]).floor()], on: phone)
   tab.click("Watch again")
   wait(2s)
   tab.scroll_by(css("main"), 0.0, -1000.0)
@@ -121,7 +121,7 @@ const upright_paths: List<List<(Int, Int)>> = [
 
 test "a finger that sets off up or down starts no retake, wherever it lands and however it goes on" {
   set_time_limit(480s)
-  tab = open_phone_after([odette_after([]).floor()])
+  tab = open_salon(after: [odette_after([]).floor()], on: phone)
   tab.click("Watch again")
   wait(2s)
   tab.scroll_by(css("main"), 0.0, -1000.0)
@@ -150,7 +150,7 @@ fn place_of_knob(tab: BrowserTab, dial: Str, steps: fn()) -> Text {
 
 test "a finger sets a dial as a click would: where it landed if it slips, or where a drag ends" {
   set_time_limit(240s)
-  tab = open_phone_after([])
+  tab = open_salon(on: phone)
   dial = each("Curliness", "Rivalry")
   for i, (across, down) in slips + drags {
     from = point_in(tab, dial, 0.25 + 0.07 * F64(i))
@@ -200,7 +200,7 @@ test "a finger on the face is a poke if it slips, and a drag from where it lande
 }
 
 test "a dial follows only its first finger, and the mouse and the keys still work after it" {
-  tab = open_phone_after([])
+  tab = open_salon(on: phone)
   width = tab.bounding_box("Rivalry").width
   tab.finger_down("Rivalry", 0.5 * width, 5.0)
   tab.finger_down("Rivalry", 0.1 * width, 5.0, finger: 2)

@@ -1,7 +1,6 @@
 import ../rules/haircut { Fury }
 import ../salon/dials { Dials }
-import ../salon/frieze { Floor }
-import ../salon/helpers { Meddle, play, wild_shifts }
+import ../salon/helpers { Meddle, frieze_of, plain_floor, play, wild_shifts }
 
 // From the narrowest picture to one that's a strip across a very wide window.
 type RoomWidth = Int where 900 <= it <= 8000
@@ -13,18 +12,10 @@ fn is_inside(inner: Frame, outer: Frame) -> Bool {
     and inner.y + inner.height <= outer.y + outer.height + 1e-6
 }
 
-fn frieze_of(panels: Int) -> Frieze {
-  var frieze = Frieze {}
-  for visit in 0..panels {
-    frieze.add(Floor { visit, bands: [], overreactions: 0, dials: none })
-  }
-
-  frieze
-}
-
 fn watch_slide(bands: [Band], room_width: F64, panels: Int, original: [Band] = []) {
   picture = Frame { x: -room_width / 2.0, y: 0.0, width: room_width, height: 820.0 }
-  (spots, to) = (spots_of(bands), next_slot(frieze_of(panels), room_width))
+  (spots, to) =
+    (spots_of(bands), next_slot(frieze_of(List.filled(panels, plain_floor(1))), room_width))
   for step in 0..=20 {
     (frame, bed) = slid(bands, original, room_width, to, F64(step) / 20.0)
     expect is_inside(frame, picture)
@@ -70,8 +61,8 @@ test "a floor slides to the slot after the last panel, once that has moved along
 ) {
   width = F64(room_width)
   for panels in 1..=21 {
-    frieze = frieze_of(panels)
-    last = next_slot(frieze_of(panels - 1), width)
+    frieze = frieze_of(List.filled(panels, plain_floor(1)))
+    last = next_slot(frieze_of(List.filled(panels - 1, plain_floor(1))), width)
     gap = next_slot(frieze, width).x - (last.x + last.width - room_to_make(frieze, width))
     expect gap.is_near(2.0, 1e-6)
   }

@@ -4,8 +4,7 @@ import ../rules/haircut { Enamel }
 import ../rules/sides { Side }
 import ../rules/zigzag { length_of, reach_of }
 import ../salon/dials { Dials }
-import ../salon/frieze { Floor, Frieze }
-import ../salon/helpers as salon_helpers { handle_radius, wild_shifts }
+import ../salon/helpers as salon_helpers { frieze_of, handle_radius, plain_floor, wild_shifts }
 import ./border { Frame, next_slot }
 
 // Mint, pink and butter in each cutter's tint, and then the bare floor.
@@ -62,9 +61,7 @@ fn Twin.follow_tiles(edit self, width: Int, height: Int) {
   points = clippings.map(clipping => panel.point(clipping.spot))
   expect_tints(points.map(at => @tab.color_at(canvas, at.x, at.y)), clippings)
 
-  var frieze = Frieze {}
-  frieze.add(Floor { visit: 0, bands: [], overreactions: 0, dials: none })
-  wall = next_slot(frieze, room_width(self)).bed(bands)
+  wall = next_slot(frieze_of([plain_floor(0)]), room_width(self)).bed(bands)
   expect_tints(colors_at(@tab, clippings.map(clipping => wall.point(clipping.spot))), clippings)
 }
 

@@ -1,9 +1,5 @@
 import ./dials { Dials }
-import ./helpers { Meddle, cuts_of, finish }
-
-const calm = Dials { curliness: 10, rivalry: 0 }
-
-fn floor_of(visit: Int) -> Floor { finish(Session(visit, calm)).floor() }
+import ./helpers { Meddle, calm, calm_floor, cuts_of, finish }
 
 fn Chair.choose(edit self, floor: Floor, number: Int = 1) {
   @watch(rerun_of(floor, :saved(number)) else panic("there's no recording"))
@@ -27,7 +23,7 @@ type Ending = watched_out | left_halfway | nudged_at_the_bow | switched
 test "the visit that waits goes on as if nobody had left, however the replay ends" {
   var chair = Chair(Session(2, Dials {}))
   chair.play_snips(3)
-  chair.choose(floor_of(1))
+  chair.choose(calm_floor(1))
   expect chair.session().dials == calm
   chair.play_snips(8)
   match each(Ending.watched_out, Ending.left_halfway, Ending.nudged_at_the_bow, Ending.switched) {
@@ -42,7 +38,7 @@ test "the visit that waits goes on as if nobody had left, however the replay end
       chair.see_out()
     }
     :switched => {
-      chair.choose(floor_of(3))
+      chair.choose(calm_floor(3))
       expect chair.tiles_left() == 764
       chair.see_out()
     }
@@ -57,8 +53,8 @@ test "the visit that waits goes on as if nobody had left, however the replay end
 
 test "a floor that's chosen after the last snip is up next, and the latest choice wins" {
   var chair = Chair(finish(Session(2, calm)))
-  chair.choose(floor_of(4), number: 4)
-  chair.choose(floor_of(1))
+  chair.choose(calm_floor(4), number: 4)
+  chair.choose(calm_floor(1))
   expect chair.role() == :visit and chair.up_next?.original == :saved(1)
   chair.see_out()
   expect (chair.role(), chair.tiles_left()) == (Role.replay, 732) and chair.up_next is none
@@ -86,7 +82,7 @@ test "a feud from the sixth snip, or from the first, is a retake" {
     each((5, "62 74 70 66 63 64 70 71 75 50 11 26 27 3"), (0, "62 74 70 96 109 93 91 51 9 32 37 8"))
 
   var chair = Chair(Session(2, Dials {}))
-  chair.choose(floor_of(1))
+  chair.choose(calm_floor(1))
   chair.play_snips(snips)
   chair.make(:turn(calm))
   expect chair.role() == :replay

@@ -138,18 +138,3 @@ pub fn Frieze.without(self, addition: Addition) -> Frieze {
 
   Frieze { panels }
 }
-
-test "a full frieze goes on counting" {
-  var frieze = Frieze {}
-  for visit in 11..=60 {
-    frieze.add(Floor { visit, bands: [], overreactions: 0, dials: none })
-  }
-
-  expect (frieze.panels[0].number, frieze.newest_number(), frieze.next_visit()) == (3, 50, 61)
-}
-
-test "a floor is read back as it was saved" (floor: Floor) {
-  var frieze = Frieze {}
-  frieze.add(floor)
-  expect json.decode<Frieze>(json.encode(frieze)) == frieze
-}

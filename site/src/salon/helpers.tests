@@ -1,7 +1,9 @@
+import ../rules/haircut { Band }
 import ../rules/sides { Side }
 import ./chin { Touch }
 import ./cue { Move }
 import ./dials { Dials }
+import ./frieze { Floor, Frieze }
 import ./geometry { Point }
 import ./salon { Salon }
 import ./session { Session }
@@ -47,6 +49,22 @@ pub fn odette_after(touches: [(F64, Touch)]) -> Session {
 
 pub fn nudges(toward: Side, times: Int, at: F64 = 2.0) -> List<(F64, Touch)> {
   List.filled(times, (at, Touch.gentle_nudge(toward)))
+}
+
+pub const calm = Dials { curliness: 10, rivalry: 0 }
+
+// A real floor, with its recording, and of few snips.
+pub fn calm_floor(visit: Int) -> Floor { finish(Session(visit, calm)).floor() }
+
+// A made-up floor, with no settings and no recording.
+pub fn plain_floor(visit: Int, bands: List<Band> = []) -> Floor {
+  Floor { visit, bands, overreactions: 0, dials: none }
+}
+
+pub fn frieze_of(floors: [Floor]) -> Frieze {
+  var frieze = Frieze {}
+  frieze.add_all(floors)
+  frieze
 }
 
 pub fn cuts_of(session: Session) -> List<Int> {

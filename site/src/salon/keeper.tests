@@ -1,4 +1,5 @@
 import ./frieze { Panel }
+import ./helpers { plain_floor }
 import ./recording { Recording }
 
 type Tab = Int where 0 <= it <= 2
@@ -15,12 +16,13 @@ type Model {
 
 fn Model.save(edit self, tab: Tab) { @saved.append(replace(edit @unsaved[tab], [])) }
 
-fn floor_of(visit: Int) -> Floor { Floor { visit, bands: [], overreactions: 0, dials: none } }
-
-fn frieze_of(visits: [Int], left_out: Int? = none) -> Frieze {
+// What the model expects, which is worked out without the frieze's own code.
+fn modeled_frieze(visits: [Int], left_out: Int? = none) -> Frieze {
   var panels = List<Panel>()
   for i, visit in visits {
-    if left_out != visit { panels.push(Panel { number: i + 1, floor: floor_of(visit) }) }
+    if left_out != visit {
+      panels.push(Panel { number: i + 1, floor: plain_floor(visit) })
+    }
   }
 
   Frieze { panels: panels[max(0, panels.size - 48)..] }
@@ -28,7 +30,7 @@ fn frieze_of(visits: [Int], left_out: Int? = none) -> Frieze {
 
 fn expect_like_model(old_floors: Size, steps: [Step]) {
   var model = Model { saved: List.filled_by(old_floors, i => -1 - i) }
-  var saved = frieze_of(model.saved), keepers = List.filled(3, Keeper())
+  var saved = modeled_frieze(model.saved), keepers = List.filled(3, Keeper())
   for visit, step in steps {
     match step {
       :go_on(tab, _) if model.in_salon[tab] is not none => {
@@ -37,7 +39,7 @@ fn expect_like_model(old_floors: Size, steps: [Step]) {
         if model.unsaved[tab].size > 48 { model.unsaved[tab].remove_range(0, 1) }
       }
       :go_on(tab, has_room) => {
-        keepers[tab].finish(floor_of(visit))
+        keepers[tab].finish(plain_floor(visit))
         model.in_salon[tab] = visit
         model.unsaved[tab].push(visit)
         if has_room {
@@ -56,12 +58,12 @@ fn expect_like_model(old_floors: Size, steps: [Step]) {
       }
     }
 
-    expect saved == frieze_of(model.saved)
+    expect saved == modeled_frieze(model.saved)
     for tab, keeper in keepers {
       (unsaved, in_salon) = (model.unsaved[tab], model.in_salon[tab])
-      expect keeper.on_show(saved) == frieze_of(model.saved + unsaved, left_out: in_salon)
+      expect keeper.on_show(saved) == modeled_frieze(model.saved + unsaved, left_out: in_salon)
       expect keeper.waiting.map(entry => entry.floor)
-        == unsaved.filter(other => in_salon != other).map(floor_of)
+        == unsaved.filter(other => in_salon != other).map(other => plain_floor(other))
     }
   }
 }
@@ -84,7 +86,7 @@ test "when more than 48 floors wait, the newest 48 are kept" {
 
 test "a floor isn't hung early for having lost its recording" {
   var keeper = Keeper(), saved = Frieze {}
-  keeper.finish(Floor { ..floor_of(1), recording: Recording([], 1, []) })
+  keeper.finish(Floor { ..plain_floor(1), recording: Recording([], 1, []) })
   keeper.hand_over(edit saved)
   expect saved.drop_oldest_recording() and not saved.drop_oldest_recording()
   expect keeper.on_show(saved).panels.is_empty() and keeper.newer_panels(saved) == 0
@@ -92,16 +94,17 @@ test "a floor isn't hung early for having lost its recording" {
 
 test "a mark follows its floor's number, also past the largest that there is" {
   newest = each(7, Int.max_value() - 2, Int.max_value())
-  var keeper = Keeper(), saved = Frieze { panels: [Panel { number: newest, floor: floor_of(0) }] }
+  var keeper = Keeper()
+  var saved = Frieze { panels: [Panel { number: newest, floor: plain_floor(0) }] }
   for visit in 1..=3 {
-    keeper.finish(floor_of(visit))
+    keeper.finish(plain_floor(visit))
     keeper.hang(saved)
   }
 
   marks = List.filled_by(4, i => keeper.mark_of(keeper.on_show(saved).panels[i].number, 3 - i))
   for round in 0..3 {
     if round == 1 { keeper.hand_over(edit saved) }
-    saved.add(floor_of(9))
+    saved.add(plain_floor(9))
     expect marks.map(mark => keeper.number_of(mark, saved))
       == keeper.on_show(saved).panels
         .filter(panel => panel.floor.visit < 9)
@@ -118,7 +121,7 @@ test "a retake names its original and leaves the queue alone, whichever saves fa
 ) {
   var saved = Frieze {}, keepers = List.filled(3, Keeper()), originals = Map<Int, Int>()
   for name, (tab, turn, has_room) in turns[..min(turns.size, 48)] {
-    floor = Floor { ..floor_of(100 + name), overreactions: name }
+    floor = Floor { ..plain_floor(100 + name), overreactions: name }
     panels = keepers[tab].on_show(saved).panels.reversed()
     if turn is :retake(choice) and not panels.is_empty() {
       age = choice % panels.size
@@ -146,18 +149,18 @@ test "a retake names its original and leaves the queue alone, whichever saves fa
 
 test "retakes that push their original off the frieze keep its number, and its place in the queue" {
   has_room = each(false, true)
-  var keeper = Keeper(), saved = frieze_of([1, 2])
-  keeper.finish(floor_of(7))
+  var keeper = Keeper(), saved = modeled_frieze([1, 2])
+  keeper.finish(plain_floor(7))
   original = Mark.own(0)
   for _ in 0..48 {
     if has_room { keeper.hand_over(edit saved) }
     keeper.hang(saved)
-    keeper.finish(floor_of(1), takeover: Takeover { original, first_snip: 1 })
+    keeper.finish(plain_floor(1), takeover: Takeover { original, first_snip: 1 })
   }
 
   if has_room { keeper.hand_over(edit saved) }
   keeper.hang(saved)
-  if not has_room { saved.add(floor_of(20)) }
+  if not has_room { saved.add(plain_floor(20)) }
   keeper.hand_over(edit saved)
   expect saved.panels.map(panel => panel.floor.retake?.original) == List.filled(48, some(3))
   expect saved.next_visit() == 8
