@@ -3,25 +3,6 @@ import ./helpers { open_salon, pixel, tally }
 
 with test_tabs
 
-test "curlier hair loses more to the same first snip" {
-  wavy = open_salon()
-  curly = open_salon()
-  curly.type("Curliness", "10")
-  expect curly.texts(css("label em")) == ["bedsprings", "prickly"]
-  wait(3500ms)
-  expect tally(curly)[1] > tally(wavy)[1] > 0
-}
-
-test "rivals overreact where cordial cutters don't" {
-  cordial = open_salon()
-  feuding = open_salon()
-  cordial.type("Rivalry", "0")
-  feuding.type("Rivalry", "10")
-  expect feuding.texts(css("label em")) == ["wavy", "blood feud"]
-  wait(7250ms)
-  expect feuding.is_visible("Cobalt overreacts!") and not cordial.is_visible("Cobalt overreacts!")
-}
-
 test "nothing is cut during a pause, and Play goes on from where it stopped" {
   tab = open_salon()
   wait(2s)

@@ -7,111 +7,6 @@ import ./salon/helpers as salon_helpers { calm_floor, plain_floor }
 
 with test_tabs
 
-// Each of these compares Ruby's first cut with one in a tab that's left alone. Pushing the chin to
-// the right lowers her side, so she takes more.
-fn first_cut(tab: BrowserTab) -> Int { tally(tab)[1] }
-
-fn drag_chin_right(tab: BrowserTab) {
-  tab.point_at(css(".chin"), 100.0, 150.0)
-  tab.pointer_down()
-  tab.point_at(css(".chin"), 130.0, 150.0)
-}
-
-test "poking the left of the chin pushes it right, and the hint goes" {
-  set_time_limit(120s)
-  (alone, poked) = (open_salon(), open_salon())
-  wait(2250ms)
-  poked.point_at(css(".chin"), 60.0, 150.0)
-  poked.pointer_down()
-  poked.pointer_up()
-  wait(1s)
-  expect (first_cut(alone), first_cut(poked)) == (40, 53)
-  expect alone.is_visible("‹ nudge ›") and not poked.is_visible("‹ nudge ›")
-}
-
-test "the face follows the drag, so Odette's lips end up right of the middle" {
-  tab = open_salon()
-  drag_chin_right(tab)
-  wait(2s)
-  expect pixel(tab, 723.0, 362.0).1 < 100 and pixel(tab, 677.0, 362.0).1 > 170
-}
-
-test "a dragged chin stays put until it's let go" {
-  set_time_limit(120s)
-  (alone, held, released) = (open_salon(), open_salon(), open_salon())
-  drag_chin_right(held)
-  drag_chin_right(released)
-  released.pointer_up()
-  released.point_at(css(".chin"), 160.0, 150.0)
-  wait(3250ms)
-  expect first_cut(held) > first_cut(alone) + 15
-  expect first_cut(released) < first_cut(alone) + 5
-}
-
-test "a touch that the browser cancels lets go of the chin" {
-  set_time_limit(120s)
-  (alone, touched) = (open_salon(), open_salon())
-  touched.finger_down(css(".chin"), 100.0, 150.0)
-  touched.finger_move(css(".chin"), 140.0, 150.0)
-  touched.cancel_touch()
-  wait(3250ms)
-  expect not touched.is_visible("‹ nudge ›")
-  expect first_cut(touched) < first_cut(alone) + 5
-}
-
-fn take_step_of_drag(tab: BrowserTab, step: Int) {
-  x = 100.0 + 20.0 * F64(step)
-  if step == 0 {
-    tab.finger_down(css(".chin"), x, 150.0)
-  } else {
-    tab.finger_move(css(".chin"), x, 150.0)
-  }
-}
-
-test "a drag does just the same, whenever a second finger or the mouse pokes the face during it" {
-  set_time_limit(240s)
-  (dragged, poked) = (open_salon(), open_salon())
-  (poke_after, is_mouse) = (each(0..3), each(false, true))
-  for step in 0..3 {
-    for tab in [dragged, poked] { take_step_of_drag(tab, step) }
-    if step != poke_after { continue }
-    if is_mouse {
-      poked.click(css(".chin"))
-    } else {
-      poked.finger_down(css(".chin"), 60.0, 60.0, finger: 2)
-      poked.finger_up(finger: 2)
-    }
-  }
-
-  // Left alone, Ruby takes 40.
-  wait(3250ms)
-  expect first_cut(poked) == first_cut(dragged) and first_cut(dragged) > 55
-}
-
-test "the button and the arrow key nudge alike, but a slider keeps its own arrows" {
-  set_time_limit(120s)
-  (alone, clicked, pressed, sliding) = (open_salon(), open_salon(), open_salon(), open_salon())
-  wait(2250ms)
-  clicked.click("Nudge the chin right")
-  pressed.press("right")
-  sliding.press_in("Rivalry", "right")
-  wait(1s)
-  expect (first_cut(alone), first_cut(clicked), first_cut(pressed)) == (40, 53, 53)
-  expect first_cut(sliding) == first_cut(alone) and sliding.value("Rivalry") == "5"
-}
-
-test "nudges aren't saved up during a pause" {
-  set_time_limit(120s)
-  (alone, paused) = (open_salon(), open_salon())
-  wait(2250ms)
-  paused.press("p")
-  paused.press("right")
-  expect paused.is_disabled("Nudge the chin right")
-  paused.press("p")
-  wait(1s)
-  expect first_cut(paused) == first_cut(alone)
-}
-
 // Whether Ruby's and Cobalt's handles show, this many pixels in from their edges of the picture.
 // It looks from the middle of the wall down to just above the duck.
 fn handles_at(tab: BrowserTab, inset: F64) -> (Bool, Bool) {

@@ -1,20 +1,215 @@
-// Scrolls, taps and drags, by a finger on the face or a dial.
+// Moving the chin and turning the dials in the page, by key, button, mouse and finger. The chin
+// comes first, then the dials, and then fingers, which go by one rule on both.
 import test_tabs { BrowserTab, css, wait }
 import ./helpers {
-  await_text, button_of, cuts_until, dials_of, finish_odette, full_frieze, open_salon, phone,
-  point_in, slide_finger, stored_floors,
+  await_text, button_of, cuts_until, dials_of, finish_odette, full_frieze, open_salon, phone, pixel,
+  point_in, slide_finger, stored_floors, tally,
 }
-import ./rules/haircut { Band }
-import ./salon/cue { Move }
-import ./salon/dials { Dials }
+import ./rules/sides { Side }
+import ./salon/chin { Touch }
 import ./salon/frieze { Floor }
 import ./salon/geometry { Point }
 import ./salon/helpers as salon_helpers { nudges, odette_after }
-import ./salon/session { Session }
+import ./salon/recording { Recording }
 
 with test_tabs
 
 const face = css(".chin")
+
+fn two_seconds_in(tab: BrowserTab) -> BrowserTab {
+  wait(2s)
+  tab
+}
+
+// This is Ruby's. Pushing the chin to the right lowers her side, so she takes more.
+fn first_cut(tab: BrowserTab) -> Int { tally(tab)[1] }
+
+fn drag_chin_right(tab: BrowserTab) {
+  tab.point_at(face, 100.0, 150.0)
+  tab.pointer_down()
+  tab.point_at(face, 130.0, 150.0)
+}
+
+test "poking the left of the chin pushes it right, and the hint goes" {
+  set_time_limit(120s)
+  (alone, poked) = (open_salon(), open_salon())
+  wait(2250ms)
+  poked.point_at(face, 60.0, 150.0)
+  poked.pointer_down()
+  poked.pointer_up()
+  wait(1s)
+  expect (first_cut(alone), first_cut(poked)) == (40, 53)
+  expect alone.is_visible("‹ nudge ›") and not poked.is_visible("‹ nudge ›")
+}
+
+test "the face follows the drag, so Odette's lips end up right of the middle" {
+  tab = open_salon()
+  drag_chin_right(tab)
+  wait(2s)
+  expect pixel(tab, 723.0, 362.0).1 < 100 and pixel(tab, 677.0, 362.0).1 > 170
+}
+
+test "a dragged chin stays put until it's let go" {
+  set_time_limit(120s)
+  (alone, held, released) = (open_salon(), open_salon(), open_salon())
+  drag_chin_right(held)
+  drag_chin_right(released)
+  released.pointer_up()
+  released.point_at(face, 160.0, 150.0)
+  wait(3250ms)
+  expect first_cut(held) > first_cut(alone) + 15
+  expect first_cut(released) < first_cut(alone) + 5
+}
+
+test "a touch that the browser cancels lets go of the chin" {
+  set_time_limit(120s)
+  (alone, touched) = (open_salon(), open_salon())
+  touched.finger_down(face, 100.0, 150.0)
+  touched.finger_move(face, 140.0, 150.0)
+  touched.cancel_touch()
+  wait(3250ms)
+  expect not touched.is_visible("‹ nudge ›")
+  expect first_cut(touched) < first_cut(alone) + 5
+}
+
+fn take_step_of_drag(tab: BrowserTab, step: Int) {
+  x = 100.0 + 20.0 * F64(step)
+  if step == 0 { tab.finger_down(face, x, 150.0) } else { tab.finger_move(face, x, 150.0) }
+}
+
+test "a drag does just the same, whenever a second finger or the mouse pokes the face during it" {
+  set_time_limit(240s)
+  (dragged, poked) = (open_salon(), open_salon())
+  (poke_after, is_mouse) = (each(0..3), each(false, true))
+  for step in 0..3 {
+    for tab in [dragged, poked] { take_step_of_drag(tab, step) }
+    if step != poke_after { continue }
+    if is_mouse {
+      poked.click(face)
+    } else {
+      poked.finger_down(face, 60.0, 60.0, finger: 2)
+      poked.finger_up(finger: 2)
+    }
+  }
+
+  // Left alone, Ruby takes 40.
+  wait(3250ms)
+  expect first_cut(poked) == first_cut(dragged) and first_cut(dragged) > 55
+}
+
+test "the button and the arrow key nudge alike, but a slider keeps its own arrows" {
+  set_time_limit(120s)
+  (alone, clicked, pressed, sliding) = (open_salon(), open_salon(), open_salon(), open_salon())
+  wait(2250ms)
+  clicked.click("Nudge the chin right")
+  pressed.press("right")
+  sliding.press_in("Rivalry", "right")
+  wait(1s)
+  expect (first_cut(alone), first_cut(clicked), first_cut(pressed)) == (40, 53, 53)
+  expect first_cut(sliding) == first_cut(alone) and sliding.value("Rivalry") == "5"
+}
+
+test "nudges aren't saved up during a pause" {
+  set_time_limit(120s)
+  (alone, paused) = (open_salon(), open_salon())
+  wait(2250ms)
+  paused.press("p")
+  paused.press("right")
+  expect paused.is_disabled("Nudge the chin right")
+  paused.press("p")
+  wait(1s)
+  expect first_cut(paused) == first_cut(alone)
+}
+
+type Way = key | button | poke
+
+test "a key, a button and a poke all lay the same floor, either way" {
+  set_time_limit(120s)
+  (side, snips) = each((Side.right, 30), (Side.left, 33))
+  tab = two_seconds_in(open_salon())
+  match each(Way.key, Way.button, Way.poke) {
+    :key => tab.press(side.name)
+    :button => tab.click("Nudge the chin {side.name}")
+    :poke => {
+      tab.point_at(face, tab.bounding_box(face).width * (0.5 - 0.2 * side.sign), 150.0)
+      tab.pointer_down()
+      tab.pointer_up()
+    }
+  }
+
+  expect finish_odette(tab).bands == odette_after(nudges(side, 1)).floor().bands
+  caption = tab.texts(css("figcaption span"))[0]
+  expect caption.starts_with("{snips} snips") and caption.ends_with(" · meddled")
+}
+
+test "five presses go as far as a drag does, and no further than four" {
+  set_time_limit(120s)
+  tab = two_seconds_in(open_salon())
+  if each(false, true) {
+    tab.point_at(face, 20.0, 150.0)
+    tab.pointer_down()
+    tab.point_at(face, 160.0, 150.0)
+    tab.pointer_up()
+  } else {
+    for _ in 0..5 { tab.press("right") }
+  }
+
+  expect finish_odette(tab).bands == odette_after(nudges(:right, 4)).floor().bands
+  expect tab.has_text(css("figcaption"), "27 snips")
+}
+
+// The version before the gentle nudge made this recording, and laid these cuts from it.
+const old_recording = "3801586679 pQJfGEvdwTFDgiTQm9gEAwDBUeDBHUDABlUZAALBUeDBHUDAOv4ZAATBUeDBHUDA"
+  + "Ov4ZAATBUeDBHUDABlUZAA0="
+
+const old_cuts = [
+  63, 59, 40, 33, 22, 15, 23, 25, 14, 37, 47, 26, 18, 16, 14, 11, 38, 51, 34, 30, 26, 20, 18, 28,
+  21, 3,
+]
+
+test "an old floor replays with its stronger nudges, and a retake of it has both kinds" {
+  set_time_limit(240s)
+  (right, left) = (Touch.shove(:right), Touch.shove(:left))
+  floor = odette_after([(2.0, right), (4.0, left), (4.0, left), (13.0, right)]).floor()
+  tab = open_salon(after: [Floor { ..floor, recording: Recording { text: old_recording } }])
+  tab.click("5×")
+  tab.click("Watch again")
+  expect cuts_until(tab, 0) == old_cuts
+  await_text(tab, "Barnaby")
+
+  tab.click("1×")
+  tab.click("Watch again")
+  wait(3500ms)
+  tab.press("left")
+  tab.click("5×")
+  await_text(tab, "Barnaby")
+  retake = odette_after([(2.0, right), (3.5, :gentle_nudge(:left))]).floor().bands
+  expect stored_floors(tab)[1].bands == retake and retake[0].tiles.size == 63
+
+  tab.reload()
+  tab.click("5×")
+  tab.click(button_of(2))
+  expect cuts_until(tab, 0) == retake.map(band => Int(band.tiles.size))
+}
+
+test "curlier hair loses more to the same first snip" {
+  wavy = open_salon()
+  curly = open_salon()
+  curly.type("Curliness", "10")
+  expect curly.texts(css("label em")) == ["bedsprings", "prickly"]
+  wait(3500ms)
+  expect tally(curly)[1] > tally(wavy)[1] > 0
+}
+
+test "rivals overreact where cordial cutters don't" {
+  cordial = open_salon()
+  feuding = open_salon()
+  cordial.type("Rivalry", "0")
+  feuding.type("Rivalry", "10")
+  expect feuding.texts(css("label em")) == ["wavy", "blood feud"]
+  wait(7250ms)
+  expect feuding.is_visible("Cobalt overreacts!") and not cordial.is_visible("Cobalt overreacts!")
+}
 
 data Swipe { target: Text, share: F64, moves: List<(Int, Int)> }
 
@@ -31,12 +226,6 @@ const scrolls: List<Swipe> = [
   Swipe { target: "Rivalry", share: 0.8, moves: [(0, -80), (0, -40)] },
 ]
 
-fn odette_two_seconds_in() -> BrowserTab {
-  tab = open_salon(on: phone)
-  wait(2s)
-  tab
-}
-
 // How many snips Odette ends with, her first three cuts, and whether her caption says "meddled".
 fn outcome(tab: BrowserTab) -> (Int, List<Int>, Bool) {
   cuts = finish_odette(tab).bands.map(band => Int(band.tiles.size))
@@ -45,7 +234,7 @@ fn outcome(tab: BrowserTab) -> (Int, List<Int>, Bool) {
 
 test "a swipe up from the face or a dial scrolls the page, and leaves Odette's haircut alone" {
   set_time_limit(240s)
-  tab = odette_two_seconds_in()
+  tab = two_seconds_in(open_salon(on: phone))
   scrolls[each(0..4)].make(tab)
   expect tab.bounding_box(css("main")).y < -50.0 and dials_of(tab) == "3 4"
   expect outcome(tab) == (32, [40, 28, 20], false)
@@ -71,7 +260,7 @@ test "those swipes leave a replay a replay, and a full frieze as it is" {
 
 test "a tap on the left of the face lays the same floor, whichever way the finger slips" {
   set_time_limit(240s)
-  tab = odette_two_seconds_in()
+  tab = two_seconds_in(open_salon(on: phone))
   Swipe { target: face, share: 0.25, moves: [each((0, 0), (-5, 0), (-9, 0), (0, -9))] }.make(tab)
   expect outcome(tab) == (30, [50, 42, 28], true)
   expect stored_floors(tab)[0].bands == odette_after(nudges(:right, 1)).floor().bands
@@ -87,7 +276,7 @@ const chin_drag = Swipe { target: face, share: 0.5, moves: [(100, -20)] }
 
 test "a finger still drags the chin, and taps or drags a dial" {
   set_time_limit(120s)
-  tab = odette_two_seconds_in()
+  tab = two_seconds_in(open_salon(on: phone))
   chin_drag.make(tab)
   expect outcome(tab) == (27, [77, 69, 29], true)
   for turn in turns {
@@ -187,7 +376,7 @@ fn touches_in(floor: Floor, face_width: F64) -> List<Text> {
 
 test "a finger on the face is a poke if it slips, and a drag from where it landed if it goes on" {
   set_time_limit(240s)
-  tab = odette_two_seconds_in()
+  tab = two_seconds_in(open_salon(on: phone))
   var expected = List<Text>()
 
   // These land so near the middle that some slip across it.
