@@ -1,31 +1,12 @@
+// The panels' captions and pictures. saving.tests has how floors get there.
 import test_tabs { BrowserTab, becomes_true, css, wait }
-import ./helpers {
-  hurry_to_the_bow, is_cobalt, is_ruby, look_at_frieze, open_salon, pixel, store_frieze, tally,
-}
-import ./rules/haircut { Band, Enamel }
+import ./helpers { hurry_to_the_bow, is_cobalt, is_ruby, open_salon, store_frieze }
+import ./rules/haircut { Band }
 import ./salon/dials { Dials }
-import ./salon/frieze { Floor, Frieze, Panel }
-import ./salon/helpers as salon_helpers { frieze_of, plain_floor }
+import ./salon/frieze { Floor, Frieze }
+import ./salon/helpers as salon_helpers { plain_floor }
 
 with test_tabs
-
-test "at baldness the whole floor joins the frieze, and the next sitter appears" {
-  set_time_limit(120s)
-  tab = open_salon()
-  whole_head = tally(tab)[0]
-  hurry_to_the_bow(tab)
-  expect tally(tab)[0] == 0 and tally(tab).sum() == whole_head
-  expect tab.count(css("figure")) == 0 and pixel(tab, 3.0, 30.0).0 < 50
-
-  expect becomes_true(3s, () => tab.is_visible("Barnaby, in the Mermaid"))
-  expect tally(tab)[1..] == [0, 0] and pixel(tab, 3.0, 30.0) == (0xfb, 0xf4, 0xe4)
-  expect tab.attribute(css("figure canvas"), "aria-label") == "A zigzag of {whole_head} tiles"
-  expect tab.has_text(css("figcaption"), " snips, 0 overreactions · bedsprings, cordial")
-
-  tab.reload()
-  expect tab.texts(css("figcaption strong")) == ["1. Odette, in the Grand Bell"]
-  expect tab.is_visible("Barnaby, in the Mermaid")
-}
 
 test "the frieze tells of retakes once a floor has slid up, and that fits a phone" {
   set_time_limit(120s)
@@ -50,80 +31,6 @@ test "a floor isn't credited to settings that were changed partway" {
   hurry_to_the_bow(tab)
   wait(1500ms)
   expect tab.has_text(css("figcaption"), "mixed settings")
-}
-
-test "two tabs that finish at the same moment each add their floor, and both show both" {
-  set_time_limit(120s)
-  tabs = [open_salon(), open_salon()]
-  for tab in tabs {
-    tab.type("Curliness", "10")
-    tab.click("5×")
-  }
-
-  expect becomes_true(20s, () => tabs[0].is_visible("Barnaby, in the Mermaid"))
-  expect tabs[1].is_visible("Barnaby, in the Mermaid")
-  wait(500ms)
-  both: List<Text> = ["2. Odette, in the Grand Bell", "1. Odette, in the Grand Bell"]
-  for tab in tabs {
-    expect tab.texts(css("figcaption strong")) == both
-    tab.reload()
-    expect tab.texts(css("figcaption strong")) == both
-  }
-}
-
-test "the salon stays open when nothing can be saved" {
-  set_time_limit(120s)
-  tab = open_salon()
-  tab.set_storage_full(true)
-  hurry_to_the_bow(tab)
-  expect becomes_true(3s, () => tab.is_visible("Barnaby, in the Mermaid"))
-  expect tab.count(css("figure")) == 1
-}
-
-fn looks_the_same_after_a_reload(tab: BrowserTab) -> Bool {
-  wait(250ms)
-  before = look_at_frieze(tab)
-  tab.reload()
-  wait(250ms)
-  look_at_frieze(tab) == before
-}
-
-// Two tabs that save within a few milliseconds give their panels one number, and the later wins.
-test "if another tab's floor replaces this one's, its picture does too" {
-  set_time_limit(120s)
-  tab = open_salon()
-  hurry_to_the_bow(tab)
-  expect becomes_true(3s, () => tab.is_visible("1. Odette, in the Grand Bell"))
-
-  band = Band { cutter: :right, tiles: List.filled(250, :pink) }
-  store_frieze(tab, frieze_of([plain_floor(3, bands: [band])]))
-  expect tab.texts(css("figcaption strong")) == ["1. Winifred, in the High Court"]
-  expect looks_the_same_after_a_reload(tab)
-}
-
-type Alteration = removed | recolored | reshaped
-
-test "whichever panel changes in storage, and however, the page shows the frieze as it now is" {
-  set_time_limit(120s)
-  var frieze = Frieze {}
-  for visit in 1..=3 {
-    band = Band { cutter: :left, tiles: List.filled(250, Enamel.all[visit - 1]) }
-    frieze.add(plain_floor(visit, bands: [band]))
-  }
-
-  tab = open_salon()
-  store_frieze(tab, frieze)
-  wait(250ms)
-  tab.click("Pause")
-  place = each(0..3)
-  match each(Alteration.removed, Alteration.recolored, Alteration.reshaped) {
-    :removed => frieze.panels.remove_range(place, place + 1)
-    :recolored => frieze.panels[place].floor.bands[0].cutter = :right
-    :reshaped => frieze.panels[place].floor.bands[0].tiles.truncate(2)
-  }
-
-  store_frieze(tab, frieze)
-  expect looks_the_same_after_a_reload(tab)
 }
 
 test "saved floors are listed newest first, each with its own bands" {
@@ -163,48 +70,6 @@ test "a wall with room for five panels shows the newest five" {
   wait(500ms)
   expect is_ruby(tab.color_at(css("#stage"), 980.0, 31.0))
   expect is_cobalt(tab.color_at(css("#stage"), 1260.0, 31.0))
-}
-
-test "a frieze that can't be read is started afresh" {
-  tab = open_salon()
-  tab.store(:local, "frieze", "a bad hair day")
-  tab.reload()
-  expect tab.is_visible("Odette, in the Grand Bell")
-  expect tab.has_text(css(".gallery"), "Nobody is bald yet.")
-}
-
-test "the salon goes on from a saved frieze whose counts are as high as they go" {
-  set_time_limit(120s)
-  floor = plain_floor(Int.max_value() - each(0, 1))
-  frieze = Frieze { panels: [Panel { number: Int.max_value(), floor }] }
-  tab = open_salon()
-  store_frieze(tab, frieze)
-  tab.reload()
-  hurry_to_the_bow(tab)
-  expect becomes_true(3s, () => tab.is_visible("Just a trim, please."))
-  expect tab.count(css("figure")) == 2
-}
-
-test "a frieze that was saved before bands had a fury still opens" {
-  band = `{"cutter":"left","tiles":["mint","pink","butter"]}`
-  first = `{"visit":2,"bands":[`
-    + band
-    + `,{"cutter":"right","tiles":["pink"]}],`
-    + `"overreactions":1,"dials":{"curliness":10,"rivalry":10}}`
-  second = `{"visit":3,"bands":[` + band + `],"overreactions":0,"dials":null}`
-  tab = open_salon()
-  panels = `{"number":1,"floor":` + first + `},{"number":2,"floor":` + second + `}`
-  tab.store(:local, "frieze", `{"panels":[` + panels + `]}`)
-  tab.reload()
-  expect tab.texts(css("figcaption > *")) == [
-    "2. Winifred, in the High Court",
-    "1 snip, 0 overreactions · mixed settings",
-    "1. Barnaby, in the Mermaid",
-    "2 snips, 1 overreaction · bedsprings, blood feud",
-  ]
-
-  expect tab.attribute(css("figure:first-child canvas"), "aria-label") == "A zigzag of 3 tiles"
-  expect tab.attribute(css("figure:last-child canvas"), "aria-label") == "A zigzag of 4 tiles"
 }
 
 // Barnaby's feud is 92 columns long. Cobalt's flare ends 16 rows down at column 33, and Ruby's 16

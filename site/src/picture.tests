@@ -1,7 +1,5 @@
 import test_tabs { BoundingBox, BrowserTab, css, wait }
-import ./helpers {
-  await_text, button_of, hurry_to_the_bow, is_cobalt, is_ruby, open_salon, pixel, tally,
-}
+import ./helpers { await_text, button_of, hurry_to_the_bow, is_cobalt, is_ruby, open_salon, tally }
 import ./salon/geometry { clear_half_width, floor_top, room_height }
 import ./salon/helpers as salon_helpers { calm_floor, plain_floor }
 

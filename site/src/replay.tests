@@ -1,6 +1,6 @@
 // Watching a floor again, in the page.
 import json
-import test_tabs { BrowserTab, TestColor, becomes_true, css, role, wait }
+import test_tabs { BrowserTab, TestColor, css, wait }
 import ./helpers {
   await_text, button_of, colors_at, cuts_until, dials_of, hurry_to_the_bow, is_cobalt, is_ruby,
   look_at_frieze, open_salon, pixel, stored_floors, tally,
@@ -8,9 +8,8 @@ import ./helpers {
 import ./paint/mosaic { floor_bed }
 import ./rules/zigzag { length_of, reach_of, spots_of }
 import ./salon/dials { Dials }
-import ./salon/frieze { Floor, Frieze }
+import ./salon/frieze { Floor }
 import ./salon/helpers as salon_helpers { calm_floor, finish }
-import ./salon/recording { Recording }
 import ./salon/session { Session }
 
 with test_tabs
