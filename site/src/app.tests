@@ -1,4 +1,4 @@
-import test_tabs { css, wait }
+import test_tabs { becomes_true, css, wait }
 import ./helpers { is_cobalt, is_ruby, open_salon, pixel, tally }
 import ./rules/level { hem }
 import ./salon/dials { Dials }
@@ -26,6 +26,19 @@ test "the tally moves each snip's tiles from the head to whoever cut them" {
   second = whole_head - first - tally(tab)[0]
   expect tally(tab)[1..] == [first, second]
   expect tab.is_visible("Snip 2: Cobalt takes {second} tiles.")
+}
+
+test "left alone, the styles come round at the seventh visit, and the sitters at the eighth" {
+  set_time_limit(240s)
+  tab = open_salon()
+  tab.click("5×")
+  expect becomes_true(200s, () => tab.count(css("figure")) == 8)
+  expect tab.texts(css("figcaption > :not(button)"))[..4] == [
+    "8. Odette, in the Mermaid",
+    "29 snips, 3 overreactions · wavy, prickly",
+    "7. Noor, in the Grand Bell",
+    "32 snips, 4 overreactions · wavy, prickly",
+  ]
 }
 
 test "the page fits a phone" {

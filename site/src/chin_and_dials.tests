@@ -2,8 +2,8 @@
 // comes first, then the dials, and then fingers, which go by one rule on both.
 import test_tabs { BrowserTab, css, wait }
 import ./helpers {
-  await_text, button_of, cuts_until, dials_of, finish_odette, full_frieze, open_salon, phone, pixel,
-  point_in, slide_finger, stored_floors, tally,
+  await_text, button_of, captions, cuts_until, dials_of, finish_odette, full_frieze, left_alone,
+  open_salon, phone, pixel, point_in, slide_finger, stored_floors, tally,
 }
 import ./rules/sides { Side }
 import ./salon/chin { Touch }
@@ -19,6 +19,12 @@ const face = css(".chin")
 fn two_seconds_in(tab: BrowserTab) -> BrowserTab {
   wait(2s)
   tab
+}
+
+// How many snips Odette ends with, her first three cuts, and whether her caption says "meddled".
+fn outcome(tab: BrowserTab) -> (Int, List<Int>, Bool) {
+  cuts = finish_odette(tab).bands.map(band => Int(band.tiles.size))
+  (cuts.size, cuts[..3], tab.has_text(css("figcaption"), "meddled"))
 }
 
 // This is Ruby's. Pushing the chin to the right lowers her side, so she takes more.
@@ -40,6 +46,32 @@ test "poking the left of the chin pushes it right, and the hint goes" {
   wait(1s)
   expect (first_cut(alone), first_cut(poked)) == (40, 53)
   expect alone.is_visible("‹ nudge ›") and not poked.is_visible("‹ nudge ›")
+}
+
+// The face is 213 pixels wide.
+test "the mouse pokes until it has gone more than a twenty-fifth of the face sideways" {
+  set_time_limit(120s)
+  (across, down, snips, first_cuts) = each(
+    (-8.0, 0.0, 30, [50, 42, 28]),
+    (0.0, 40.0, 30, [50, 42, 28]),
+    (-9.0, 0.0, 31, [34, 18, 13]),
+  )
+
+  tab = two_seconds_in(open_salon())
+  tab.point_at(face, 60.0, 150.0)
+  tab.pointer_down()
+  tab.point_at(face, 60.0 + across, 150.0 + down)
+  tab.pointer_up()
+  expect outcome(tab) == (snips, first_cuts, true)
+}
+
+test "a right click, or an arrow key with Ctrl, Alt or Shift, leaves the chin alone" {
+  set_time_limit(120s)
+  tab = two_seconds_in(open_salon())
+  tab.right_click(face)
+  for keys in ["ctrl+left", "alt+right", "shift+left"] { tab.press(keys) }
+
+  expect finish_odette(tab) == odette_after([]).floor() and captions(tab) == [left_alone]
 }
 
 test "the face follows the drag, so Odette's lips end up right of the middle" {
@@ -192,6 +224,37 @@ test "an old floor replays with its stronger nudges, and a retake of it has both
   expect cuts_until(tab, 0) == retake.map(band => Int(band.tiles.size))
 }
 
+test "each dial has a word for each notch" {
+  tab = open_salon()
+  words = [
+    (0, 0, "poker straight", "cordial"),
+    (1, 3, "wavy", "frosty"),
+    (4, 6, "curly", "prickly"),
+    (7, 9, "corkscrew", "bitter"),
+    (10, 10, "bedsprings", "blood feud"),
+  ]
+
+  for (lowest, highest, curliness, rivalry) in words {
+    for notch in lowest..=highest {
+      for dial in ["Curliness", "Rivalry"] { tab.type(dial, "{notch}") }
+      expect tab.texts(css("label em")) == [curliness, rivalry]
+    }
+  }
+}
+
+test "a dial that's turned and turned back between two snips doesn't make the settings mixed" {
+  set_time_limit(120s)
+  tab = open_salon()
+  wait(3s)
+  tab.type("Rivalry", "10")
+  expect tab.has_text(css("#commentary"), "Snip 1:")
+  wait(500ms)
+  tab.type("Rivalry", "4")
+  expect tab.has_text(css("#commentary"), "Snip 1:")
+  _ = finish_odette(tab)
+  expect captions(tab) == [left_alone]
+}
+
 test "curlier hair loses more to the same first snip" {
   wavy = open_salon()
   curly = open_salon()
@@ -225,12 +288,6 @@ const scrolls: List<Swipe> = [
   Swipe { target: "Curliness", share: 0.8, moves: [(0, -80), (0, -40)] },
   Swipe { target: "Rivalry", share: 0.8, moves: [(0, -80), (0, -40)] },
 ]
-
-// How many snips Odette ends with, her first three cuts, and whether her caption says "meddled".
-fn outcome(tab: BrowserTab) -> (Int, List<Int>, Bool) {
-  cuts = finish_odette(tab).bands.map(band => Int(band.tiles.size))
-  (cuts.size, cuts[..3], tab.has_text(css("figcaption"), "meddled"))
-}
 
 test "a swipe up from the face or a dial scrolls the page, and leaves Odette's haircut alone" {
   set_time_limit(240s)
@@ -294,6 +351,26 @@ test "each of those starts a retake" {
   tab.scroll_by(css("main"), 0.0, -1000.0)
   each(chin_drag, turns[0], turns[1]).make(tab)
   expect tab.is_visible("Retaking floor 1")
+}
+
+test "in a paused replay, a tap on a dial takes over, and a tap on the face doesn't" {
+  set_time_limit(120s)
+  tab = open_salon(on: phone)
+  _ = finish_odette(tab)
+  tab.click("1×")
+  tab.click("Watch again")
+  wait(2s)
+  tab.click("Pause")
+  tab.tap(face)
+  expect tab.is_visible("Watching floor 1 again")
+  Swipe { target: "Rivalry", share: 0.98, moves: [] }.make(tab)
+  expect tab.is_visible("Retaking floor 1") and tab.is_visible("Play")
+
+  tab.click("Play")
+  tab.click("5×")
+  await_text(tab, "Barnaby")
+  expect captions(tab)[0]
+    == "19 snips, 6 overreactions · wavy, blood feud · retake of 1 from snip 1"
 }
 
 // Short ones and long, up and down, as far as the diagonal, and some that then veer or come back.

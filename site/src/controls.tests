@@ -1,5 +1,5 @@
 import test_tabs { css, role, wait }
-import ./helpers { open_salon, pixel, tally }
+import ./helpers { captions, finish_odette, left_alone, open_salon, pixel, tally }
 
 with test_tabs
 
@@ -13,6 +13,21 @@ test "nothing is cut during a pause, and Play goes on from where it stopped" {
   expect tally(tab)[1..] == [0, 0]
   wait(1s)
   expect tally(tab)[1] > 0 and tally(tab)[2] == 0
+}
+
+test "a hidden tab's haircut waits, and goes on from where it was" {
+  set_time_limit(120s)
+  tab = open_salon()
+  wait(2s)
+  tab.hide()
+  wait(1m)
+  tab.show()
+  wait(250ms)
+  expect tally(tab)[0] == 732
+  wait(750ms)
+  expect tally(tab)[0] == 692
+  _ = finish_odette(tab)
+  expect captions(tab) == [left_alone]
 }
 
 test "P pauses or plays once for each press, however long it's held and wherever the focus is" {

@@ -140,6 +140,8 @@ pub fn stored_floors(tab: BrowserTab) -> List<Floor> {
   json.decode<Frieze>(text).panels.map(panel => panel.floor)
 }
 
+pub fn captions(tab: BrowserTab) -> List<Text> { tab.texts(css("figcaption span")) }
+
 pub fn button_of(number: Int) -> Text { css("#floor-{number} ~ button") }
 
 pub fn dials_of(tab: BrowserTab) -> Text { "{tab.value("Curliness")} {tab.value("Rivalry")}" }
@@ -147,6 +149,9 @@ pub fn dials_of(tab: BrowserTab) -> Text { "{tab.value("Curliness")} {tab.value(
 pub fn await_text(tab: BrowserTab, text: Str) {
   expect becomes_true(200s, () => tab.has_text(css(".tally"), text))
 }
+
+// Odette's first visit has this caption, if nobody touches anything.
+pub const left_alone = "32 snips, 4 overreactions · wavy, prickly"
 
 // Plays her first visit out at five times the pace, and returns the floor that was stored.
 pub fn finish_odette(tab: BrowserTab) -> Floor {

@@ -2,8 +2,8 @@
 import json
 import test_tabs { BrowserTab, TestColor, css, wait }
 import ./helpers {
-  await_text, button_of, colors_at, cuts_until, dials_of, hurry_to_the_bow, is_cobalt, is_ruby,
-  look_at_frieze, open_salon, store_frieze, stored_floors, tally,
+  await_text, button_of, captions, colors_at, cuts_until, dials_of, hurry_to_the_bow, is_cobalt,
+  is_ruby, look_at_frieze, open_salon, store_frieze, stored_floors, tally,
 }
 import ./paint/mosaic { Bed, floor_bed }
 import ./rules/haircut { Band }
@@ -16,8 +16,6 @@ import ./salon/session { Session }
 with test_tabs
 
 const feud_cuts = [62, 74, 70, 66, 63, 64, 70, 71, 75, 50, 11, 26, 27, 3]
-
-fn captions(tab: BrowserTab) -> List<Text> { tab.texts(css("figcaption span")) }
 
 // Watches calm Odette, and starts a feud after her fifth snip. It ends paused.
 fn take_over_from_odette(tab: BrowserTab) {
