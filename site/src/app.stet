@@ -1,7 +1,7 @@
 import widgets/shortcuts { Command, Listener }
 import widgets/tooltips { Tooltips }
 import ./controls { Controls }
-import ./double_click
+import ./double_click { GuardedMain }
 import ./gallery { Gallery }
 import ./picture { Picture }
 import ./rules/sides { Side }
@@ -27,12 +27,7 @@ fn hear_key(event: KeyEvent) {
 }
 
 view Page() {
-  <main
-    class="dark"
-    on.keydown={hear_key(event)}
-    on.pointerdown={double_click.hear_press(event)}
-    on.mount={double_click.guard_the_page()}
-  >
+  <GuardedMain class="dark" on.keydown={hear_key(event)}>
     <div class="salon">
       <header>
         <h1>"Just Evening It Up"</h1>
@@ -44,5 +39,5 @@ view Page() {
     </div>
     <Gallery/>
     <Tooltips/>
-  </main>
+  </GuardedMain>
 }

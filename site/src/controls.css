@@ -7,7 +7,6 @@
 
 .caption { display: flex; justify-content: space-between; gap: 0.5em; font-weight: 600 }
 .caption em { color: var(--butter); font-weight: 400; white-space: nowrap }
-input { touch-action: pan-y }
 
 .buttons { display: flex; gap: 0.35rem }
 button { flex: 1; padding-inline: 0.4rem }

@@ -1,4 +1,5 @@
-// "Watch again" makes the page jump, so the second half of a double click may land on anything.
+// "Watch again" makes the page jump, so the second half of a double click may land on anything. No
+// control has to know of that. This file stops the click, and gestures.stet begins no gesture.
 import browser
 import ./salon/geometry { Point }
 
@@ -22,8 +23,6 @@ fn follows_first_half(press: Press) -> Bool {
     and press.at.distance_to(first.at) <= furthest_pixels
 }
 
-pub fn hear_press(event: PointerEvent) { @latest = press_of(event) }
-
 // The half second begins as the click ends. A key's click has no second half.
 pub fn ignore_second_half(click: PointerEvent) {
   if click.click_count > 0 and @latest is some(press) {
@@ -31,14 +30,17 @@ pub fn ignore_second_half(click: PointerEvent) {
   }
 }
 
-// Whatever acts on a pointerdown has to ask this first.
 pub fn is_second_half(event: PointerEvent) -> Bool { follows_first_half(press_of(event)) }
 
-// What comes after the pointerdown is stopped at the window. It would move the focus, select words,
-// turn a dial or press a button.
-pub fn guard_the_page() {
-  window.on_mousedown(event => stop_second_half(event), capture: true)
-  window.on_click(event => stop_second_half(event), capture: true)
+// The page's <main>, in which a second half doesn't move the focus, select words, turn a slider or
+// press a button.
+pub view GuardedMain(children: view(), ...main) {
+  fn listen() {
+    window.on_mousedown(event => stop_second_half(event), capture: true)
+    window.on_click(event => stop_second_half(event), capture: true)
+  }
+
+  <main ... on.pointerdown={@latest = press_of(event)} on.mount={listen()}>children()</main>
 }
 
 fn stop_second_half(event: MouseEvent) {

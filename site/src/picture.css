@@ -8,7 +8,6 @@ canvas { display: block; width: 100%; height: 100% }
   aspect-ratio: 1;
   translate: -50%;
   cursor: grab;
-  touch-action: pan-y;
   user-select: none;
 }
 

@@ -1,7 +1,6 @@
 // The canvas that shows the salon.
 import browser
-import ./double_click
-import ./hand { Hand }
+import ./gestures { Pad }
 import ./paint/stage { Stage }
 import ./salon/sitters { sitter_at }
 import ./show
@@ -37,32 +36,17 @@ pub view Picture() {
 
 // This lies over the face. A drag holds the chin, and a tap pushes it away from the finger.
 view Chin() {
-  var hand = Hand {}
-
-  fn drag(event: PointerEvent) {
-    if @hand.move(event) is some(grip) { show.touch(:hold(grip.shift(event))) }
-  }
-
-  fn release(event: PointerEvent, may_poke: Bool) {
-    grip = @hand.lift(event) else return
-    show.touch(:let_go)
-    if grip.gesture == :tap and may_poke {
-      show.touch(:gentle_nudge(if grip.start < event.width / 2.0 { :right } else { :left }))
-    }
-  }
-
-  <div
+  <Pad
     class="chin"
     class.still={show.is_paused}
     aria-hidden="true"
-    on.pointerdown={if not double_click.is_second_half(event) { @hand.press(event) }}
-    on.pointermove={drag(event)}
-    on.pointerup={release(event, true)}
-    on.pointercancel={release(event, false)}
+    on.tap={show.touch(:gentle_nudge(value.other()))}
+    on.drag={show.touch(:hold(value))}
+    on.release={show.touch(:let_go)}
   >
     if not (show.has_nudged or show.is_paused)
         and show.chair.session().salon.chair_position() == 0.0 {
       <span>"‹ nudge ›"</span>
     }
-  </div>
+  </Pad>
 }
