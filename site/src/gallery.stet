@@ -23,12 +23,8 @@ pub view Gallery() {
       </p>
     }
     <div class="panels">
-      for age, panel in show.frieze.panels.reversed() {
-        <Exhibit
-          panel={panel}
-          is_saved={age >= show.unsaved_panels}
-          on.watch={show.watch(panel, age)}
-        />
+      for exhibit in show.exhibits key exhibit.panel.number {
+        <Figure panel={exhibit.panel} is_saved={exhibit.is_saved} on.watch={show.watch(exhibit)}/>
       }
     </div>
   </section>
@@ -40,7 +36,7 @@ fn keep_painted(canvas: HTMLCanvasElement, bands: [Band]) {
   canvas.on_contextrestored(_ => paint_panel(pen_of(canvas), Stamps(), bands, frame))
 }
 
-view Exhibit(panel: Panel, is_saved: Bool, on.watch) {
+view Figure(panel: Panel, is_saved: Bool, on.watch) {
   live can_be_watched = panel.floor.cues() is not none
 
   fn watch(click: PointerEvent) {

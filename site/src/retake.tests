@@ -68,9 +68,8 @@ test "a retake doesn't move the queue, even if retakes are all that's left of th
   expect tab.is_visible("Winifred, in the High Court")
 
   // Of 48 more retakes, the last is made here. The one that it retakes comes down for it.
-  var frieze = json.decode<Frieze>(tab.stored(:local, "frieze") else "")
-  frieze.add_all(List.filled(47, stored_floors(tab)[2]))
-  store_frieze(tab, frieze)
+  frieze = json.decode<Frieze>(tab.stored(:local, "frieze") else "")
+  store_frieze(tab, frieze.followed_by(List.filled(47, stored_floors(tab)[2])))
   tab.click("5×")
   tab.click(button_of(3))
   tab.press("right")

@@ -265,9 +265,8 @@ fn wall_slots(tab: BrowserTab) -> List<Text> {
 }
 
 fn add_floors(tab: BrowserTab, count: Size, bands: List<Band>) {
-  var theirs = json.decode<Frieze>(tab.stored(:local, "frieze") else `{}`)
-  theirs.add_all(List.filled(count, plain_floor(3, bands: bands)))
-  store_frieze(tab, theirs)
+  frieze = json.decode<Frieze>(tab.stored(:local, "frieze") else `{}`)
+  store_frieze(tab, frieze.followed_by(List.filled(count, plain_floor(3, bands: bands))))
 }
 
 test "a floor slides to the slot where it stays, if other tabs have saved since its last snip" {

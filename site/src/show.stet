@@ -5,28 +5,31 @@ import ./salon/chair { Chair, rerun_of }
 import ./salon/chin { Touch }
 import ./salon/dials { Dials, Notch }
 import ./salon/frieze { Frieze, Panel }
-import ./salon/keeper { Keeper }
+import ./salon/keeper { Keeper, Mark }
 import ./salon/noises { noises }
 import ./salon/session { Session }
 import ./sound
 
 const frieze_key = "frieze"
 
+pub data Exhibit { panel: Panel, mark: Mark, is_saved: Bool }
+
 // This is only read. A slot whose save has failed passes off its own value as the saved one, and
 // stops hearing other tabs.
 live saved = storage.slot(frieze_key, Frieze {})
 
-pub var keeper = Keeper()
+var keeper = Keeper()
 pub live frieze = @keeper.on_show(@saved.value)
 pub live newer_panels = @keeper.newer_panels(@saved.value)
 
-// How many of the newest panels aren't saved. If what's stored turns unreadable, that's all of
-// them, since the slot holds on to them until the next save puts them back.
-pub live unsaved_panels = if @saved.is_unreadable {
-  @frieze.panels.size
-} else {
-  @keeper.waiting.size
-}
+// The panels for the gallery, with the newest first. If what's stored turns unreadable, none is
+// saved, though the slot holds on to them until the next save puts them back.
+pub live exhibits = @keeper.marked_panels(@saved.value).reversed().map(((panel, mark)) => {
+  Exhibit { panel, mark, is_saved: mark is :saved(_) and not @saved.is_unreadable }
+})
+
+// This counts the floor in the salon too, from its last snip on.
+pub live unsaved_floors = @keeper.unsaved().size
 
 pub var chair = Chair(Session(@frieze.next_visit(), Dials {}))
 pub live dials = @chair.session().dials
@@ -56,9 +59,8 @@ pub fn touch(chin: Touch) {
   @chair.make(:touch(chin))
 }
 
-// `age` counts the newer panels.
-pub fn watch(panel: Panel, age: Size) {
-  rerun = rerun_of(panel.floor, @keeper.mark_of(panel.number, age)) else return
+pub fn watch(exhibit: Exhibit) {
+  rerun = rerun_of(exhibit.panel.floor, exhibit.mark) else return
   @chair.watch(rerun)
   @is_paused = false
 
@@ -119,19 +121,24 @@ task save_on_leaving {
   }
 }
 
-// Recordings make way for floors. If the browser refuses even the floors alone, nothing changes,
-// and they wait for the next try.
+// If the browser refuses, nothing changes, and the floors wait for the next try.
 fn save_floors() {
   stored = Storage.get(:local, frieze_key)
   @saved.read_again()
-  var emptied = @keeper, filled = copy @saved.value
-  emptied.hand_over(edit filled)
-  while not Storage.set_if_unchanged(:local, frieze_key, stored, json.encode(filled)) {
-    if not filled.drop_oldest_recording() { return }
-  }
+  before = @saved.value
+  if not write(@keeper.to_save(before), stored) { return }
+  @keeper.note_saved(before)
 
   // Text that couldn't be read is set aside, where a slot would put it.
   if @saved.is_unreadable { _ = Storage.set(:local, "{frieze_key}.unread", stored) }
-  @keeper = emptied
   @saved.read_again()
+}
+
+// Recordings make way for floors. This returns false if the browser refuses even the floors alone.
+fn write(take frieze: Frieze, stored: Str?) -> Bool {
+  while not Storage.set_if_unchanged(:local, frieze_key, stored, json.encode(frieze)) {
+    if not frieze.drop_oldest_recording() { return false }
+  }
+
+  true
 }

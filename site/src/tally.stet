@@ -5,8 +5,6 @@ import ./salon/sitters { billing, sitter_at }
 import ./show
 
 pub view Tally() {
-  live unsaved = show.keeper.unsaved().size
-
   <section class="tally" aria-label="In the chair">
     salon = show.chair.session().salon
     sitter = sitter_at(salon.visit).title
@@ -36,9 +34,9 @@ pub view Tally() {
     }
 
     // The captions are out of sight from here, and the floor in the salon has none yet.
-    if @unsaved > 0 {
+    if show.unsaved_floors > 0 {
       <p role="alert">
-        "{@unsaved.with_noun("floor", "floors")} couldn't be saved on this device."
+        "{show.unsaved_floors.with_noun("floor", "floors")} couldn't be saved on this device."
       </p>
     }
   </section>

@@ -75,20 +75,28 @@ pub fn Frieze.add(edit self, floor: Floor) {
   if @panels.size > most_panels { @panels.remove_range(0, @panels.size - most_panels) }
 }
 
-// It's the newest 48 of the panels from before, each with its number, followed by these floors.
+// It's the newest 48 of the panels from before, each with its number, followed by these floors,
+// which are numbered on from them.
 pub spec fn Frieze.extends(self, before: Frieze, floors: [Floor]) -> Bool {
   if floors.is_empty() { return self == before }
   dropped = max(0, before.panels.size + floors.size - 48)
   kept = before.panels.size - dropped
   @panels.size == kept + floors.size and every i, panel in @panels {
-    if i < kept { panel == before.panels[dropped + i] } else { panel.floor == floors[i - kept] }
+    if i < kept {
+      panel == before.panels[dropped + i]
+    } else {
+      panel.floor == floors[i - kept] and panel.number == before.number_after(i - kept)
+    }
   }
 }
 
-pub fn Frieze.add_all(edit self, floors: [Floor]) {
-  claim @extends(old self, floors)
+pub fn Frieze.followed_by(self, floors: [Floor]) -> Frieze {
+  claim result.extends(self, floors)
 
-  for floor in floors { @add(floor) }
+  var frieze = self
+  for floor in floors { frieze.add(floor) }
+
+  frieze
 }
 
 fn Panel.unrecorded(self) -> Panel { Panel { ..self, floor: Floor { ..@floor, recording: none } } }
@@ -110,7 +118,9 @@ pub fn Frieze.drop_oldest_recording(edit self) -> Bool {
   true
 }
 
-// A panel, and the frieze that it was added to.
+// A panel, and the frieze that it was added to. A full frieze without this panel has room for one
+// that has come down, and each save in another tab makes that a later one. So it may be any of
+// those in `before`, which storage no longer has.
 pub data Addition { panel: Panel, before: Frieze }
 
 pub fn Frieze.addition(self, floor: Floor) -> Addition {

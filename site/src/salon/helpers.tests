@@ -61,11 +61,7 @@ pub fn plain_floor(visit: Int, bands: List<Band> = []) -> Floor {
   Floor { visit, bands, overreactions: 0, dials: none }
 }
 
-pub fn frieze_of(floors: [Floor]) -> Frieze {
-  var frieze = Frieze {}
-  frieze.add_all(floors)
-  frieze
-}
+pub fn frieze_of(floors: [Floor]) -> Frieze { Frieze {}.followed_by(floors) }
 
 pub fn cuts_of(session: Session) -> List<Int> {
   session.salon.sitting.head.haircut.bands.map(band => Int(band.tiles.size))

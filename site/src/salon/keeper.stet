@@ -1,5 +1,5 @@
 // One tab's own floors, from the last snip until they're both saved and hung.
-import ./frieze { Addition, Floor, Frieze, Retake, most_panels }
+import ./frieze { Addition, Floor, Frieze, Panel, Retake, most_panels }
 
 // Which floor is meant. One of the tab's own may change its number until it's saved, so it goes by
 // how many the tab had finished before it.
@@ -72,26 +72,33 @@ fn Keeper.all_numbered(self, floors: [Unsaved], saved: Frieze) -> List<Floor> {
   floors.map(floor => @numbered(floor, saved))
 }
 
-// Moves every unsaved floor to the frieze.
-pub fn Keeper.hand_over(edit self, edit frieze: Frieze) {
+// What to write in place of the saved frieze. It has every unsaved floor.
+pub fn Keeper.to_save(self, saved: Frieze) -> Frieze {
   // Each goes up once, in the order that they were finished, and only 48 newer ones take one down.
-  claim frieze.extends(old frieze, (old self).all_numbered((old self).unsaved(), old frieze))
+  claim result.extends(saved, @all_numbered(@unsaved(), saved))
+
+  saved.followed_by(@all_numbered(@unsaved(), saved))
+}
+
+// The browser has taken what `to_save` made of this frieze.
+pub fn Keeper.note_saved(edit self, before: Frieze) {
   claim @unsaved().is_empty() and @is_finished() == (old self).is_finished()
 
   // Saving changes nothing that the tab shows. So the floor in the salon isn't hung early, and no
   // old panel comes down for it.
-  claim if (old frieze).panels.size <= 48 { @on_show(frieze) == (old self).on_show(old frieze) }
-
-  floors = @all_numbered(@unsaved(), frieze)
-  @settle_numbers(floors.size, frieze)
-  frieze.add_all(floors[..@waiting.size])
-  @waiting.clear()
-  if @underfoot is :unsaved(_) {
-    floor = floors[floors.size - 1]
-    addition = frieze.addition(floor)
-    frieze.add(floor)
-    @underfoot = :saved(addition)
+  claim if before.panels.size <= 48 {
+    @on_show((old self).to_save(before)) == (old self).on_show(before)
   }
+
+  floors = @all_numbered(@unsaved(), before)
+  underfoot = match @underfoot {
+    :unsaved(_) => Underfoot.saved(@on_show(before).addition(floors[floors.size - 1]))
+    else => @underfoot
+  }
+
+  @settle_numbers(floors.size, before)
+  @waiting.clear()
+  @underfoot = underfoot
 }
 
 // The salon's floor has slid up.
@@ -110,11 +117,6 @@ fn Keeper.settle_numbers(edit self, floors: Size, saved: Frieze) {
   @numbers.append(List.filled_by(floors, others => saved.number_after(others)))
 }
 
-// `age` counts the newer panels that are on show.
-pub fn Keeper.mark_of(self, number: Int, age: Size) -> Mark {
-  if age < @waiting.size { :own(@numbers.size + @waiting.size - 1 - age) } else { :saved(number) }
-}
-
 pub fn Keeper.number_of(self, mark: Mark, saved: Frieze) -> Int {
   match mark {
     :saved(number) => number
@@ -130,9 +132,18 @@ pub fn Keeper.on_show(self, saved: Frieze) -> Frieze {
   }
 
   if @underfoot is :saved(addition) { return saved.without(addition) }
-  var frieze = saved
-  frieze.add_all(@all_numbered(@waiting, saved))
-  frieze
+  saved.followed_by(@all_numbered(@waiting, saved))
+}
+
+// The panels that are on show, each with its mark. The tab's own are those that wait.
+pub fn Keeper.marked_panels(self, saved: Frieze) -> List<(Panel, Mark)> {
+  panels = @on_show(saved).panels
+  first_own = panels.size - @waiting.size
+  List.filled_by(panels.size, place => {
+    panel = panels[place]
+    if place < first_own { return (panel, Mark.saved(panel.number)) }
+    (panel, Mark.own(@numbers.size + place - first_own))
+  })
 }
 
 // How many of the saved panels came after the floor that's in the salon.

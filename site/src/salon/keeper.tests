@@ -28,6 +28,12 @@ fn modeled_frieze(visits: [Int], left_out: Int? = none) -> Frieze {
   Frieze { panels: panels[max(0, panels.size - 48)..] }
 }
 
+// A save that the browser takes.
+fn Keeper.save(edit self, edit frieze: Frieze) {
+  before = replace(edit frieze, @to_save(frieze))
+  @note_saved(before)
+}
+
 fn expect_like_model(old_floors: Size, steps: [Step]) {
   var model = Model { saved: List.filled_by(old_floors, i => -1 - i) }
   var saved = modeled_frieze(model.saved), keepers = List.filled(3, Keeper())
@@ -43,12 +49,12 @@ fn expect_like_model(old_floors: Size, steps: [Step]) {
         model.in_salon[tab] = visit
         model.unsaved[tab].push(visit)
         if has_room {
-          keepers[tab].hand_over(edit saved)
+          keepers[tab].save(edit saved)
           model.save(tab)
         }
       }
       :retry(tab) => {
-        keepers[tab].hand_over(edit saved)
+        keepers[tab].save(edit saved)
         model.save(tab)
       }
       :reload(tab) => {
@@ -87,7 +93,7 @@ test "when more than 48 floors wait, the newest 48 are kept" {
 test "a floor isn't hung early for having lost its recording" {
   var keeper = Keeper(), saved = Frieze {}
   keeper.finish(Floor { ..plain_floor(1), recording: Recording([], 1, []) })
-  keeper.hand_over(edit saved)
+  keeper.save(edit saved)
   expect saved.drop_oldest_recording() and not saved.drop_oldest_recording()
   expect keeper.on_show(saved).panels.is_empty() and keeper.newer_panels(saved) == 0
 }
@@ -101,9 +107,9 @@ test "a mark follows its floor's number, also past the largest that there is" {
     keeper.hang(saved)
   }
 
-  marks = List.filled_by(4, i => keeper.mark_of(keeper.on_show(saved).panels[i].number, 3 - i))
+  marks = keeper.marked_panels(saved).map(((_, mark)) => mark)
   for round in 0..3 {
-    if round == 1 { keeper.hand_over(edit saved) }
+    if round == 1 { keeper.save(edit saved) }
     saved.add(plain_floor(9))
     expect marks.map(mark => keeper.number_of(mark, saved))
       == keeper.on_show(saved).panels
@@ -122,17 +128,16 @@ test "a retake names its original and leaves the queue alone, whichever saves fa
   var saved = Frieze {}, keepers = List.filled(3, Keeper()), originals = Map<Int, Int>()
   for name, (tab, turn, has_room) in turns[..min(turns.size, 48)] {
     floor = Floor { ..plain_floor(100 + name), overreactions: name }
-    panels = keepers[tab].on_show(saved).panels.reversed()
+    panels = keepers[tab].marked_panels(saved).reversed()
     if turn is :retake(choice) and not panels.is_empty() {
-      age = choice % panels.size
-      originals[name] = panels[age].floor.overreactions
-      original = keepers[tab].mark_of(panels[age].number, age)
+      (chosen, original) = panels[choice % panels.size]
+      originals[name] = chosen.floor.overreactions
       keepers[tab].finish(floor, takeover: Takeover { original, first_snip: 1 })
     } else {
       keepers[tab].finish(floor)
     }
 
-    if has_room { keepers[tab].hand_over(edit saved) }
+    if has_room { keepers[tab].save(edit saved) }
     keepers[tab].hang(saved)
     for frieze in keepers.map(keeper => keeper.on_show(saved)) + [saved] {
       for panel in frieze.panels {
@@ -153,15 +158,15 @@ test "retakes that push their original off the frieze keep its number, and its p
   keeper.finish(plain_floor(7))
   original = Mark.own(0)
   for _ in 0..48 {
-    if has_room { keeper.hand_over(edit saved) }
+    if has_room { keeper.save(edit saved) }
     keeper.hang(saved)
     keeper.finish(plain_floor(1), takeover: Takeover { original, first_snip: 1 })
   }
 
-  if has_room { keeper.hand_over(edit saved) }
+  if has_room { keeper.save(edit saved) }
   keeper.hang(saved)
   if not has_room { saved.add(plain_floor(20)) }
-  keeper.hand_over(edit saved)
+  keeper.save(edit saved)
   expect saved.panels.map(panel => panel.floor.retake?.original) == List.filled(48, some(3))
   expect saved.next_visit() == 8
 }
