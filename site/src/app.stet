@@ -1,5 +1,6 @@
 import widgets/shortcuts { Command, Listener }
 import widgets/tooltips { Tooltips }
+import ./clock
 import ./controls { Controls }
 import ./double_click { GuardedMain }
 import ./gallery { Gallery }
@@ -22,7 +23,7 @@ fn hear_key(event: KeyEvent) {
   shortcut = @listener.press(event, commands) else return
   match shortcut {
     :nudge(side) => show.touch(:gentle_nudge(side))
-    :pause => if not event.repeat { show.toggle_pause() }
+    :pause => if not event.repeat { clock.toggle_pause() }
   }
 }
 

@@ -1,4 +1,5 @@
 import icons { Icon }
+import ./clock
 import ./gestures { Slider }
 import ./salon/dials { Notch, curliness_word, rivalry_word }
 import ./show
@@ -44,7 +45,7 @@ view Nudges() {
       aria-label="Nudge the chin left"
       data-tip="Chin left"
       data-tip-keys="←"
-      disabled={show.is_paused}
+      disabled={clock.is_paused}
       on.click={show.touch(:gentle_nudge(:left))}
     >
       <Icon name={icons.arrow_left}/>"Nudge"
@@ -54,7 +55,7 @@ view Nudges() {
       aria-label="Nudge the chin right"
       data-tip="Chin right"
       data-tip-keys="→"
-      disabled={show.is_paused}
+      disabled={clock.is_paused}
       on.click={show.touch(:gentle_nudge(:right))}
     >
       "Nudge"<Icon name={icons.arrow_right}/>
@@ -66,13 +67,15 @@ view Nudges() {
 view Playback() {
   <div class="buttons" role="group" aria-label="Pace">
     for times in [1, 2, 5] {
-      <button aria-pressed={show.pace == times} on.click={show.set_pace(times)}>"{times}×"</button>
+      <button aria-pressed={clock.pace == times} on.click={clock.set_pace(times)}>
+        "{times}×"
+      </button>
     }
   </div>
   <div class="buttons">
-    <button data-tip="Pause or play" data-tip-keys="P" on.click={show.toggle_pause()}>
-      <Icon name={if show.is_paused { icons.play } else { icons.pause }}/>
-      if show.is_paused { "Play" } else { "Pause" }
+    <button data-tip="Pause or play" data-tip-keys="P" on.click={clock.toggle_pause()}>
+      <Icon name={if clock.is_paused { icons.play } else { icons.pause }}/>
+      if clock.is_paused { "Play" } else { "Pause" }
     </button>
     <button aria-pressed={sound.is_on} on.click={sound.toggle()}>
       <Icon name={if sound.is_on { icons.volume_2 } else { icons.volume_x }}/>

@@ -4,9 +4,11 @@ import ./double_click
 import ./paint/border { Frame, paint_panel }
 import ./paint/enamel { Stamps }
 import ./paint/pen { pen_of }
+import ./picture { jump_to_picture }
 import ./rules/haircut { Band }
-import ./salon/frieze { Panel, most_panels }
+import ./salon/frieze { most_panels }
 import ./salon/sitters { billing }
+import ./saving { Exhibit }
 import ./show
 
 const frame = Frame { x: 0.0, y: 0.0, width: 1080.0, height: 240.0 }
@@ -14,7 +16,7 @@ const frame = Frame { x: 0.0, y: 0.0, width: 1080.0, height: 240.0 }
 pub view Gallery() {
   <section class="gallery" aria-labelledby="frieze">
     <h2 id="frieze">"The frieze"</h2>
-    if show.frieze.panels.is_empty() {
+    if saving.frieze.panels.is_empty() {
       <p>"Nobody is bald yet. Each finished floor will hang here, one stroke to a snip."</p>
     } else {
       <p>
@@ -23,8 +25,8 @@ pub view Gallery() {
       </p>
     }
     <div class="panels">
-      for exhibit in show.exhibits key exhibit.panel.number {
-        <Figure panel={exhibit.panel} is_saved={exhibit.is_saved} on.watch={show.watch(exhibit)}/>
+      for exhibit in saving.exhibits key exhibit.panel.number {
+        <Figure exhibit={exhibit}/>
       }
     </div>
   </section>
@@ -36,16 +38,19 @@ fn keep_painted(canvas: HTMLCanvasElement, bands: [Band]) {
   canvas.on_contextrestored(_ => paint_panel(pen_of(canvas), Stamps(), bands, frame))
 }
 
-view Figure(panel: Panel, is_saved: Bool, on.watch) {
-  live can_be_watched = panel.floor.cues() is not none
+view Figure(exhibit: Exhibit) {
+  live can_be_watched = exhibit.panel.floor.cues() is not none
 
   fn watch(click: PointerEvent) {
     double_click.ignore_second_half(click)
-    on.watch()
+    show.watch(exhibit)
+
+    // The button stays in view for as long as it says "Up next".
+    if show.next_number is none { jump_to_picture() }
   }
 
   <figure>
-    floor = panel.floor
+    (number, floor) = (exhibit.panel.number, exhibit.panel.floor)
     snips = floor.bands.size.with_noun("snip", "snips")
     overreactions = floor.overreactions.with_noun("overreaction", "overreactions")
 
@@ -59,7 +64,7 @@ view Figure(panel: Panel, is_saved: Bool, on.watch) {
       on.mount={keep_painted(element, floor.bands)}
     ></canvas>
     <figcaption>
-      <strong id="floor-{panel.number}">"{panel.number}. {billing(floor.visit)}"</strong>
+      <strong id="floor-{number}">"{number}. {billing(floor.visit)}"</strong>
       <span>
         "{snips}, {overreactions} · {floor.dials?.words() else "mixed settings"}"
         if floor.is_meddled { " · meddled" }
@@ -67,10 +72,10 @@ view Figure(panel: Panel, is_saved: Bool, on.watch) {
           " · retake of {retake.original} from snip {retake.first_snip}"
         }
       </span>
-      if not is_saved { <em>"not saved"</em> }
+      if not exhibit.is_saved { <em>"not saved"</em> }
       if @can_be_watched {
-        <button aria-describedby="floor-{panel.number}" on.click={watch(event)}>
-          if show.next_number == panel.number { "Up next" } else { "Watch again" }
+        <button aria-describedby="floor-{number}" on.click={watch(event)}>
+          if show.next_number == number { "Up next" } else { "Watch again" }
         </button>
       }
     </figcaption>

@@ -1,8 +1,10 @@
 // The canvas that shows the salon.
 import browser
+import ./clock
 import ./gestures { Pad }
 import ./paint/stage { Stage }
 import ./salon/sitters { sitter_at }
+import ./saving
 import ./show
 
 var is_wiped = false
@@ -15,9 +17,23 @@ fn keep_painting(canvas: HTMLCanvasElement) {
     @is_wiped = false
     for used in stage.canvases() { used.on_contextrestored(_ => @is_wiped = true, once: true) }
     while not @is_wiped {
-      stage.refresh(show.chair, show.frieze, show.newer_panels)
+      stage.refresh(show.chair, saving.frieze, saving.newer_panels)
       _ = await Window.next_frame()
     }
+  }
+}
+
+pub fn jump_to_picture() {
+  Window.scroll_into_view("stage")
+  Window.focus("stage")
+}
+
+// A floor that was up next brings the picture into view when its turn comes.
+task follow_up_next {
+  loop {
+    await until show.next_number is not none
+    await until show.next_number is none
+    Window.scroll_into_view("stage")
   }
 }
 
@@ -38,13 +54,13 @@ pub view Picture() {
 view Chin() {
   <Pad
     class="chin"
-    class.still={show.is_paused}
+    class.still={clock.is_paused}
     aria-hidden="true"
     on.tap={show.touch(:gentle_nudge(value.other()))}
     on.drag={show.touch(:hold(value))}
     on.release={show.touch(:let_go)}
   >
-    if not (show.has_nudged or show.is_paused)
+    if not (show.has_nudged or clock.is_paused)
         and show.chair.session().salon.chair_position() == 0.0 {
       <span>"‹ nudge ›"</span>
     }

@@ -233,24 +233,24 @@ type Alteration = removed | recolored | reshaped
 
 test "whichever panel changes in storage, and however, the page shows the frieze as it now is" {
   set_time_limit(120s)
-  var frieze = Frieze {}
+  var theirs = Frieze {}
   for visit in 1..=3 {
     band = Band { cutter: :left, tiles: List.filled(250, Enamel.all[visit - 1]) }
-    frieze.add(plain_floor(visit, bands: [band]))
+    theirs.add(plain_floor(visit, bands: [band]))
   }
 
   tab = open_salon()
-  store_frieze(tab, frieze)
+  store_frieze(tab, theirs)
   wait(250ms)
   tab.click("Pause")
   place = each(0..3)
   match each(Alteration.removed, Alteration.recolored, Alteration.reshaped) {
-    :removed => frieze.panels.remove_range(place, place + 1)
-    :recolored => frieze.panels[place].floor.bands[0].cutter = :right
-    :reshaped => frieze.panels[place].floor.bands[0].tiles.truncate(2)
+    :removed => theirs.panels.remove_range(place, place + 1)
+    :recolored => theirs.panels[place].floor.bands[0].cutter = :right
+    :reshaped => theirs.panels[place].floor.bands[0].tiles.truncate(2)
   }
 
-  store_frieze(tab, frieze)
+  store_frieze(tab, theirs)
   expect looks_the_same_after_a_reload(tab)
 }
 
@@ -265,8 +265,8 @@ fn wall_slots(tab: BrowserTab) -> List<Text> {
 }
 
 fn add_floors(tab: BrowserTab, count: Size, bands: List<Band>) {
-  frieze = json.decode<Frieze>(tab.stored(:local, "frieze") else `{}`)
-  store_frieze(tab, frieze.followed_by(List.filled(count, plain_floor(3, bands: bands))))
+  theirs = json.decode<Frieze>(tab.stored(:local, "frieze") else `{}`)
+  store_frieze(tab, theirs.followed_by(List.filled(count, plain_floor(3, bands: bands))))
 }
 
 test "a floor slides to the slot where it stays, if other tabs have saved since its last snip" {
@@ -432,9 +432,9 @@ test "a save keeps a floor that the tab never heard of" {
 test "the salon goes on from a saved frieze whose counts are as high as they go" {
   set_time_limit(120s)
   floor = plain_floor(Int.max_value() - each(0, 1))
-  frieze = Frieze { panels: [Panel { number: Int.max_value(), floor }] }
+  theirs = Frieze { panels: [Panel { number: Int.max_value(), floor }] }
   tab = open_salon()
-  store_frieze(tab, frieze)
+  store_frieze(tab, theirs)
   tab.reload()
   hurry_to_the_bow(tab)
   expect becomes_true(3s, () => tab.is_visible("Just a trim, please."))

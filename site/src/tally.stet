@@ -2,6 +2,7 @@
 import ./rules/sides { Side }
 import ./salon/script { commentary }
 import ./salon/sitters { billing, sitter_at }
+import ./saving
 import ./show
 
 pub view Tally() {
@@ -34,9 +35,9 @@ pub view Tally() {
     }
 
     // The captions are out of sight from here, and the floor in the salon has none yet.
-    if show.unsaved_floors > 0 {
+    if saving.unsaved_floors > 0 {
       <p role="alert">
-        "{show.unsaved_floors.with_noun("floor", "floors")} couldn't be saved on this device."
+        "{saving.unsaved_floors.with_noun("floor", "floors")} couldn't be saved on this device."
       </p>
     }
   </section>
