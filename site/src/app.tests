@@ -2,6 +2,7 @@ import test_tabs { becomes_true, css, wait }
 import ./helpers { is_cobalt, is_ruby, open_salon, pixel, tally }
 import ./rules/level { hem }
 import ./salon/dials { Dials }
+import ./salon/helpers as salon_helpers { run_sitting }
 import ./salon/sitting { Sitting }
 
 with test_tabs
@@ -72,7 +73,7 @@ test "the line that's drawn is the one that Ruby is about to cut along" {
   wait(1s)
 
   var sitting = Sitting(:bell, 1)
-  sitting.advance(2.4, Dials {})
+  run_sitting(edit sitting, 2.4, Dials {})
   right_hem = F64(hem(sitting.head.sight().right))
   expect pixel(tab, 700.0, right_hem) == (0xff, 0x54, 0x68)
 

@@ -4,7 +4,7 @@ import ./rules/sides { Side }
 import ./salon/dials { Dials }
 import ./salon/frieze { Floor, Frieze }
 import ./salon/geometry { Point }
-import ./salon/helpers { calm_floor, frieze_of, plain_floor }
+import ./salon/helpers { calm_floor, frieze_of, plain_floor, run_salon }
 import ./salon/salon { Salon }
 import ./salon/stance { height_of_line, snip_in_view }
 
@@ -83,8 +83,7 @@ pub fn Twin.set_pace(edit self, pace: Int) {
 
 pub fn Twin.next_frame(edit self) {
   wait(250ms)
-  @salon.advance(0.25 * F64(@pace), @dials)
-  @salon.catch_up(0.25 * F64(@pace))
+  run_salon(edit @salon, 0.25 * F64(@pace), @dials)
 }
 
 // The picture's colors at these points of the room, in a window of any size.

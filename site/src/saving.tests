@@ -10,7 +10,7 @@ import ./rules/haircut { Band, Enamel }
 import ./rules/sides { Side }
 import ./salon/dials { Dials, Notch }
 import ./salon/frieze { Floor, Frieze, Panel }
-import ./salon/helpers as salon_helpers { frieze_of, plain_floor }
+import ./salon/helpers as salon_helpers { frieze_of, plain_floor, run_salon }
 import ./salon/salon { Salon }
 import ./salon/sitters { billing }
 
@@ -77,7 +77,7 @@ fn first_twin() -> Twin {
 }
 
 fn later(take ahead: Salon, seconds: F64) -> Salon {
-  ahead.advance(seconds, Dials { curliness: 10 })
+  run_salon(edit ahead, seconds, Dials { curliness: 10 })
   ahead
 }
 
@@ -289,9 +289,11 @@ test "a floor slides to the slot where it stays, if other tabs have saved since 
   wait(250ms)
   twin.tab.click("Play")
   wait(50ms)
+  var clock = twin.salon.sitting.clock
   while twin.salon.floor_lift() < 1.0 {
     wait(50ms)
-    twin.salon.advance(0.05, twin.dials)
+    clock += 0.05
+    run_salon(edit twin.salon, clock - twin.salon.sitting.clock, twin.dials)
   }
 
   expect twin.tab.is_visible(odette) and wall_slots(twin.tab).join(" ") == wall

@@ -42,9 +42,6 @@ fn Chin.push(edit self, toward: Side, amount: F64) {
 }
 
 // A nudge wears off, so the worst moment for one is just before the blades close.
-pub fn Chin.recover(edit self, seconds: F64) {
-  // The prover can't bound `exp`, but it can work out one value of it.
-  proved require seconds == step_seconds
-
-  if not @is_held { @tilt *= (-1.3 * seconds).exp() }
+pub fn Chin.recover_a_step(edit self) {
+  if not @is_held { @tilt *= (-1.3 * step_seconds).exp() }
 }

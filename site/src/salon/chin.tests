@@ -42,6 +42,6 @@ test "a nudge starts from wherever a drag has the chin, and doesn't let go of it
   var chin = Chin()
   chin.feel(:hold(0.05))
   chin.feel(:gentle_nudge(:left))
-  chin.recover(step_seconds)
+  chin.recover_a_step()
   expect (chin.tilt - 0.02).abs() < 1e-12 and chin.is_held
 }

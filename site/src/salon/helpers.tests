@@ -7,6 +7,7 @@ import ./frieze { Floor, Frieze }
 import ./geometry { Point }
 import ./salon { Salon }
 import ./session { Session }
+import ./sitting { Sitting, step_seconds }
 import ./stance { Stance }
 
 // What a viewer can do, or once could. A hold's shift is in four-hundredths of the face's width.
@@ -25,6 +26,21 @@ pub fn Meddle.touch(self) -> Touch? {
 pub fn Meddle.move(self) -> Move {
   if self is :turn(dials) { return :turn(dials) }
   :touch(@touch() else panic("all other meddling is a touch"))
+}
+
+// These two take the whole steps that fit in this time, without the session that the page uses.
+pub fn run_sitting(edit sitting: Sitting, seconds: F64, dials: Dials) {
+  for _ in 0..steps_in(seconds) { sitting.step(dials) }
+}
+
+pub fn run_salon(edit salon: Salon, seconds: F64, dials: Dials) {
+  for _ in 0..steps_in(seconds) { salon.step(dials) }
+
+  salon.catch_up(seconds)
+}
+
+fn steps_in(seconds: F64) -> Int {
+  (seconds / step_seconds).floor().to_int() else panic("that's no time")
 }
 
 // Plays on to the last snip.
@@ -80,8 +96,7 @@ pub fn play(visit: Int, first_dials: Dials, meddling: [Meddle], watch: fn(Salon)
       if meddle.touch() is some(touch) { salon.touch(touch) }
     }
 
-    salon.advance(0.125, dials)
-    salon.catch_up(0.125)
+    run_salon(edit salon, 0.125, dials)
     watch(salon)
     frame += 1
     if frame / 8 > 400 + meddling.size { panic("the haircut never ends") }

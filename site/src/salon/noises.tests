@@ -7,7 +7,7 @@ test "a snip is heard once, and then each of its tiles" {
   var heard = List<Noise>()
   while sitting.clock < 4.0 {
     since = sitting.clock
-    sitting.advance(1.0 / 256.0, Dials {})
+    sitting.step(Dials {})
     heard.append(noises(sitting, since))
   }
 

@@ -32,11 +32,11 @@ pub fn Salon.touch(edit self, touch: Touch) {
   @sitting.touch(touch)
 }
 
-pub fn Salon.advance(edit self, seconds: F64, dials: Dials) {
-  // Hair never grows back, however much time passes and wherever the dials are turned.
+pub fn Salon.step(edit self, dials: Dials) {
+  // Hair never grows back, wherever the dials are turned.
   claim @sitting.head.haircut.goes_on_from(old @sitting.head.haircut)
 
-  @sitting.advance(seconds, dials)
+  @sitting.step(dials)
 }
 
 // Once a frame, all that's only for show follows the sitting.

@@ -1,6 +1,6 @@
 import ./clipping { Flight }
 import ./geometry { clear_half_width, room_height }
-import ./helpers { Meddle, blade_tips, handle_radius, play }
+import ./helpers { Meddle, blade_tips, handle_radius, play, run_salon }
 
 fn is_whole(stance: Stance, side: Side) -> Bool {
   corners = [-handle_radius, handle_radius].map(offset => Point {
@@ -15,8 +15,7 @@ fn is_whole(stance: Stance, side: Side) -> Bool {
 
 fn Salon.watch_cutters(edit self, dials: Dials) {
   for _ in 0..9 {
-    @advance(0.1, dials)
-    @catch_up(0.1)
+    run_salon(edit self, 0.1, dials)
     for side in Side.all { expect is_whole(@cutters.on(side), side) }
   }
 }

@@ -1,10 +1,11 @@
 import ./dials { Dials }
+import ./helpers { run_sitting }
 
 test "the left pair speaks first, and the right pair has to answer" {
   var sitting = Sitting(:bell, 1)
-  sitting.advance(2.3, Dials {})
+  run_sitting(edit sitting, 2.3, Dials {})
   expect remark(sitting, :left) == "Snip." and remark(sitting, :right) is none
-  sitting.advance(1.5, Dials {})
+  run_sitting(edit sitting, 1.5, Dials {})
   expect remark(sitting, :left) is none and remark(sitting, :right) == "Just evening it up."
 }
 
@@ -12,7 +13,7 @@ test "the commentary tells of a truce, and of the sneeze that ends it" {
   var sitting = Sitting(:bell, 1)
   var told = List<Text>()
   while sitting.scene != :sneezing {
-    sitting.advance(0.25, Dials { curliness: 0, rivalry: 0 })
+    run_sitting(edit sitting, 0.25, Dials { curliness: 0, rivalry: 0 })
     line = commentary(sitting, "Pip")
     if told.last() != line { told.push(line) }
   }

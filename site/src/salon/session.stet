@@ -127,7 +127,7 @@ fn Session.step(edit self) {
   claim @salon.visit == old @salon.visit and identical(@cues, old @cues)
 
   if not @is_bald() { @steps += 1 }
-  @salon.advance(step_seconds, @dials)
+  @salon.step(@dials)
   @played = play_due(@cues, @played, @steps, edit @salon, edit @dials)
 }
 

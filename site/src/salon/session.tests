@@ -18,6 +18,11 @@ test "calm Odette's snips are the ones that they always were" {
     == [62, 74, 70, 66, 63, 64, 70, 71, 55, 36, 27, 20, 16, 14, 13, 9, 2]
 }
 
+test "the frame rate doesn't change the pattern" {
+  slow = finish(Session(1, Dials {}))
+  expect cuts_of(finish(Session(1, Dials {}), frame: 1.0 / 144.0)) == cuts_of(slow)
+}
+
 test "taking down the cues doesn't change a haircut" (
   visit: u8,
   dials: Dials,

@@ -11,7 +11,8 @@ import ./frieze { Floor }
 import ./hairstyle { Style }
 import ./head { Cut, Head, is_band_of }
 
-// Time moves in equal steps, so that neither the pace nor the screen changes the pattern.
+// Time moves in equal steps, so that neither the pace nor the screen changes the pattern. A
+// session turns seconds into steps.
 pub const step_seconds = 1.0 / 256.0
 
 pub type Scene =
@@ -53,7 +54,6 @@ pub type Sitting {
   pub readonly overreactions: Int = 0,
   pub readonly clock: F64 = 0.0,
   pub readonly scene_start: F64 = 0.0,
-  spare_seconds: F64 = 0.0,
   dials_used: List<Dials> = [],
 
   // The tilt from a tug or a sneeze, which lasts until the next snip.
@@ -105,22 +105,7 @@ pub fn Sitting.touch(edit self, touch: Touch) {
   if @scene == :agreeing and touch != :let_go { @begin(:settling) }
 }
 
-pub fn Sitting.advance(edit self, seconds: F64, dials: Dials) {
-  claim @head.haircut.goes_on_from(old @head.haircut)
-
-  // The floor that's saved at the last snip is the one that slides up.
-  claim if (old @head.haircut).is_bald() { @has_floor_of(old self) }
-
-  @spare_seconds += seconds
-  while @spare_seconds >= step_seconds {
-    invariant @head.haircut.goes_on_from(old @head.haircut)
-
-    @spare_seconds -= step_seconds
-    @step(dials)
-  }
-}
-
-fn Sitting.step(edit self, dials: Dials) {
+pub fn Sitting.step(edit self, dials: Dials) {
   spec snips = old @head.haircut.bands.size
   claim @head.haircut.goes_on_from(old @head.haircut)
 
@@ -150,7 +135,7 @@ fn Sitting.step(edit self, dials: Dials) {
   // The head stays as it was judged until the blades have crossed it.
   claim if (old @scene) is :cutting(_) { identical(@head, old @head) }
 
-  // After the last snip, the floor is final.
+  // The floor that's saved at the last snip is the one that slides up.
   claim if (old @head.haircut).is_bald() { @has_floor_of(old self) }
 
   @clock += step_seconds
@@ -158,7 +143,7 @@ fn Sitting.step(edit self, dials: Dials) {
   // Nobody moves while there are blades in their hair.
   if @scene is not :cutting(_) {
     @head.move(step_seconds, F64(dials.curliness) / 10.0, @lean + @chin.tilt)
-    @chin.recover(step_seconds)
+    @chin.recover_a_step()
   }
 
   if @progress() >= 1.0 {

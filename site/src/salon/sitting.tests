@@ -1,12 +1,12 @@
 import ../rules/level { hem }
 import ./dials { Notch }
-import ./helpers { Meddle }
+import ./helpers { Meddle, run_sitting }
 import ./sitters { style_at }
 
-fn finished(style: Style, dials: Dials, frame_seconds: F64 = 0.25, seed: Int = 1) -> Sitting {
+fn finished(style: Style, dials: Dials, seed: Int = 1) -> Sitting {
   var sitting = Sitting(style, seed)
   while sitting.scene != :gone {
-    sitting.advance(frame_seconds, dials)
+    run_sitting(edit sitting, 0.25, dials)
     if sitting.clock > 300.0 { panic("the haircut never ends") }
   }
 
@@ -27,7 +27,7 @@ test "every sitter goes home bald, with every tile in the floor" (style: Style) 
 test "each snip is level with the other side, and answers a gap that was showing" (style: Style) {
   var sitting = Sitting(style, 2)
   while sitting.scene != :gone {
-    sitting.advance(0.25, Dials { curliness: 5, rivalry: 8 })
+    run_sitting(edit sitting, 0.25, Dials { curliness: 5, rivalry: 8 })
     :cutting(cut) = sitting.scene else continue
     sight = sitting.head.sight()
     expect hem(sight.on(cut.snip.cutter.other())) == cut.snip.line
@@ -46,7 +46,7 @@ test "with no rivalry, the cuts narrow and nobody overreacts" (style: Style) {
 test "an overreaction takes far more than the cut before it" (style: Style) {
   var sitting = Sitting(style, 1)
   while sitting.overreactions == 0 or sitting.scene is not :cutting(_) {
-    sitting.advance(0.25, Dials {})
+    run_sitting(edit sitting, 0.25, Dials {})
   }
 
   cuts = sitting.cuts().reversed()
@@ -61,18 +61,13 @@ test "each dial clearly changes the pattern" (style: Style) {
   expect calm.cuts().size > 2 * bitter.cuts().size and bitter.overreactions >= 4
 }
 
-test "the frame rate doesn't change the pattern" {
-  slow = finished(:bell, Dials {})
-  expect finished(:bell, Dials {}, frame_seconds: 1.0 / 144.0).cuts() == slow.cuts()
-}
-
 // The first cut is at 2.6 seconds.
 fn first_cut_if_nudged(toward: Side, at: F64, times: Int) -> (Side, Int) {
   var sitting = Sitting(:bell, 1)
-  sitting.advance(at, Dials {})
+  run_sitting(edit sitting, at, Dials {})
   for _ in 0..times { sitting.touch(:gentle_nudge(toward)) }
 
-  sitting.advance(2.7 - at, Dials {})
+  run_sitting(edit sitting, 2.7 - at, Dials {})
   (sitting.head.haircut.bands[0].cutter, sitting.cuts()[0])
 }
 
@@ -94,11 +89,11 @@ test "no amount of meddling loses a tile, or stops the haircut from ending" (
   for (dials, side, shift) in meddling {
     sitting.touch(if shift % 2 == 0 { :hold(F64(shift) / 200.0) } else { :let_go })
     sitting.touch(:gentle_nudge(side))
-    sitting.advance(0.9, dials)
+    run_sitting(edit sitting, 0.9, dials)
   }
 
   while sitting.scene != :gone {
-    sitting.advance(5.0, meddling.last()?.0 else Dials {})
+    run_sitting(edit sitting, 5.0, meddling.last()?.0 else Dials {})
     expect sitting.clock < 400.0 + F64(meddling.size)
   }
 
@@ -109,10 +104,10 @@ test "no amount of meddling loses a tile, or stops the haircut from ending" (
 fn scene_after_jogging_a_truce(touch: Touch) -> Scene {
   var sitting = Sitting(:bell, 1)
   dials = Dials { curliness: 0, rivalry: 0 }
-  while sitting.scene != :agreeing { sitting.advance(0.05, dials) }
+  while sitting.scene != :agreeing { run_sitting(edit sitting, 0.05, dials) }
 
   sitting.touch(touch)
-  sitting.advance(0.7, dials)
+  run_sitting(edit sitting, 0.7, dials)
   sitting.scene
 }
 
@@ -127,7 +122,7 @@ test "the haircut ends under an arrow key that's held down, or a hand that tremb
   var sitting = Sitting(:bell, 1)
   while sitting.scene != :gone and sitting.clock < 300.0 {
     sitting.touch(touch)
-    sitting.advance(1.0 / 30.0, Dials {})
+    run_sitting(edit sitting, 1.0 / 30.0, Dials {})
   }
 
   expect sitting.head.haircut.tiles_left() == 0
@@ -150,7 +145,7 @@ test "under meddling that never stops, a snip or a sneeze comes every six second
       if meddle is :turn(turned) { dials = turned }
       if meddle.touch() is some(touch) { sitting.touch(touch) }
       for _ in 0..eighths {
-        sitting.advance(0.125, dials)
+        run_sitting(edit sitting, 0.125, dials)
         if sitting.scene is :cutting(_) | :sneezing { last_event = sitting.scene_start }
         expect sitting.clock - last_event < 6.0 or sitting.head.haircut.tiles_left() == 0
       }
@@ -196,7 +191,7 @@ fn Sitting.watch_for_tugs(edit self, dials: Dials) -> List<Int> {
   while @scene != :gone {
     next = @head.haircut.bands.size
     if @scene is :tugging(_) and not tugs.has(next) { tugs.push(next) }
-    @advance(0.25, dials)
+    run_sitting(edit self, 0.25, dials)
   }
 
   tugs
@@ -256,7 +251,7 @@ test "an overreaction still flares if it answers a cut that nudges made huge" {
   (visit, dials) = (each(1..=6), Dials { curliness: each(0, 3, 10), rivalry: 10 })
   var sitting = Sitting(style_at(visit), visit)
   loop {
-    sitting.advance(0.05, dials)
+    run_sitting(edit sitting, 0.05, dials)
     if sitting.scene is :aiming(side) and sitting.head.haircut.bands.size == 2 {
       for _ in 0..4 { sitting.touch(:gentle_nudge(side.other())) }
       sitting.tempers.on(side.other()) = 0.9
@@ -271,7 +266,7 @@ test "an overreaction still flares if it answers a cut that nudges made huge" {
 
 test "a tug ends in a flare, however the chin is held against it" {
   var sitting = Sitting(:bell, 1)
-  while sitting.scene is not :tugging(_) { sitting.advance(0.25, Dials {}) }
+  while sitting.scene is not :tugging(_) { run_sitting(edit sitting, 0.25, Dials {}) }
 
   sitting.touch(:hold(F64(each(-25..=25)) / 100.0))
   snip = sitting.watch_for_tugs(Dials {})[0]

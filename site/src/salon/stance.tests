@@ -1,9 +1,10 @@
 import ./dials { Dials }
+import ./helpers { run_sitting }
 import ./sitting { Scene }
 
 fn played_until(is_done: fn(Scene) -> Bool) -> Sitting {
   var sitting = Sitting(:bell, 1)
-  while not is_done(sitting.scene) { sitting.advance(0.05, Dials {}) }
+  while not is_done(sitting.scene) { run_sitting(edit sitting, 0.05, Dials {}) }
 
   sitting
 }
@@ -20,6 +21,6 @@ test "both cutters bow once the sitter is bald" (side: Side) {
   var sitting = played_until(scene => scene == :bowing)
   expect sitting.head.haircut.tiles_left() == 0
   upright = stance_in(sitting, side).pitch
-  sitting.advance(2.0, Dials {})
+  run_sitting(edit sitting, 2.0, Dials {})
   expect stance_in(sitting, side).pitch < upright - 0.9
 }

@@ -28,7 +28,7 @@ fn touched(take sitting: Sitting, touch: Touch) -> Sitting? {
 }
 
 fn stepped(take sitting: Sitting, dials: Dials) -> Sitting? {
-  sitting.advance(step_seconds, dials)
+  sitting.step(dials)
   sitting
 }
 
