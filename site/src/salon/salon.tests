@@ -63,6 +63,6 @@ test "every clipping has set, and the floor has stopped squeezing, before it sli
   expect sliding_frames > 8
 
   // The claims about a floor's spots stop at 100,000 columns or rows.
-  floor = finished.sitting.floor(visit)
-  expect length_of(floor.bands) < 2000 and reach_of(floor.bands) < 2000
+  laid = finished.sitting.head.haircut.bands
+  expect length_of(laid) < 2000 and reach_of(laid) < 2000
 }

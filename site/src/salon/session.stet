@@ -66,14 +66,21 @@ pub fn Session.is_bald(self) -> Bool {
 }
 
 pub fn Session.floor(self) -> Floor {
+  // Only a finished floor goes to the frieze, and it takes every tile with it.
   proved require @is_bald()
-  claim result.bands == @haircut().bands and result.visit == @salon.visit
+  claim result.bands == @haircut().bands and @haircut().is_all_in(result.bands)
+  claim result.visit == @salon.visit
   claim result.cues() is some(cues) and identical(cues, @cues)
 
-  var floor = @salon.sitting.floor(@salon.visit)
-  floor.is_meddled = @cues.any(cue => cue.move.moves_chin())
-  floor.recording = Recording(@cues, floor.visit, floor.bands)
-  floor
+  (visit, bands) = (@salon.visit, @haircut().bands)
+  Floor {
+    visit,
+    bands,
+    overreactions: @salon.sitting.overreactions,
+    dials: @salon.sitting.steady_dials(),
+    is_meddled: @cues.any(cue => cue.move.moves_chin()),
+    recording: Recording(@cues, visit, bands),
+  }
 }
 
 // Whether the move would do nothing at all.

@@ -29,9 +29,10 @@ test "taking down the cues doesn't change a haircut" (
   moves: List<Meddle>,
 ) {
   set_time_limit(120s)
-  plain = play(visit, dials, moves, _ => {})
-  session = meddled_with(visit, dials, moves.map(meddle => (meddle, 1000)))
-  expect session.salon.sitting.floor(visit) == plain.sitting.floor(visit)
+  plain = play(visit, dials, moves, _ => {}).sitting
+  floor = meddled_with(visit, dials, moves.map(meddle => (meddle, 1000))).floor()
+  expect floor.bands == plain.head.haircut.bands and floor.overreactions == plain.overreactions
+  expect floor.dials == plain.steady_dials()
 }
 
 test "the cues lay the same floor again, whatever the frames of either haircut" (
@@ -43,7 +44,7 @@ test "the cues lay the same floor again, whatever the frames of either haircut" 
   set_time_limit(120s)
   original = meddled_with(visit, dials, meddling)
   replay = finish(Session.following(visit, original.cues), frame: 0.03 + F64(frame) / 1000.0)
-  expect replay.salon.sitting.floor(visit) == original.salon.sitting.floor(visit)
+  expect replay.floor() == original.floor()
   expect replay.played == original.cues.size
 }
 
@@ -56,7 +57,7 @@ test "a drag all through a haircut is followed again, with frames shorter than a
   }
 
   replay = finish(Session.following(2, original.cues), frame: 1.0 / second_rate)
-  expect replay.salon.sitting.floor(2) == original.salon.sitting.floor(2)
+  expect replay.floor() == original.floor()
 }
 
 test "a move after the last snip is felt, but is no cue" {

@@ -7,7 +7,6 @@ import ../rules/zigzag { later_snips_move_nothing, lay }
 import ./chin { Chin, Touch }
 import ./clipping { Clipping, are_bound_for, are_tiles_of, scatter, sweep_seconds }
 import ./dials { Dials, Notch }
-import ./frieze { Floor }
 import ./hairstyle { Style }
 import ./head { Cut, Head, is_band_of }
 
@@ -80,13 +79,9 @@ pub fn Sitting.new(style: Style, seed: Int) -> Sitting {
 // How far through its scene the sitting is, from 0 to 1.
 pub fn Sitting.progress(self) -> F64 { (@clock - @scene_start) / @scene.seconds() }
 
-pub fn Sitting.floor(self, visit: Int) -> Floor {
-  // Only a finished floor goes to the frieze, and it takes every tile with it.
-  proved require @head.haircut.is_bald()
-  claim result.bands == @head.haircut.bands and @head.haircut.is_all_in(result.bands)
-
-  dials = if @dials_used is [only] { some(only) } else { none }
-  Floor { visit, bands: @head.haircut.bands, overreactions: @overreactions, dials }
+// This is none if they were turned between one snip and another.
+pub fn Sitting.steady_dials(self) -> Dials? {
+  if @dials_used is [only] { only } else { none }
 }
 
 // Nothing that goes into a floor's picture or its caption has changed.

@@ -224,7 +224,7 @@ test "the bands that are marked as overreactions are those that followed a tug" 
   var sitting = Sitting(style, 1)
   tugs = sitting.watch_for_tugs(Dials { rivalry: 7 })
   expect tugs.size > 0
-  for snip, band in sitting.floor(1).bands {
+  for snip, band in sitting.head.haircut.bands {
     expect band.fury == if tugs.has(snip) { some(7) } else { none }
   }
 }
@@ -270,6 +270,6 @@ test "a tug ends in a flare, however the chin is held against it" {
 
   sitting.touch(:hold(F64(each(-25..=25)) / 100.0))
   snip = sitting.watch_for_tugs(Dials {})[0]
-  expect sitting.floor(1).bands[snip].fury == 4
+  expect sitting.head.haircut.bands[snip].fury == 4
   expect sitting.swings()[snip] >= sitting.swings()[snip - 1] + min(2, sitting.cuts()[snip] - 1)
 }
