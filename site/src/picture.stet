@@ -43,7 +43,7 @@ pub view Picture() {
       id="stage"
       role="img"
       tabindex="-1"
-      aria-label="{sitter_at(show.chair.session().salon.visit).title} sits between two pairs of scissors"
+      aria-label="{sitter_at(show.visit).title} sits between two pairs of scissors"
       on.mount={await keep_painting(element)}
     ></canvas>
     <Chin/>
@@ -60,8 +60,7 @@ view Chin() {
     on.drag={show.touch(:hold(value))}
     on.release={show.touch(:let_go)}
   >
-    if not (show.has_nudged or clock.is_paused)
-        and show.chair.session().salon.chair_position() == 0.0 {
+    if show.is_seated and not (show.has_nudged or clock.is_paused) {
       <span>"‹ nudge ›"</span>
     }
   </Pad>

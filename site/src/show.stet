@@ -1,10 +1,13 @@
 // The haircut that's on show, and what the viewer and the clock do to it.
 import ./clock
+import ./rules/sides { both }
 import ./salon/chair { Chair, rerun_of }
 import ./salon/chin { Touch }
 import ./salon/dials { Dials, Notch }
 import ./salon/noises { noises }
+import ./salon/script
 import ./salon/session { Session }
+import ./salon/sitters { sitter_at }
 import ./saving { Exhibit }
 import ./sound
 
@@ -13,7 +16,14 @@ pub var has_nudged = false
 
 live ticker = clock.ticker(on.tick: advance(value))
 
+// What the views say of it.
+pub live role = @chair.role()
+pub live visit = @chair.salon().visit
 pub live dials = @chair.session().dials
+pub live is_seated = @chair.salon().chair_position() == 0.0
+pub live commentary = script.commentary(@chair.salon().sitting, sitter_at(@visit).title)
+pub live tiles_left = @chair.session().haircut().tiles_left()
+pub live tiles_cut = both(side => @chair.session().haircut().tiles_cut_by(side))
 
 // The numbers of the floor that's being done over, and of the one that's up next.
 pub live rerun_number = @chair.rerun.map(rerun => saving.number_of(rerun.original))
@@ -41,15 +51,15 @@ pub fn watch(exhibit: Exhibit) {
 pub fn stop_watching() { @chair.stop_watching() }
 
 fn advance(seconds: F64) {
-  since = @chair.session().salon.sitting.clock
+  since = @chair.salon().sitting.clock
   @chair.advance(seconds)
-  for noise in noises(@chair.session().salon.sitting, since) { sound.play(noise) }
+  for noise in noises(@chair.salon().sitting, since) { sound.play(noise) }
 
   if not saving.is_finished and @chair.new_floor() is some(floor) {
     saving.finish(floor, @chair.takeover())
   }
 
-  if @chair.session().salon.sitting.scene == :gone {
+  if @chair.salon().sitting.scene == :gone {
     if saving.is_finished { saving.hang() }
     @chair.call_next()
   }

@@ -1,36 +1,33 @@
 // Who's in the chair, what just happened, and where the tiles are.
 import ./rules/sides { Side }
 import ./salon/script { commentary }
-import ./salon/sitters { billing, sitter_at }
+import ./salon/sitters { billing }
 import ./saving
 import ./show
 
 pub view Tally() {
   <section class="tally" aria-label="In the chair">
-    salon = show.chair.session().salon
-    sitter = sitter_at(salon.visit).title
-    haircut = salon.sitting.head.haircut
     if show.rerun_number is some(number) {
       <p role="status">
-        if show.chair.role() == :replay {
+        if show.role == :replay {
           "Watching floor {number} again"
         } else {
           "Retaking floor {number}"
         }
       </p>
     }
-    <h2>{billing(salon.visit)}</h2>
-    <p id="commentary">{commentary(salon.sitting, sitter)}</p>
+    <h2>{billing(show.visit)}</h2>
+    <p id="commentary">{show.commentary}</p>
     <dl>
-      <div><dt>"On the head"</dt><dd>{haircut.tiles_left()}</dd></div>
+      <div><dt>"On the head"</dt><dd>{show.tiles_left}</dd></div>
       for side in Side.all {
         <div class="by-{side.name}">
           <dt>"Cut by {side.cutter}"</dt>
-          <dd>{haircut.tiles_cut_by(side)}</dd>
+          <dd>{show.tiles_cut.on(side)}</dd>
         </div>
       }
     </dl>
-    if show.chair.role() == :replay {
+    if show.role == :replay {
       <button on.click={show.stop_watching()}>"Back to the salon"</button>
     }
 

@@ -46,7 +46,7 @@ pub fn Stage.refresh(edit self, chair: Chair, frieze: Frieze, newer: Size) {
   (width, height) = (pixels(@pen.canvas.client_width), pixels(@pen.canvas.client_height))
   layout = Layout { width, height }
   is_laid_out = layout == @layout and frieze == @frieze
-  now = (chair.role(), chair.session().salon.sitting.clock)
+  now = (chair.role(), chair.salon().sitting.clock)
   if is_laid_out and now == @painted_at { return }
   if not is_laid_out { @lay_out(layout, frieze) }
   @painted_at = now
@@ -68,7 +68,7 @@ fn Stage.lay_out(edit self, layout: Layout, frieze: Frieze) {
 }
 
 fn Stage.paint(self, chair: Chair, frieze: Frieze, newer: Size) {
-  salon = chair.session().salon
+  salon = chair.salon()
   (width, bands) = (enter_room(@pen), salon.sitting.head.haircut.bands)
 
   // A replay's floor fades, where any other slides up.

@@ -3,6 +3,7 @@ import ../rules/haircut { Band }
 import ./cue { Move }
 import ./frieze { Floor, count_on }
 import ./keeper { Mark, Takeover }
+import ./salon { Salon }
 import ./session { Session }
 
 // A floor's haircut, done over. It's a replay until the viewer takes over, before `first_snip`.
@@ -64,6 +65,8 @@ pub fn Chair.takeover(self) -> Takeover? {
 pub fn Chair.session(self) -> read Session {
   if @rerun is some(rerun) { rerun.session } else { @visit }
 }
+
+pub fn Chair.salon(self) -> read Salon { @session().salon }
 
 // Whether the last snip has been made of a floor that's bound for the frieze.
 fn Chair.has_new_floor(self) -> Bool { @role() != :replay and @session().is_bald() }

@@ -33,7 +33,7 @@ test "the visit that waits goes on as if nobody had left, however the replay end
       chair.play_snips(17)
       chair.make(:touch(:gentle_nudge(:left)))
       chair.make(:turn(Dials { rivalry: 9 }))
-      expect chair.session().dials == calm and chair.session().salon.sitting.chin.tilt == 0.0
+      expect chair.session().dials == calm and chair.salon().sitting.chin.tilt == 0.0
       expect not chair.has_new_floor()
       chair.see_out()
     }
@@ -74,7 +74,7 @@ test "a hand that lifts during a replay lets go of the waiting chin, and not the
   expect not chair.visit.salon.sitting.chin.is_held
   chair.play_until(now => now.is_bald())
   expect chair.role() == :replay and chair.session().floor().bands == floor.bands
-  expect not chair.session().salon.sitting.chin.is_held
+  expect not chair.salon().sitting.chin.is_held
 }
 
 test "a feud from the sixth snip, or from the first, is a retake" {
@@ -106,9 +106,9 @@ test "taking over drops the rest of the recording, and lets go of its drag" {
   var chair = Chair(Session(2, calm))
   chair.choose(finish(dragged).floor())
   chair.advance(seconds)
-  expect chair.session().salon.sitting.chin.is_held == (seconds > 4.0)
+  expect chair.salon().sitting.chin.is_held == (seconds > 4.0)
   chair.make(:turn(Dials { ..calm, rivalry: 1 }))
-  expect not chair.session().salon.sitting.chin.is_held
+  expect not chair.salon().sitting.chin.is_held
   chair.play_until(now => now.is_bald())
   expect chair.session().dials == Dials { ..calm, rivalry: 1 }
   expect chair.session().floor().is_meddled == (seconds > 4.0)
