@@ -1,8 +1,9 @@
 // The whole frieze, close up, under the salon.
 import browser
 import ./double_click
-import ./paint/border { Frame, paint_panel }
 import ./paint/enamel { Stamps }
+import ./paint/frame { Frame }
+import ./paint/panel { paint_panel }
 import ./paint/pen { pen_of }
 import ./picture { jump_to_picture }
 import ./rules/haircut { Band }
@@ -11,7 +12,7 @@ import ./salon/sitters { billing }
 import ./saving { Exhibit }
 import ./show
 
-const frame = Frame { x: 0.0, y: 0.0, width: 1080.0, height: 240.0 }
+const whole_canvas = Frame { x: 0.0, y: 0.0, width: 1080.0, height: 240.0 }
 
 pub view Gallery() {
   <section class="gallery" aria-labelledby="frieze">
@@ -34,8 +35,8 @@ pub view Gallery() {
 
 // When the browser's graphics restart, it gives the canvas back blank.
 fn keep_painted(canvas: HTMLCanvasElement, bands: [Band]) {
-  paint_panel(pen_of(canvas), Stamps(), bands, frame)
-  canvas.on_contextrestored(_ => paint_panel(pen_of(canvas), Stamps(), bands, frame))
+  paint_panel(pen_of(canvas), Stamps(), bands, whole_canvas)
+  canvas.on_contextrestored(_ => paint_panel(pen_of(canvas), Stamps(), bands, whole_canvas))
 }
 
 view Figure(exhibit: Exhibit) {
@@ -57,8 +58,8 @@ view Figure(exhibit: Exhibit) {
     // It's painted as it appears, so other bands need another canvas.
     <canvas
       key={floor.bands}
-      width={frame.width}
-      height={frame.height}
+      width={whole_canvas.width}
+      height={whole_canvas.height}
       role="img"
       aria-label="A zigzag of {floor.bands.sum(band => band.tiles.size)} tiles"
       on.mount={keep_painted(element, floor.bands)}

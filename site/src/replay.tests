@@ -5,7 +5,7 @@ import ./helpers {
   await_text, button_of, colors_at, cuts_until, dials_of, hurry_to_the_bow, is_cobalt, is_ruby,
   look_at_frieze, open_salon, pixel, stored_floors, tally,
 }
-import ./paint/mosaic { floor_bed }
+import ./paint/floor { floor_bed }
 import ./rules/zigzag { length_of, reach_of, spots_of }
 import ./salon/dials { Dials }
 import ./salon/frieze { Floor }

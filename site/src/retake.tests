@@ -5,7 +5,8 @@ import ./helpers {
   await_text, button_of, captions, colors_at, cuts_until, dials_of, hurry_to_the_bow, is_cobalt,
   is_ruby, look_at_frieze, open_salon, store_frieze, stored_floors, tally,
 }
-import ./paint/mosaic { Bed, floor_bed }
+import ./paint/floor { floor_bed }
+import ./paint/mosaic { Bed }
 import ./rules/haircut { Band }
 import ./rules/zigzag { lay, length_of, reach_of }
 import ./salon/dials { Dials }

@@ -1,17 +1,13 @@
 // The zigzag in the floor, and the clippings that are on their way to it.
 import browser
 import ../rules/haircut { Band }
-import ../rules/zigzag { Spot, lay, length_of, reach_of, spots_of, usual_reach }
+import ../rules/zigzag { Spot, lay, spots_of }
 import ../salon/clipping { Clipping, Flight }
-import ../salon/geometry { Point, floor_top, mix, ramp, tile_size }
+import ../salon/geometry { Point, mix, ramp, tile_size }
 import ../salon/salon { Salon }
 import ./enamel { Stamps, stamp }
 import ./pen { Pen }
 import ./scissors { color_of }
-
-// The floor is seen at a slant, so its tiles look wider than they're deep.
-pub const column_width = 8.0
-pub const row_height = 6.5
 
 // Where a mosaic lies: the start of its middle row, and the size of one tile.
 pub data Bed { start: Point, width: F64, height: F64 }
@@ -23,28 +19,6 @@ pub fn Bed.point(self, spot: Spot) -> Point {
 pub fn Bed.toward(self, other: Bed, share: F64) -> Bed {
   (width, height) = (mix(@width, other.width, share), mix(@height, other.height, share))
   Bed { start: @start.toward(other.start, share), width, height }
-}
-
-// A long or wild quarrel is squeezed up like a concertina, so that all of it stays in view.
-pub fn floor_bed(room_width: F64, columns: F64, reach: F64) -> Bed {
-  half = max(1.0, room_width / 2.0 - 20.0)
-  start = Point { x: -min(half, 620.0), y: floor_top + 18.5 * row_height }
-  width = min(column_width, (half - start.x) / max(columns, 1.0))
-  Bed { start, width, height: row_height * F64(usual_reach) / reach }
-}
-
-// A haircut that's done over shares one scale with its original, at which both fit.
-pub fn shared_bed(room_width: F64, columns: F64, reach: F64, original: [Band]) -> Bed {
-  floor_bed(room_width, max(columns, F64(length_of(original))), max(reach, F64(reach_of(original))))
-}
-
-test "the floor's middle and its edges stay put, however it's squeezed" {
-  expect floor_bed(1400.0, 30.0, 16.0).point(Spot { along: 0.0, row: 0 }).x == -616.0
-  expect floor_bed(840.0, 200.0, 16.0).point(Spot { along: 199.0, row: 0 }).x == 398.0
-  reach = each(16, 32)
-  bed = floor_bed(840.0, 30.0, F64(reach))
-  expect [-reach, 0, reach].map(row => bed.point(Spot { along: 0.0, row }).y)
-    == [606.25, 710.25, 814.25]
 }
 
 pub fn paint_bands(pen: Pen, stamps: Stamps, bands: [Band], bed: Bed) {

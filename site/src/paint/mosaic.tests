@@ -4,8 +4,11 @@ import ../rules/haircut { Enamel }
 import ../rules/sides { Side }
 import ../rules/zigzag { length_of, reach_of }
 import ../salon/dials { Dials }
-import ../salon/helpers as salon_helpers { frieze_of, handle_radius, plain_floor, wild_shifts }
-import ./border { Frame, next_slot }
+import ../salon/helpers as salon_helpers { handle_radius, wild_shifts }
+import ./floor { floor_bed }
+import ./frame { Frame }
+import ./panel { panel_bed }
+import ./strip { next_slot }
 
 // Mint, pink and butter in each cutter's tint, and then the bare floor.
 const tints: List<(Int, (Side, Enamel)?)> = [
@@ -32,7 +35,7 @@ fn room_width(twin: Twin) -> F64 {
 }
 
 // Plays to the end, and looks for every clipping at the spot that it fell to: in the floor during
-// the bow, and then in its panel below the salon and on the wall.
+// the bow, and then in its panel below the salon and in the strip.
 fn Twin.follow_tiles(edit self, width: Int, height: Int) {
   @set_pace(5)
   while @salon.sitting.scene != :bowing or @salon.sitting.progress() < 0.5 { @next_frame() }
@@ -57,12 +60,12 @@ fn Twin.follow_tiles(edit self, width: Int, height: Int) {
 
   canvas = css("figure:first-child canvas")
   box = @tab.bounding_box(canvas)
-  panel = Frame { x: 0.0, y: 0.0, width: box.width, height: box.height }.bed(bands)
+  panel = panel_bed(Frame { x: 0.0, y: 0.0, width: box.width, height: box.height }, bands)
   points = clippings.map(clipping => panel.point(clipping.spot))
   expect_tints(points.map(at => @tab.color_at(canvas, at.x, at.y)), clippings)
 
-  wall = next_slot(frieze_of([plain_floor(0)]), room_width(self)).bed(bands)
-  expect_tints(colors_at(@tab, clippings.map(clipping => wall.point(clipping.spot))), clippings)
+  slot = panel_bed(next_slot(1, room_width(self)), bands)
+  expect_tints(colors_at(@tab, clippings.map(clipping => slot.point(clipping.spot))), clippings)
 }
 
 test "every tile of the longest zigzag shows on a phone's floor, and then in the frieze"

@@ -1,7 +1,7 @@
 // The bathroom. Nothing here moves, so it's only painted when the picture changes size.
 import browser
 import ../salon/geometry { floor_top, room_height }
-import ./mosaic { column_width, row_height }
+import ./floor { column_width, row_height }
 import ./pen { Pen, brass, disc, ink, ivory, line, oval, shape, slab }
 
 pub fn paint_room(pen: Pen, width: F64) {

@@ -3,14 +3,16 @@ import browser
 import ../salon/chair { Chair, Role }
 import ../salon/frieze { Frieze }
 import ../salon/geometry { ramp, room_height }
-import ./border
 import ./enamel { Stamps }
-import ./mosaic { paint_bands, paint_clippings, paint_outline, shared_bed }
+import ./floor { shared_bed }
+import ./mosaic { paint_bands, paint_clippings, paint_outline }
 import ./pen { Pen, pen_of, scratch_pen }
 import ./room { paint_room }
 import ./scissors { paint_cutters, paint_level, paint_offense }
 import ./sitter { paint_sitter }
+import ./slide { paint_sliding_floor }
 import ./speech { paint_speech }
+import ./strip
 
 data Layout { width: Int = 0, height: Int = 0 }
 
@@ -63,8 +65,8 @@ fn Stage.lay_out(edit self, layout: Layout, frieze: Frieze) {
 
   width = enter_room(@room)
   paint_room(@room, width)
-  border.paint_empty_border(@room, width)
-  border.paint_border(@panels, @stamps, frieze, enter_room(@panels))
+  strip.paint_slots(@room, width)
+  strip.paint_panels(@panels, @stamps, frieze, enter_room(@panels))
 }
 
 fn Stage.paint(self, chair: Chair, frieze: Frieze, newer: Size) {
@@ -75,7 +77,9 @@ fn Stage.paint(self, chair: Chair, frieze: Frieze, newer: Size) {
   fade = if chair.role() == :replay { salon.floor_lift() } else { 0.0 }
   lift = salon.floor_lift() - fade
   @pen.draw_image(@room.canvas, -width / 2.0, 0, width, room_height)
-  for stretch in border.parting(frieze, width, newer) { @paint_panels(width, stretch, lift) }
+  for stretch in strip.parting(frieze.panels.size, width, newer) {
+    @paint_panels(width, stretch, lift)
+  }
 
   @pen.save()
   @pen.translate(salon.chair_position() * (width / 2.0 + 340.0), 0)
@@ -102,16 +106,16 @@ fn Stage.paint(self, chair: Chair, frieze: Frieze, newer: Size) {
   paint_cutters(@pen, salon)
   paint_speech(@pen, salon, width)
   if lift > 0.0 {
-    slot = border.next_slot(frieze, width, newer: newer)
-    border.paint_sliding_floor(@pen, @stamps, bands, original, width, slot, lift)
+    slot = strip.next_slot(frieze.panels.size, width, newer: newer)
+    paint_sliding_floor(@pen, @stamps, bands, original, width, slot, lift)
   }
 }
 
-fn Stage.paint_panels(self, width: F64, stretch: border.Stretch, lift: F64) {
+fn Stage.paint_panels(self, width: F64, stretch: strip.Stretch, lift: F64) {
   @pen.save()
   @pen.translate(lift * stretch.shift, 0)
   @pen.begin_path()
-  @pen.rect(stretch.left, 0, stretch.right - stretch.left, border.border_height)
+  @pen.rect(stretch.left, 0, stretch.right - stretch.left, strip.strip_height)
   @pen.clip()
   @pen.draw_image(@panels.canvas, -width / 2.0, 0, width, room_height)
   @pen.restore()

@@ -1,9 +1,11 @@
 import ../rules/haircut { Fury }
+import ../rules/zigzag { length_of, reach_of, spots_of }
 import ../salon/dials { Dials }
-import ../salon/helpers { Meddle, frieze_of, plain_floor, play, wild_shifts }
+import ../salon/helpers { Meddle, play, wild_shifts }
+import ./strip { next_slot }
 
 // From the narrowest picture to one that's a strip across a very wide window.
-type RoomWidth = Int where 900 <= it <= 8000
+pub type RoomWidth = Int where 900 <= it <= 8000
 
 fn is_inside(inner: Frame, outer: Frame) -> Bool {
   outer.x - 1e-6 <= inner.x
@@ -12,10 +14,9 @@ fn is_inside(inner: Frame, outer: Frame) -> Bool {
     and inner.y + inner.height <= outer.y + outer.height + 1e-6
 }
 
-fn watch_slide(bands: [Band], room_width: F64, panels: Int, original: [Band] = []) {
+fn watch_slide(bands: [Band], room_width: F64, panels: Size, original: [Band] = []) {
   picture = Frame { x: -room_width / 2.0, y: 0.0, width: room_width, height: 820.0 }
-  (spots, to) =
-    (spots_of(bands), next_slot(frieze_of(List.filled(panels, plain_floor(1))), room_width))
+  (spots, to) = (spots_of(bands), next_slot(panels, room_width))
   for step in 0..=20 {
     (frame, bed) = slid(bands, original, room_width, to, F64(step) / 20.0)
     expect is_inside(frame, picture)
@@ -26,7 +27,7 @@ fn watch_slide(bands: [Band], room_width: F64, panels: Int, original: [Band] = [
   }
 }
 
-test "the longest zigzag stays on its floor all the way up to the wall" {
+test "the longest zigzag stays on its floor all the way up to the strip" {
   bands = play(6, Dials { curliness: 0, rivalry: 0 }, [], _ => {}).sitting.head.haircut.bands
   expect length_of(bands) > 250
   for room_width in [900.0, 1400.0, 6000.0] {
@@ -34,7 +35,7 @@ test "the longest zigzag stays on its floor all the way up to the wall" {
   }
 }
 
-test "a floor that meddling gave more rows keeps them all the way up to the wall" {
+test "a floor that meddling gave more rows keeps them all the way up to the strip" {
   meddling = wild_shifts.map(shift => Meddle.hold(shift))
   bands =
     play(2, Dials { curliness: 10, rivalry: 10 }, meddling, _ => {}).sitting.head.haircut.bands
@@ -44,7 +45,7 @@ test "a floor that meddling gave more rows keeps them all the way up to the wall
   }
 }
 
-test "no tile slips off a sliding floor, whatever the cuts, the window and the wall" (
+test "no tile slips off a sliding floor, whatever the cuts, the window and the strip" (
   cuts: List<(u8, Fury?)>,
   room_width: RoomWidth,
   panels: u8,
@@ -54,16 +55,4 @@ test "no tile slips off a sliding floor, whatever the cuts, the window and the w
     cuts.map(((size, fury)) => Band { cutter: :left, tiles: List.filled(Int(size), :mint), fury })
   watch_slide(bands, F64(room_width), panels)
   watch_slide(bands[..bands.size / 2], F64(room_width), panels, original: bands)
-}
-
-test "a floor slides to the slot after the last panel, once that has moved along" (
-  room_width: RoomWidth,
-) {
-  width = F64(room_width)
-  for panels in 1..=21 {
-    frieze = frieze_of(List.filled(panels, plain_floor(1)))
-    last = next_slot(frieze_of(List.filled(panels - 1, plain_floor(1))), width)
-    gap = next_slot(frieze, width).x - (last.x + last.width - room_to_make(frieze, width))
-    expect gap.is_near(2.0, 1e-6)
-  }
 }
