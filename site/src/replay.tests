@@ -5,8 +5,8 @@ import ./helpers {
   await_text, button_of, colors_at, cuts_until, dials_of, hurry_to_the_bow, is_cobalt, is_ruby,
   look_at_frieze, open_salon, pixel, stored_floors, tally,
 }
-import ./paint/floor { floor_bed }
-import ./rules/zigzag { length_of, reach_of, spots_of }
+import ./paint/floor { extent_of, floor_bed }
+import ./rules/zigzag { spots_of }
 import ./salon/dials { Dials }
 import ./salon/frieze { Floor }
 import ./salon/helpers as salon_helpers { calm_floor, finish }
@@ -59,7 +59,7 @@ test "Barnaby waits while Odette is watched again, and lays the floor that he wo
 
 // Every third tile of this floor, where it would lie in the salon.
 fn look_at_floor(tab: BrowserTab, floor: Floor) -> List<TestColor> {
-  bed = floor_bed(1400.0, F64(length_of(floor.bands)), F64(reach_of(floor.bands)))
+  bed = floor_bed(1400.0, extent_of(floor.bands))
   colors_at(tab, spots_of(floor.bands).chunks(3).map(spots => bed.point(spots[0])))
 }
 

@@ -5,10 +5,10 @@ import ./helpers {
   await_text, button_of, captions, colors_at, cuts_until, dials_of, hurry_to_the_bow, is_cobalt,
   is_ruby, look_at_frieze, open_salon, store_frieze, stored_floors, tally,
 }
-import ./paint/floor { floor_bed }
+import ./paint/floor { extent_of, floor_bed }
 import ./paint/mosaic { Bed }
 import ./rules/haircut { Band }
-import ./rules/zigzag { lay, length_of, reach_of }
+import ./rules/zigzag { lay, length_of }
 import ./salon/dials { Dials }
 import ./salon/frieze { Frieze }
 import ./salon/helpers as salon_helpers { calm_floor, finish }
@@ -153,7 +153,7 @@ fn is_tile(color: TestColor) -> Bool { is_ruby(color) or is_cobalt(color) }
 test "a retake lies over a faint outline of all 17 strokes, even during a pause" {
   set_time_limit(120s)
   bands = calm_floor(1).bands
-  bed = floor_bed(1400.0, F64(length_of(bands)), F64(reach_of(bands)))
+  bed = floor_bed(1400.0, extent_of(bands))
   tab = open_salon(after: [calm_floor(1)])
   wait(250ms)
   bare = look_at_strokes(tab, bands, bed)
@@ -178,7 +178,7 @@ test "a retake lies over a faint outline of all 17 strokes, even during a pause"
 test "a short retake shares the scale of a long original, and goes to the frieze without it" {
   set_time_limit(240s)
   original = finish(Session(6, Dials { curliness: 0, rivalry: 0 })).floor()
-  bed = floor_bed(1400.0, F64(length_of(original.bands)), F64(reach_of(original.bands)))
+  bed = floor_bed(1400.0, extent_of(original.bands))
   expect bed.width < 6.0
   tab = open_salon(after: [original])
   wait(250ms)

@@ -105,7 +105,7 @@ test "a floor that's left early has the picture and caption of one that slid up"
   play_until(edit twin, now => match exit {
     :as_clippings_fall => is_bald(now)
     :at_the_bow => now.sitting.scene == :bowing
-    :in_mid_slide => now.floor_lift() >= 0.5
+    :in_mid_slide => now.floor_exit() >= 0.5
   })
 
   twin.tab.click("Pause")
@@ -280,7 +280,7 @@ test "a floor slides to the slot where it stays, if other tabs have saved since 
 
   var twin = first_twin()
   add_floors(twin.tab, older, [])
-  play_until(edit twin, now => now.floor_lift() > 0.0)
+  play_until(edit twin, now => now.floor_exit() > 0.0)
   add_floors(twin.tab, newer, [Band { cutter: :right, tiles: List.filled(250, :pink) }])
 
   // The slide ends a tenth of a second before the visit does.
@@ -290,7 +290,7 @@ test "a floor slides to the slot where it stays, if other tabs have saved since 
   twin.tab.click("Play")
   wait(50ms)
   var clock = twin.salon.sitting.clock
-  while twin.salon.floor_lift() < 1.0 {
+  while twin.salon.floor_exit() < 1.0 {
     wait(50ms)
     clock += 0.05
     run_salon(edit twin.salon, clock - twin.salon.sitting.clock, twin.dials)

@@ -5,7 +5,7 @@ import ../rules/sides { Side }
 import ../rules/zigzag { length_of, reach_of }
 import ../salon/dials { Dials }
 import ../salon/helpers as salon_helpers { handle_radius, wild_shifts }
-import ./floor { floor_bed }
+import ./floor { extent_of, floor_bed }
 import ./frame { Frame }
 import ./panel { panel_bed }
 import ./strip { next_slot }
@@ -44,7 +44,7 @@ fn Twin.follow_tiles(edit self, width: Int, height: Int) {
   @tab.resize(width, height, pixel_ratio: 2.0)
   @next_frame()
   (bands, clippings) = (copy @salon.sitting.head.haircut.bands, copy @salon.sitting.clippings)
-  floor = floor_bed(room_width(self), F64(length_of(bands)), F64(reach_of(bands)))
+  floor = floor_bed(room_width(self), extent_of(bands))
   showing = clippings.filter(clipping => {
     Side.all.all(
       side => @salon.cutters.on(side).at.distance_to(floor.point(clipping.spot)) > handle_radius

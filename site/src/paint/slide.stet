@@ -2,23 +2,23 @@
 import browser
 import ../rules/haircut { Band }
 import ./enamel { Stamps }
-import ./floor { finished_bed, floor_frame }
+import ./floor { Extent, extent_of, floor_bed, floor_frame }
 import ./frame { Frame }
 import ./mosaic { Bed, paint_bands }
 import ./panel { panel_bed }
 import ./pen { Pen, ivory, slab }
 
 // Where a finished floor and its mosaic are, when it has slid this share of the way to its slot.
-fn slid(bands: [Band], original: [Band], room_width: F64, to: Frame, share: F64) -> (Frame, Bed) {
-  bed = finished_bed(bands, original, room_width).toward(panel_bed(to, bands), share)
-  (floor_frame(room_width).toward(to, share), bed)
+fn slid(bands: [Band], original: Extent?, room_width: F64, to: Frame, share: F64) -> (Frame, Bed) {
+  start = floor_bed(room_width, extent_of(bands).shared_with(original))
+  (floor_frame(room_width).toward(to, share), start.toward(panel_bed(to, bands), share))
 }
 
 pub fn paint_sliding_floor(
   pen: Pen,
   stamps: Stamps,
   bands: [Band],
-  original: [Band],
+  original: Extent?,
   room_width: F64,
   to: Frame,
   share: F64,

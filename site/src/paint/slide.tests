@@ -14,7 +14,7 @@ fn is_inside(inner: Frame, outer: Frame) -> Bool {
     and inner.y + inner.height <= outer.y + outer.height + 1e-6
 }
 
-fn watch_slide(bands: [Band], room_width: F64, panels: Size, original: [Band] = []) {
+fn watch_slide(bands: [Band], room_width: F64, panels: Size, original: Extent? = none) {
   picture = Frame { x: -room_width / 2.0, y: 0.0, width: room_width, height: 820.0 }
   (spots, to) = (spots_of(bands), next_slot(panels, room_width))
   for step in 0..=20 {
@@ -54,5 +54,5 @@ test "no tile slips off a sliding floor, whatever the cuts, the window and the s
   bands =
     cuts.map(((size, fury)) => Band { cutter: :left, tiles: List.filled(Int(size), :mint), fury })
   watch_slide(bands, F64(room_width), panels)
-  watch_slide(bands[..bands.size / 2], F64(room_width), panels, original: bands)
+  watch_slide(bands[..bands.size / 2], F64(room_width), panels, original: extent_of(bands))
 }

@@ -4,7 +4,7 @@ import ../salon/chair { Chair, Role }
 import ../salon/frieze { Frieze }
 import ../salon/geometry { ramp, room_height }
 import ./enamel { Stamps }
-import ./floor { shared_bed }
+import ./floor { Extent, extent_of, floor_bed }
 import ./mosaic { paint_bands, paint_clippings, paint_outline }
 import ./pen { Pen, pen_of, scratch_pen }
 import ./room { paint_room }
@@ -16,12 +16,16 @@ import ./strip
 
 data Layout { width: Int = 0, height: Int = 0 }
 
+// What tells one frame from another. The clock alone won't do, since it stands still in a pause,
+// where a turn of a dial can still make a replay a retake, which has an outline.
+data Instant { role: Role = :visit, clock: F64 = 0.0 }
+
 pub type Stage {
   pen: Pen,
   stamps: Stamps,
   room: Pen,
   panels: Pen,
-  painted_at: (Role, F64) = (:visit, 0.0),
+  painted_at: Instant = Instant {},
 
   // The room and the panels are painted again only when one of these changes.
   layout: Layout = Layout {},
@@ -48,7 +52,7 @@ pub fn Stage.refresh(edit self, chair: Chair, frieze: Frieze, newer: Size) {
   (width, height) = (pixels(@pen.canvas.client_width), pixels(@pen.canvas.client_height))
   layout = Layout { width, height }
   is_laid_out = layout == @layout and frieze == @frieze
-  now = (chair.role(), chair.salon().sitting.clock)
+  now = Instant { role: chair.role(), clock: chair.salon().sitting.clock }
   if is_laid_out and now == @painted_at { return }
   if not is_laid_out { @lay_out(layout, frieze) }
   @painted_at = now
@@ -70,16 +74,15 @@ fn Stage.lay_out(edit self, layout: Layout, frieze: Frieze) {
 }
 
 fn Stage.paint(self, chair: Chair, frieze: Frieze, newer: Size) {
-  salon = chair.salon()
-  (width, bands) = (enter_room(@pen), salon.sitting.head.haircut.bands)
+  (salon, width, panels) = (chair.salon(), enter_room(@pen), frieze.panels.size)
+  original = chair.rerun.map(rerun => extent_of(rerun.original_bands))
 
   // A replay's floor fades, where any other slides up.
-  fade = if chair.role() == :replay { salon.floor_lift() } else { 0.0 }
-  lift = salon.floor_lift() - fade
+  exit = salon.floor_exit()
+  (fade, lift) = if chair.role() == :replay { (exit, 0.0) } else { (0.0, exit) }
+
   @pen.draw_image(@room.canvas, -width / 2.0, 0, width, room_height)
-  for stretch in strip.parting(frieze.panels.size, width, newer) {
-    @paint_panels(width, stretch, lift)
-  }
+  for stretch in strip.parting(panels, width, newer) { @paint_stretch(width, stretch, lift) }
 
   @pen.save()
   @pen.translate(salon.chair_position() * (width / 2.0 + 340.0), 0)
@@ -88,30 +91,32 @@ fn Stage.paint(self, chair: Chair, frieze: Frieze, newer: Size) {
   @pen.restore()
 
   // A replay is at its original's scale from the start, so no tile jumps as the viewer takes over.
-  original = if chair.rerun is some(rerun) { rerun.original_bands[..] } else { [] }
-  bed = shared_bed(width, salon.columns, salon.reach, original)
-  if chair.role() == :retake {
-    paint_outline(@pen, original, bed, 1.0 - ramp(lift, 0.0, 0.1))
+  bed = floor_bed(
+    width,
+    Extent { columns: salon.columns, reach: salon.reach }.shared_with(original),
+  )
+  if chair.role() == :retake and chair.rerun is some(retake) {
+    paint_outline(@pen, retake.original_bands, bed, 1.0 - ramp(lift, 0.0, 0.1))
   }
 
+  bands = salon.sitting.head.haircut.bands
+  if exit == 0.0 { paint_clippings(@pen, @stamps, salon, bed) }
   if fade > 0.0 {
     @pen.global_alpha = 1.0 - fade
     paint_bands(@pen, @stamps, bands, bed)
     @pen.global_alpha = 1
-  } else if lift == 0.0 {
-    paint_clippings(@pen, @stamps, salon, bed)
   }
 
   paint_level(@pen, salon.sitting)
   paint_cutters(@pen, salon)
   paint_speech(@pen, salon, width)
   if lift > 0.0 {
-    slot = strip.next_slot(frieze.panels.size, width, newer: newer)
+    slot = strip.next_slot(panels, width, newer: newer)
     paint_sliding_floor(@pen, @stamps, bands, original, width, slot, lift)
   }
 }
 
-fn Stage.paint_panels(self, width: F64, stretch: strip.Stretch, lift: F64) {
+fn Stage.paint_stretch(self, width: F64, stretch: strip.Stretch, lift: F64) {
   @pen.save()
   @pen.translate(lift * stretch.shift, 0)
   @pen.begin_path()

@@ -81,8 +81,8 @@ pub fn Salon.chair_position(self) -> F64 {
   }
 }
 
-// How far the floor has slid toward the frieze, from 0 to 1.
-pub fn Salon.floor_lift(self) -> F64 {
+// How far the floor is through leaving the salon, from 0 to 1.
+pub fn Salon.floor_exit(self) -> F64 {
   match @sitting.scene {
     :leaving => ramp(@sitting.progress(), 0.0, 0.95)
     :gone => 1.0

@@ -47,7 +47,7 @@ test "every clipping has set, and the floor has stopped squeezing, before it sli
   var is_at_rest = false, sliding_frames = 0
   finished = play(visit, dials, meddling, salon => {
     (sitting, bands) = (salon.sitting, salon.sitting.head.haircut.bands)
-    if salon.floor_lift() > 0.0 {
+    if salon.floor_exit() > 0.0 {
       expect is_at_rest
       sliding_frames += 1
     } else {
