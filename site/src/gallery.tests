@@ -58,7 +58,7 @@ test "saved floors are listed newest first, each with its own bands" {
   expect is_cobalt(tab.color_at(older, x + 19.5, y - 23.5))
 }
 
-test "a wall with room for five panels shows the newest five" {
+test "a strip with room for five panels shows the newest five" {
   var frieze = Frieze {}
   for visit in 1..=6 {
     band = Band { cutter: if visit == 6 { :right } else { :left }, tiles: List.filled(250, :pink) }
@@ -84,7 +84,7 @@ fn has_barnabys_flares(tab: BrowserTab, canvas: Str, x: F64, y: F64, height: F64
     and not is_ruby(tab.color_at(canvas, ruby_x, bottom))
 }
 
-test "a feud has the same flares on the wall and in the frieze, also after a reload" {
+test "a feud has the same flares in the strip and in the frieze, also after a reload" {
   set_time_limit(120s)
   tab = open_salon(after: [plain_floor(1)])
   tab.type("Curliness", "10")

@@ -48,7 +48,7 @@ pub fn hurry_to_the_bow(tab: BrowserTab) {
   expect becomes_true(20s, () => tab.is_visible("Even at last."))
 }
 
-// The colors along the middle of the wall's panels, and of each panel below the salon.
+// The colors along the middle of the strip's panels, and of each panel below the salon.
 pub fn look_at_frieze(tab: BrowserTab) -> List<TestColor> {
   var colors = List.filled_by(35, i => tab.color_at(css("#stage"), 20.0 + 20.0 * F64(i), 31.0))
   for place in 1..=tab.count(css("figure")) {

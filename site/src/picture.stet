@@ -46,12 +46,12 @@ pub view Picture() {
       aria-label="{sitter_at(show.visit).title} sits between two pairs of scissors"
       on.mount={await keep_painting(element)}
     ></canvas>
-    <Chin/>
+    <ChinPad/>
   </div>
 }
 
 // This lies over the face. A drag holds the chin, and a tap pushes it away from the finger.
-view Chin() {
+view ChinPad() {
   <Pad
     class="chin"
     class.still={clock.is_paused}

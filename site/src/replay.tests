@@ -118,12 +118,12 @@ test "a meddled haircut is the same in another tab, at other paces and another f
   }
 }
 
-test "a replay's floor fades where it lies, and the wall stays as it is" {
+test "a replay's floor fades where it lies, and the strip stays as it is" {
   set_time_limit(120s)
   floor = calm_floor(1)
   tab = open_salon(after: List.filled(5, floor))
   wait(250ms)
-  wall = look_at_frieze(tab)[..35]
+  strip = look_at_frieze(tab)[..35]
   tab.click("5×")
   tab.click(button_of(2))
   _ = cuts_until(tab, 0)
@@ -133,7 +133,7 @@ test "a replay's floor fades where it lies, and the wall stays as it is" {
   var greens = List<Int>()
   while tab.is_visible("Watching floor 2 again") {
     greens.push(pixel(tab, 84.0, 755.0).1)
-    if greens.size % 4 == 0 { expect look_at_frieze(tab)[..35] == wall }
+    if greens.size % 4 == 0 { expect look_at_frieze(tab)[..35] == strip }
     wait(250ms)
   }
 

@@ -155,10 +155,10 @@ test "a full frieze keeps its oldest panel until the new floor has slid up" {
   tab = open_salon(after: varied_floors(48))
   (captions, floors) = (tab.texts(css("figcaption")), stored_floors(tab))
   wait(250ms)
-  wall = List.filled_by(5, slot => pixel(tab, 140.0 + 280.0 * F64(slot), 31.0))
+  strip = List.filled_by(5, slot => pixel(tab, 140.0 + 280.0 * F64(slot), 31.0))
   hurry_to_the_bow(tab)
   expect tab.texts(css("figcaption")) == captions
-  expect List.filled_by(5, slot => pixel(tab, 140.0 + 280.0 * F64(slot), 31.0)) == wall
+  expect List.filled_by(5, slot => pixel(tab, 140.0 + 280.0 * F64(slot), 31.0)) == strip
 
   if each(false, true) { tab.reload() } else { await_next_sitter(tab) }
   expect numbers(tab) == List.filled_by(48, i => 49 - i)
@@ -255,7 +255,7 @@ test "whichever panel changes in storage, and however, the page shows the frieze
 }
 
 // Tells an empty slot, a floor with no tiles, one that Cobalt cut alone and a real one apart.
-fn wall_slots(tab: BrowserTab) -> List<Text> {
+fn strip_slots(tab: BrowserTab) -> List<Text> {
   List.filled_by(5, slot => {
     left = 280.0 * F64(slot)
     if pixel(tab, left + 10.0, 31.0).0 < 50 { return "empty" }
@@ -271,7 +271,7 @@ fn add_floors(tab: BrowserTab, count: Size, bands: List<Band>) {
 
 test "a floor slides to the slot where it stays, if other tabs have saved since its last snip" {
   set_time_limit(120s)
-  (older, newer, wall) = each(
+  (older, newer, strip) = each(
     (0, 1, "real blue empty empty empty"),
     (6, 0, "bare bare bare bare real"),
     (6, 2, "bare bare real blue blue"),
@@ -296,9 +296,9 @@ test "a floor slides to the slot where it stays, if other tabs have saved since 
     run_salon(edit twin.salon, clock - twin.salon.sitting.clock, twin.dials)
   }
 
-  expect twin.tab.is_visible(odette) and wall_slots(twin.tab).join(" ") == wall
+  expect twin.tab.is_visible(odette) and strip_slots(twin.tab).join(" ") == strip
   wait(250ms)
-  expect twin.tab.is_visible(barnaby) and wall_slots(twin.tab).join(" ") == wall
+  expect twin.tab.is_visible(barnaby) and strip_slots(twin.tab).join(" ") == strip
 }
 
 fn paused(tab: BrowserTab, curliness: Notch = 10) -> BrowserTab {

@@ -22,7 +22,7 @@ pub view Tally() {
       <div><dt>"On the head"</dt><dd>{show.tiles_left}</dd></div>
       for side in Side.all {
         <div class="by-{side.name}">
-          <dt>"Cut by {side.cutter}"</dt>
+          <dt>"Cut by {side.title}"</dt>
           <dd>{show.tiles_cut.on(side)}</dd>
         </div>
       }

@@ -1,4 +1,5 @@
-// The bathroom. Nothing here moves, so it's only painted when the picture changes size.
+// The bathroom. Nothing here moves, so it's painted again only when the picture's size or the
+// frieze changes.
 import browser
 import ../salon/geometry { floor_top, room_height }
 import ./floor { column_width, row_height }

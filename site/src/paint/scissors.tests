@@ -90,9 +90,9 @@ test "hovering, aiming, tugging or cutting, the scissors are the size that's all
     if twin.salon.sitting.head.haircut.bands.size < 4 { continue }
     scene = match twin.salon.sitting.scene {
       :settling => "both hover"
-      :aiming(side) => "{side.cutter} aims"
-      :tugging(side) if twin.salon.sitting.progress() > 0.3 => "{side.cutter} tugs"
-      :cutting(cut) => "{cut.snip.cutter.cutter} cuts"
+      :aiming(side) => "{side.title} aims"
+      :tugging(side) if twin.salon.sitting.progress() > 0.3 => "{side.title} tugs"
+      :cutting(cut) => "{cut.snip.cutter.title} cuts"
       else => continue
     }
 

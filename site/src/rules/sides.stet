@@ -1,9 +1,10 @@
 import json { Json }
 
-// Left and right are always the viewer's. Each side of the head has a cutter of its own.
-pub table Side | cutter: Str | sign: F64 {
-  left         | "Ruby"      | -1.0
-  right        | "Cobalt"    | 1.0
+// Left and right are always the viewer's. Each side of the head has a cutter of its own, and
+// `title` is what that one is called.
+pub table Side | title: Str | sign: F64 {
+  left         | "Ruby"     | -1.0
+  right        | "Cobalt"   | 1.0
 }
 
 Side is Json

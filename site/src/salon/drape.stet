@@ -4,7 +4,7 @@ import ../rules/level { Depth, Depths }
 import ../rules/haircut { Enamel }
 import ../rules/sides { Side }
 import ./geometry { Point, head_center, ramp, tile_size }
-import ./hairstyle { Setting }
+import ./hairstyle { StyledTile }
 
 // How far a curl turns at each tile, in radians.
 const curl_turn = 0.85
@@ -33,7 +33,7 @@ pub fn spread(tiles: [Tile]) -> F64 {
 }
 
 // Hangs what's left of a lock, with its last `coil` tiles wound up into a curl.
-pub fn hang(lock: [Setting], coil: F64, side: Side, pose: Pose) -> List<Tile> {
+pub fn hang(lock: [StyledTile], coil: F64, side: Side, pose: Pose) -> List<Tile> {
   points = wind(lock, coil).map(point => pose.move(point, side))
   List.filled_by(lock.size, place => {
     (before, after) = (points[max(place - 1, 0)], points[min(place + 1, lock.size - 1)])
@@ -43,8 +43,8 @@ pub fn hang(lock: [Setting], coil: F64, side: Side, pose: Pose) -> List<Tile> {
 }
 
 // A curl turns outward, and always lifts the end, even of a lock that was heading inward.
-fn wind(lock: [Setting], coil: F64) -> List<Point> {
-  var points = lock.map(setting => setting.at)
+fn wind(lock: [StyledTile], coil: F64) -> List<Point> {
+  var points = lock.map(tile => tile.at)
   for place in 1..lock.size {
     turn = curl_turn * (min(coil, F64(lock.size - 1)) - F64(lock.size - 1 - place))
     if turn <= 0.0 { continue }

@@ -18,18 +18,18 @@ pub table Style | title: Str       | hem: F64 {
   meringue      | "the Meringue"   | 240.0
 }
 
-// A tile's place in the style. It's wider where the locks fan out.
-pub data Setting { at: Point, width: F64, enamel: Enamel }
+// A tile as the style has it, before the head moves. It's wider where the locks fan out.
+pub data StyledTile { at: Point, width: F64, enamel: Enamel }
 
 // The locks of one side, from the face outward. They reach `extra` below the style's usual hem.
-pub fn Style.locks(self, extra: F64) -> List<List<Setting>> {
+pub fn Style.locks(self, extra: F64) -> List<List<StyledTile>> {
   List.filled_by(locks_a_side, lock => @lock(lock, @hem + extra))
 }
 
 // Walks down a lock's curve, setting tiles edge to edge.
-fn Style.lock(self, lock: Int, hem: F64) -> List<Setting> {
+fn Style.lock(self, lock: Int, hem: F64) -> List<StyledTile> {
   root = -76.0 - F64(lock) * tile_size
-  var tiles = List<Setting>()
+  var tiles = List<StyledTile>()
   var y = root
   while y <= hem {
     rise = max(0.0, (ear_level - y) / (ear_level - root))
@@ -38,7 +38,7 @@ fn Style.lock(self, lock: Int, hem: F64) -> List<Setting> {
     at = Point { x: 7.0 + arch * (inner + spacing * F64(lock)), y }
     if tiles.last().map(last => last.at.distance_to(at) >= tile_size) else true {
       width = mix(tile_size, spacing, arch * arch)
-      tiles.push(Setting { at, width, enamel: @enamel(lock, tiles.size, y) })
+      tiles.push(StyledTile { at, width, enamel: @enamel(lock, tiles.size, y) })
     }
 
     // The curve is almost flat at the root, where it takes much smaller steps down.

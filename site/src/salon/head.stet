@@ -4,7 +4,7 @@ import ../rules/haircut { Band, Fury, Haircut, Lock, lost_ends }
 import ../rules/level { Depths, Snip, judge, tiles_kept }
 import ../rules/sides { Both, Side, both }
 import ./drape { Pose, Tile, depths, hang, spread }
-import ./hairstyle { Setting, Style, locks_a_side }
+import ./hairstyle { Style, StyledTile, locks_a_side }
 
 // Tilts are in radians.
 const tilt_per_tile = 0.0035
@@ -43,26 +43,26 @@ pub fn Cut.innermost(self) -> F64 {
 
 pub type Head {
   pub readonly haircut: Haircut,
-  settings: Both<List<List<Setting>>>,
+  styled: Both<List<List<StyledTile>>>,
   curls: Both<List<Curl>>,
   neck: Spring = Spring {},
   crimp: Spring = Spring {},
 }
   // Every tile of the haircut has a place in the style, in its own color.
-  claim is_set_in(@haircut.hair.left, @settings.left)
-  claim is_set_in(@haircut.hair.right, @settings.right)
+  claim is_set_in(@haircut.hair.left, @styled.left)
+  claim is_set_in(@haircut.hair.right, @styled.right)
 
-spec fn is_set_in(hair: [Lock], settings: [List<Setting>]) -> Bool {
-  hair.size == locks_a_side and settings.size == locks_a_side and every i, lock in hair {
-    lock.size <= settings[i].size
-      and every place, enamel in lock { settings[i][place].enamel == enamel }
+spec fn is_set_in(hair: [Lock], styled: [List<StyledTile>]) -> Bool {
+  hair.size == locks_a_side and styled.size == locks_a_side and every i, lock in hair {
+    lock.size <= styled[i].size
+      and every place, enamel in lock { styled[i][place].enamel == enamel }
   }
 }
 
 pub fn Head.new(style: Style) -> Head {
-  settings = Both { left: style.locks(first_unevenness), right: style.locks(0.0) }
-  hair = both(side => settings.on(side).map(lock => lock.map(setting => setting.enamel)))
-  Head { haircut: Haircut(hair), settings, curls: both(_ => List.filled(locks_a_side, Curl {})) }
+  styled = Both { left: style.locks(first_unevenness), right: style.locks(0.0) }
+  hair = both(side => styled.on(side).map(lock => lock.map(tile => tile.enamel)))
+  Head { haircut: Haircut(hair), styled, curls: both(_ => List.filled(locks_a_side, Curl {})) }
 }
 
 pub fn Head.tilt(self) -> F64 { @neck.value }
@@ -93,7 +93,7 @@ pub fn Head.locks(self, side: Side) -> List<List<Tile>> {
   pose = Pose { tilt: @neck.value, sway: 22.0 * @neck.speed, crimp: @crimp.value }
   List.filled_by(locks_a_side, lock => {
     length = @haircut.hair.on(side)[lock].size
-    hang(@settings.on(side)[lock][..length], @curls.on(side)[lock].coil.value, side, pose)
+    hang(@styled.on(side)[lock][..length], @curls.on(side)[lock].coil.value, side, pose)
   })
 }
 

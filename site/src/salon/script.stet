@@ -34,14 +34,14 @@ fn pick(lines: [Text], turn: Int) -> Text { lines[turn % lines.size] }
 
 pub fn commentary(sitting: Sitting, sitter: Str) -> Text {
   match sitting.scene {
-    :tugging(side) => "{side.cutter} overreacts!"
+    :tugging(side) => "{side.title} overreacts!"
     :agreeing => "They agree. Nobody move."
     :sneezing => "{sitter} sneezes."
     :bowing | :leaving | :gone => "Even at last."
     else => {
       bands = sitting.head.haircut.bands
       last = bands.last() else return "Just a trim, please."
-      "Snip {bands.size}: {last.cutter.cutter} takes {last.tiles.size.with_noun("tile", "tiles")}."
+      "Snip {bands.size}: {last.cutter.title} takes {last.tiles.size.with_noun("tile", "tiles")}."
     }
   }
 }
