@@ -1,5 +1,5 @@
 // "Watch again" makes the page jump, so the second half of a double click may land on anything. No
-// control has to know of that. This file stops the click, and gestures.stet begins no gesture.
+// control has to know of that, since GuardedMain and gestures.stet drop it for them all.
 import browser
 import ./salon/geometry { Point }
 

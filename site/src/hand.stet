@@ -19,7 +19,7 @@ pub fn is_finger(event: PointerEvent) -> Bool { event.touch or event.pen }
 pub data Grip { pointer: Int, start: F64, landed: Point, gesture: Gesture = :tap }
 
 // How far it has gone to the right, in widths of the element.
-pub fn Grip.shift(self, event: PointerEvent) -> F64 { (event.x - @start) / event.width }
+fn Grip.shift(self, event: PointerEvent) -> F64 { (event.x - @start) / event.width }
 
 fn Grip.follow(edit self, event: PointerEvent) {
   if @gesture != :tap { return }

@@ -14,6 +14,7 @@ import ./sound
 pub var chair = Chair(Session(saving.frieze.next_visit(), Dials {}))
 pub var has_nudged = false
 
+// Nothing reads this, but it's what makes time pass.
 live ticker = clock.ticker(on.tick: advance(value))
 
 // What the views say of it.
